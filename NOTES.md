@@ -1,0 +1,23 @@
+# Notes
+
+## Open questions
+- **Must a cooperative's villages adjoin each other?** The spec doesn't say so, so they needn't.
+  Their officer then also needs the villages between them, and some districts have no valid plan.
+- **What makes an old plan invalid?** We took it to mean breaking rule 1, 2 or 3. The old module can
+  split a cooperative whose villages don't adjoin. The new plan keeps it whole, even if that takes a
+  wider gap than the old plan's.
+- **Changed from what?** Changed assignments are counted from the old module's plan for the same
+  input, valid or not. Today's real assignments aren't an input.
+- **Can officers share a depot?** We assumed not. Each depot is in a village of its own, which stays
+  with its officer and counts toward that officer's sacks.
+
+## Rules that must always hold
+1. Every village has exactly one officer, and no officer loses their depot.
+2. Every village can reach its depot by road without leaving its territory.
+3. No cooperative is split between officers.
+4. The gap between the heaviest and the lightest workload is never wider than a valid old plan's.
+5. A district is never refused as impossible when it has a valid plan.
+6. The report's sacks, gaps and changed assignments are those of the plans that it shows.
+
+## Other rules
+- A workload is the sum of a territory's expected sacks. Roads run both ways, and have no length.
