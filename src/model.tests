@@ -1,0 +1,73 @@
+// A slow, plain reading of the spec, for the tests to compare with. It reads a district's villages,
+// roads and officers, and calls none of the program's code.
+import ./district { District }
+
+// The villages that can reach an officer's depot within the territory, without using `closed`.
+pub fn served(district: District, owners: [Size], officer: Size, closed: [Size] = []) -> Set<Size> {
+  var found = Set.of([district.officers[officer].depot])
+  loop {
+    before = found.size
+    for road in district.roads {
+      for (from, to) in [(road.from, road.to), (road.to, road.from)] {
+        if found.has(from) and owners[to] == officer and not closed.has(to) { found.add(to) }
+      }
+    }
+
+    if found.size == before { return found }
+  }
+}
+
+pub fn is_valid(district: District, owners: [Size]) -> Bool {
+  if owners.size != district.villages.size { return false }
+  for a, first in district.villages {
+    for b, second in district.villages {
+      are_partners = first.cooperative is not none and first.cooperative == second.cooperative
+      if are_partners and owners[a] != owners[b] { return false }
+    }
+  }
+
+  var served_count = 0
+  for at, officer in district.officers {
+    if owners[officer.depot] != at { return false }
+    served_count += served(district, owners, at).size
+  }
+
+  served_count == owners.size
+}
+
+pub fn load(district: District, owners: [Size], officer: Size) -> Int {
+  var total = 0
+  for at, village in district.villages {
+    if owners[at] == officer { total += village.sacks }
+  }
+
+  total
+}
+
+pub fn gap(district: District, owners: [Size]) -> Int {
+  var widest = 0
+  for a in 0..district.officers.size {
+    for b in 0..district.officers.size {
+      widest = max(widest, load(district, owners, a) - load(district, owners, b))
+    }
+  }
+
+  widest
+}
+
+// Every way to share out the villages that leaves each depot with its officer.
+pub fn all_plans(district: District) -> List<List<Size>> {
+  var plans: List<List<Size>> = [[]]
+  for village in 0..district.villages.size {
+    choices: List<Size> = if district.officers.find_where(officer => officer.depot == village)
+        is some(officer) {
+      [officer]
+    } else {
+      List.filled_by(district.officers.size, at => at)
+    }
+
+    plans = plans.flat_map(plan => choices.map(officer => plan + [officer]))
+  }
+
+  plans
+}

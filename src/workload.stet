@@ -1,0 +1,57 @@
+// How many sacks each officer handles under a plan, and how uneven that is.
+import ./district { District }
+
+pub spec fn sacks_of(district: District, village: Int) -> Int {
+  if 0 <= village < district.villages.size { district.villages[village].sacks } else { 0 }
+}
+
+pub spec fn load_of(district: District, owners: [Size], officer: Int) -> Int {
+  range_list(0, owners.size)
+    .sum(village => if owners.get(village) is some(owner) and owner == officer {
+      sacks_of(district, village)
+    } else {
+      0
+    })
+}
+
+pub spec fn are_loads(district: District, owners: [Size], totals: [Int]) -> Bool {
+  totals.size == district.officers.size
+    and every officer in 0..totals.size { totals[officer] == load_of(district, owners, officer) }
+}
+
+// Whether `sacks` is the largest difference between two officers' loads.
+pub spec fn is_gap(district: District, owners: [Size], sacks: Int) -> Bool {
+  count = district.officers.size
+  (every a in 0..count {
+    every b in 0..count {
+      load_of(district, owners, a) - load_of(district, owners, b) <= sacks
+    }
+  })
+    and any a in 0..count {
+      any b in 0..count {
+        load_of(district, owners, a) - load_of(district, owners, b) == sacks
+      }
+    }
+}
+
+pub fn loads(district: District, owners: [Size]) -> List<Int> {
+  claim are_loads(district, owners, result)
+
+  var totals = List.filled(district.officers.size, 0)
+  for village, owner in owners {
+    invariant are_loads(district, owners[..village], totals)
+
+    totals[owner] += district.villages[village].sacks
+  }
+
+  totals
+}
+
+pub fn gap(district: District, owners: [Size]) -> Int {
+  claim is_gap(district, owners, result)
+
+  totals = loads(district, owners)
+  (some(heaviest), some(lightest)) =
+    (totals.max(), totals.min()) else panic("a district has an officer")
+  heaviest - lightest
+}
