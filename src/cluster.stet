@@ -1,0 +1,158 @@
+// A village's cluster is all that has to change officer along with it: the rest of its cooperative,
+// the villages that reach the depot only through those, their cooperatives in turn, and so on.
+import ./area { cut_off, is_connected }
+import ./district { District }
+import ./plan { is_valid, territory, territory_of }
+import ./workload { load_of, sacks_of }
+
+pub data Cluster {
+  giver: Size,
+  villages: List<Size>,
+  sacks: Int,
+  remainder: List<Bool>,  // The giver's territory without the cluster.
+}
+
+// Whether an officer could keep just this part of their territory.
+spec fn can_remain(district: District, owners: [Size], giver: Int, remainder: [Bool]) -> Bool {
+  is_whole_part(district, owners, giver, remainder)
+    and district.officers.get(giver) is some(officer)
+    and officer.depot < remainder.size
+    and remainder[officer.depot]
+    and is_connected(district, remainder, officer.depot)
+}
+
+// Whether an area lies within an officer's territory, and splits no cooperative.
+spec fn is_whole_part(district: District, owners: [Size], officer: Int, area: [Bool]) -> Bool {
+  area.size == owners.size
+    and (every village in 0..area.size {
+      if area[village] { owners[village] == officer }
+    })
+    and every a in 0..area.size {
+      every b in 0..area.size {
+        if district.share_cooperative(a, b) { area[a] == area[b] }
+      }
+    }
+}
+
+spec fn leaves(owners: [Size], giver: Int, remainder: [Bool], village: Int) -> Bool {
+  0 <= village < owners.size
+    and village < remainder.size
+    and owners[village] == giver
+    and not remainder[village]
+}
+
+pub spec fn Cluster.can_leave(self, district: District, owners: [Size]) -> Bool {
+  can_remain(district, owners, @giver, @remainder)
+    and (every village: Size {
+      @villages.has(village) == leaves(owners, @giver, @remainder, village)
+    })
+    and @sacks
+      == range_list(0, owners.size).sum(village => if leaves(owners, @giver, @remainder, village) {
+        sacks_of(district, village)
+      } else {
+        0
+      })
+}
+
+// Returns none if the cluster would have the depot in it.
+pub fn Cluster.of(district: District, owners: [Size], village: Size) -> Cluster? {
+  proved require is_valid(district, owners)
+  claim if result is some(cluster) { cluster.can_leave(district, owners) }
+
+  giver = owners[village]
+  remainder = try remainder_without(district, owners, village)
+  var villages = List<Size>(), sacks = 0
+  for at, owner in owners {
+    invariant every other: Size {
+      villages.has(other) == (other < at and leaves(owners, giver, remainder, other))
+    }
+
+    invariant sacks == range_list(0, at).sum(other => if leaves(owners, giver, remainder, other) {
+      sacks_of(district, other)
+    } else {
+      0
+    })
+
+    if owner == giver and not remainder[at] {
+      villages.push(at)
+      sacks += district.villages[at].sacks
+    }
+  }
+
+  Cluster { giver, villages, sacks, remainder }
+}
+
+fn remainder_without(district: District, owners: [Size], village: Size) -> List<Bool>? {
+  proved require is_valid(district, owners)
+  claim if result is some(remainder) { can_remain(district, owners, owners[village], remainder) }
+
+  giver = owners[village]
+  depot = district.officers[giver].depot
+  var remainder = territory(owners, giver)
+  var leaving: List<Size> = [village]
+  loop {
+    invariant is_whole_part(district, owners, giver, remainder)
+
+    for leaver in leaving {
+      invariant is_whole_part(district, owners, giver, remainder)
+
+      if remainder[leaver] { set_all(edit remainder, district.group(leaver), false) }
+    }
+
+    if not remainder[depot] { return none }
+    leaving = cut_off(district, remainder, depot)
+    if leaving.is_empty() { return remainder }
+  }
+}
+
+// The officers whose territories a cluster borders.
+pub fn Cluster.bordering_officers(self, district: District, owners: [Size]) -> List<Size> {
+  claim not result.has(@giver)
+
+  var officers = List<Size>()
+  for village in @villages {
+    for neighbour in district.neighbours[village] {
+      if owners[neighbour] != @giver { officers.push_unique(owners[neighbour]) }
+    }
+  }
+
+  officers
+}
+
+// The plan in which `taker` has the cluster. A scattered cooperative can put a cluster in several
+// pieces, so this is none unless the taker can reach them all.
+pub fn Cluster.handed_to(self, district: District, owners: [Size], taker: Size) -> List<Size>? {
+  proved require is_valid(district, owners) and @can_leave(district, owners) and taker != @giver
+  claim if result is some(next) { is_valid(district, next) }
+  claim if result is some(next) {
+    every officer in 0..district.officers.size {
+      change = if officer == taker { @sacks } else if officer == @giver { -@sacks } else { 0 }
+      load_of(district, next, officer) == load_of(district, owners, officer) + change
+    }
+  }
+
+  var next = copy owners
+  set_all(edit next, @villages, taker)
+  if not cut_off(district, territory(next, taker), district.officers[taker].depot).is_empty() {
+    return none
+  }
+
+  prove territory_of(next, @giver) == @remainder
+  prove every officer in 0..district.officers.size {
+    if officer != taker and officer != @giver {
+      territory_of(next, officer) == territory_of(owners, officer)
+    }
+  }
+
+  next
+}
+
+fn set_all<T: Plain>(edit items: [T], positions: [Size], value: T) {
+  from value
+
+  claim every at in 0..items.size {
+    identical(items[at], if positions.has(at) { value } else { (old items)[at] })
+  }
+
+  for position in positions { items[position] = value }
+}
