@@ -148,8 +148,6 @@ pub fn Cluster.handed_to(self, district: District, owners: [Size], taker: Size) 
 }
 
 fn set_all<T: Plain>(edit items: [T], positions: [Size], value: T) {
-  from value
-
   claim every at in 0..items.size {
     identical(items[at], if positions.has(at) { value } else { (old items)[at] })
   }

@@ -71,3 +71,36 @@ pub fn all_plans(district: District) -> List<List<Size>> {
 
   plans
 }
+
+fn cluster(district: District, owners: [Size], first: Size) -> List<Size> {
+  var moving: List<Size> = [first]
+  loop {
+    still_served = served(district, owners, owners[first], closed: moving)
+    before = moving.size
+    for at, village in district.villages {
+      has_moving_partner = village.cooperative is not none
+        and moving.any(other => district.villages[other].cooperative == village.cooperative)
+      if has_moving_partner or (owners[at] == owners[first] and not still_served.has(at)) {
+        moving.push_unique(at)
+      }
+    }
+
+    if moving.size == before { return moving }
+  }
+}
+
+// Whether moving some cluster would bring two officers' loads closer, and leave the plan valid.
+pub fn has_useful_move(district: District, owners: [Size]) -> Bool {
+  for village, giver in owners {
+    moving = cluster(district, owners, village)
+    for taker in 0..district.officers.size {
+      var next = copy owners
+      for moved in moving { next[moved] = taker }
+      before = load(district, owners, giver) - load(district, owners, taker)
+      after = load(district, next, giver) - load(district, next, taker)
+      if after.abs() < before.abs() and is_valid(district, next) { return true }
+    }
+  }
+
+  false
+}

@@ -1,0 +1,81 @@
+// Evens out the workloads of a valid plan by moving clusters from heavier officers to lighter ones.
+import ./cluster { Cluster }
+import ./district { District }
+import ./plan { is_valid }
+import ./workload { are_loads, load_of, loads }
+
+type Move {
+  owners: List<Size>,  // The plan after the move.
+  relief: Int,         // How far the heavier of the two officers' loads falls.
+}
+
+// Whether no load in `after` is above the heaviest in `before`, or below the lightest.
+pub spec fn is_no_worse(district: District, before: [Size], after: [Size]) -> Bool {
+  count = district.officers.size
+  every officer in 0..count {
+    (any heavier in 0..count {
+      load_of(district, after, officer) <= load_of(district, before, heavier)
+    })
+      and any lighter in 0..count {
+        load_of(district, after, officer) >= load_of(district, before, lighter)
+      }
+  }
+}
+
+// Makes moves until none is left. That ends, since each lowers the sum of the loads' squares.
+pub fn rebalance(district: District, start: [Size]) -> List<Size> {
+  proved require is_valid(district, start)
+  claim is_valid(district, result)
+  claim is_no_worse(district, start, result)
+
+  var owners = copy start
+  loop {
+    invariant is_valid(district, owners) and is_no_worse(district, start, owners)
+
+    villages = worth_moving(district, owners)
+    if villages.is_empty() { return owners }
+
+    // Each move changes the clusters and loads that the later ones were ranked by.
+    for village in villages {
+      invariant is_valid(district, owners) and is_no_worse(district, start, owners)
+
+      if best_move(district, owners, loads(district, owners), village) is some(move) {
+        owners = move.owners
+      }
+    }
+  }
+}
+
+// The villages whose clusters have a move, with the most relief first.
+fn worth_moving(district: District, owners: [Size]) -> List<Size> {
+  proved require is_valid(district, owners)
+
+  totals = loads(district, owners)
+  var ranked = List<(Int, Size)>()
+  for village in 0..owners.size {
+    if best_move(district, owners, totals, village) is some(move) {
+      ranked.push((-move.relief, village))
+    }
+  }
+
+  ranked.sorted().map(((_, village)) => village)
+}
+
+// Moves a village's cluster to the lightest officer who can take it, if that brings the two
+// officers' loads closer.
+fn best_move(district: District, owners: [Size], totals: [Int], village: Size) -> Move? {
+  proved require is_valid(district, owners) and are_loads(district, owners, totals)
+  claim if result is some(move) {
+    is_valid(district, move.owners) and is_no_worse(district, owners, move.owners)
+  }
+
+  cluster = try Cluster.of(district, owners, village)
+  for taker in cluster.bordering_officers(district, owners).sorted_by(officer => totals[officer]) {
+    difference = totals[cluster.giver] - totals[taker]
+    if not 0 < cluster.sacks < difference { return none }
+    next = cluster.handed_to(district, owners, taker) else continue
+    return Move { owners: next, relief: min(cluster.sacks, difference - cluster.sacks) }
+  }
+
+  none
+}
