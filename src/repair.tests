@@ -1,0 +1,37 @@
+import ./model
+import ./samples { district_of, fork, line, random_district }
+
+test "a scattered cooperative gets the villages that join it up" {
+  expect repair(district_of([1, 1, 1, 1], line, [0, 3], [[0, 2]]), [0, 1, 1, 1]) == [0, 0, 0, 1]
+}
+
+test "there's no plan if a cooperative has two depots" {
+  expect repair(district_of([1, 1, 1, 1], line, [0, 3], [[0, 3]]), [0, 0, 1, 1]) fails NoValidPlan {
+    village: 0,
+  }
+}
+
+test "two officers can't both use one crossroads, but one of them can take a detour" {
+  crossroads = fork + [(1, 4)]
+  blocked = district_of([1, 1, 1, 1, 1], crossroads, [0, 3], [[0, 2], [3, 4]])
+  expect repair(blocked, [0, 0, 0, 1, 0]) fails NoValidPlan { .. }
+
+  detour = district_of([1; 7], crossroads + [(3, 5), (5, 6), (6, 4)], [0, 3], [[0, 2], [3, 4]])
+  expect repair(detour, [0, 1, 1, 1, 1, 1, 1]) == [0, 0, 0, 1, 1, 1, 1]
+}
+
+test "it finds a plan exactly when there is one, and leaves a valid plan alone" (
+  seed: u64,
+  pick: u16,
+) {
+  district = random_district(seed, max_villages: 9)
+  plans = model.all_plans(district)
+  start = plans[Int(pick) % plans.size]
+  if model.is_valid(district, start) {
+    expect repair(district, start) == start
+  } else if plans.any(owners => model.is_valid(district, owners)) {
+    expect model.is_valid(district, repair(district, start))
+  } else {
+    expect repair(district, start) fails NoValidPlan { .. }
+  }
+}
