@@ -1,0 +1,84 @@
+// A district's old plan and its new one. The report is made from a Comparison alone, so the claims
+// below cover every plan that's printed.
+import ./district { District }
+import ./old_planner { OldPlans }
+import ./plan { Fault, first_fault, is_valid }
+import ./rebalance { rebalance }
+import ./repair { repair }
+import ./workload { are_loads, gap, is_gap, loads }
+
+pub data Measured { owners: List<Size>, loads: List<Int>, gap: Int }
+
+pub type Comparison {
+  pub readonly district: District,
+  pub readonly old_plan: Measured,
+  pub readonly old_fault: Fault?,
+  pub readonly new_plan: Measured,
+}
+  // Rules 1 to 3.
+  claim is_valid(@district, @new_plan.owners)
+
+  // Rule 4.
+  claim if is_valid(@district, @old_plan.owners) { @new_plan.gap <= @old_plan.gap }
+
+  // Rule 6.
+  claim @old_plan.is_accurate(@district) and @new_plan.is_accurate(@district)
+  claim (@old_fault is none) == is_valid(@district, @old_plan.owners)
+
+spec fn Measured.is_accurate(self, district: District) -> Bool {
+  are_loads(district, @owners, @loads) and is_gap(district, @owners, @gap)
+}
+
+fn Measured.new(district: District, owners: [Size]) -> Measured {
+  claim result.owners == owners and result.is_accurate(district)
+
+  Measured { owners, loads: loads(district, owners), gap: gap(district, owners) }
+}
+
+pub fn Comparison.new(district: District, old_plans: OldPlans) -> Comparison {
+  claim if succeeds {
+    identical(result.district, district) and result.old_plan.owners == old_plans.traded
+  }
+
+  claim if is_valid(district, old_plans.traded) { succeeds }
+
+  old_plan = Measured(district, old_plans.traded)
+  old_fault = first_fault(district, old_plan.owners)
+  new_plan = if old_fault is none {
+    improve_on(district, old_plan, old_plans.grown)
+  } else {
+    Measured(district, rebalance(district, repair(district, old_plans.grown)))
+  }
+
+  Comparison { district, old_plan, old_fault, new_plan }
+}
+
+// Cluster moves from the growth can get stuck at a wider gap than the old module's trades did. So
+// they're made from the old plan too, and the better result wins.
+fn improve_on(district: District, old_plan: Measured, grown: [Size]) -> Measured {
+  proved require is_valid(district, old_plan.owners) and old_plan.is_accurate(district)
+  claim is_valid(district, result.owners) and result.is_accurate(district)
+  claim result.gap <= old_plan.gap
+
+  from_old = Measured(district, rebalance(district, old_plan.owners))
+  if first_fault(district, grown) is not none { return from_old }
+
+  from_growth = Measured(district, rebalance(district, grown))
+  if from_growth.gap < from_old.gap { from_growth } else { from_old }
+}
+
+// The villages whose officer isn't the same in both plans.
+pub fn Comparison.changed_villages(self) -> List<Size> {
+  claim every village: Size {
+    result.has(village)
+      == (village < @new_plan.owners.size
+        and @new_plan.owners.get(village) != @old_plan.owners.get(village))
+  }
+
+  var changed = List<Size>()
+  for village, owner in @new_plan.owners {
+    if owner != @old_plan.owners[village] { changed.push(village) }
+  }
+
+  changed
+}

@@ -1,0 +1,46 @@
+import ./model
+import ./old_planner
+import ./repair { NoValidPlan }
+import ./samples { district_of, fork, line, random_district }
+
+test "a cluster move narrows the old plan's gap" {
+  district = district_of([50, 5, 5, 5], fork, [0, 3])
+  comparison = Comparison(district, OldPlans { grown: [0, 0, 0, 1], traded: [0, 0, 0, 1] })
+  expect comparison.old_plan == Measured { owners: [0, 0, 0, 1], loads: [60, 5], gap: 55 }
+  expect comparison.new_plan == Measured { owners: [0, 1, 1, 1], loads: [50, 15], gap: 35 }
+  expect comparison.changed_villages() == [1, 2]
+}
+
+test "the better of the two starting points wins" {
+  // Either officer can have any of V2 to V5. No one move improves 5 + 5 against 4 + 4.
+  roads: List<(Size, Size)> = [(0, 2), (0, 3), (0, 4), (0, 5), (1, 2), (1, 3), (1, 4), (1, 5)]
+  district = district_of([0, 0, 5, 5, 4, 4], roads, [0, 1])
+  stuck: List<Size> = [0, 1, 0, 0, 1, 1]
+  even: List<Size> = [0, 1, 0, 1, 0, 1]
+  old_plans = each(OldPlans { grown: stuck, traded: even }, OldPlans { grown: even, traded: stuck })
+  expect Comparison(district, old_plans).new_plan.owners == even
+}
+
+test "a cooperative is made whole, even if an invalid old plan had a narrower gap" {
+  district = district_of([1, 1, 1, 1], line, [0, 3], [[0, 2]])
+  comparison = Comparison(district, old_planner.run(district))
+  expect comparison.old_fault == :split(0, 2) and comparison.old_plan.gap == 0
+  expect comparison.new_plan == Measured { owners: [0, 0, 0, 1], loads: [3, 1], gap: 2 }
+}
+
+test "with the real Python module, the result keeps the model's rules" (seed: u64) {
+  district = random_district(seed, max_villages: 9)
+  old_plans = old_planner.run(district)
+  if not model.all_plans(district).any(owners => model.is_valid(district, owners)) {
+    expect Comparison(district, old_plans) fails NoValidPlan { .. }
+    return
+  }
+
+  comparison = Comparison(district, old_plans)
+  new_plan = comparison.new_plan
+  expect model.is_valid(district, new_plan.owners)
+  expect not model.has_useful_move(district, new_plan.owners)
+  expect new_plan.gap == model.gap(district, new_plan.owners)
+  expect comparison.old_plan.gap == model.gap(district, old_plans.traded)
+  if model.is_valid(district, old_plans.traded) { expect new_plan.gap <= comparison.old_plan.gap }
+}
