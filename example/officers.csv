@@ -1,0 +1,4 @@
+officer,depot
+Ama Owusu,Wiawso
+Kofi Mensah,Bekwai
+Yaw Boateng,Juaboso

@@ -1,0 +1,86 @@
+// These tests run the real main, with the real Python module, on a simulated machine.
+import server/scenarios { CommandResult, run_command, write_file }
+
+const example_villages: [u8] = embed "../example/villages.csv"
+const example_roads: [u8] = embed "../example/roads.csv"
+const example_officers: [u8] = embed "../example/officers.csv"
+const example_report: Str = embed "../example/report.txt"
+
+fn with_example(scene: fn()) {
+  files = [("v", example_villages), ("r", example_roads), ("o", example_officers)]
+  scenarios.run(main, autostart: false, files: files, scene)
+}
+
+// Runs the command on the road A - B - C - D, whose ends are the depots.
+fn run_on_line(villages: Str) -> CommandResult {
+  write_file("v", "village,sacks,cooperative\n{villages}")
+  write_file("r", "from,to\nA,B\nB,C\nC,D")
+  write_file("o", "officer,depot\nAma,A\nYaw,D")
+  run_command("v r o")
+}
+
+fn refusal(exit_code: u8, message: Str) -> CommandResult {
+  CommandResult { exit_code, stderr: "cocoa-districts: {message}\n" }
+}
+
+test "the README's example" with scenarios {
+  with_example(() => {
+    expect run_command("v r o") == CommandResult { stdout: example_report }
+  })
+}
+
+test "an invalid old plan is marked as one" with scenarios {
+  expected = """
+    WORKLOAD GAP
+    Old plan: 1 sack (not valid: it splits the cooperative of A and C)
+    New plan: 3 sacks
+
+    EXPECTED SACKS
+    Officer  Depot  Old plan  New plan
+    Ama      A             3         4
+    Yaw      D             2         1
+
+    CHANGED ASSIGNMENTS
+    Village  Sacks  Old officer  New officer
+    C            1  Yaw          Ama
+
+    NEW TERRITORIES
+    Officer  Village  Sacks  Cooperative
+    Ama      A            1  Adom
+    Ama      B            2
+    Ama      C            1  Adom
+    Yaw      D            1
+
+    """
+  with_example(() => {
+    expect run_on_line("A,1,Adom\nB,2,\nC,1,Adom\nD,1,") == CommandResult { stdout: expected }
+  })
+}
+
+test "an even district has no changes" with scenarios {
+  with_example(() => {
+    expect run_on_line("A,1,\nB,1,\nC,1,\nD,1,").stdout.contains("\nCHANGED ASSIGNMENTS\nNone\n")
+  })
+}
+
+test "the largest total doesn't overflow" with scenarios {
+  with_example(() => {
+    output = run_on_line("A,0,\nB,9223372036854775806,\nC,1,\nD,0,").stdout
+    expect output.contains("New plan: 9,223,372,036,854,775,805 sacks\n")
+  })
+}
+
+test "a district with no valid plan gets no report" with scenarios {
+  with_example(() => {
+    expect run_on_line("A,1,Adom\nB,1,\nC,1,\nD,1,Adom")
+      == refusal(1, "no plan keeps cooperatives whole and territories connected; look near A")
+  })
+}
+
+test "bad input is reported with its file" with scenarios {
+  with_example(() => {
+    expect run_command("v x o") == refusal(2, "x: no such file or folder")
+    write_file("r", "from,to\nWiawso,Accra")
+    expect run_command("v r o") == refusal(2, "r: there's no village named Accra, on line 2")
+  })
+}

@@ -1,0 +1,83 @@
+// Lays out a Comparison as the text that the command prints.
+import printf
+import unicode { format_table }
+import ./comparison { Comparison }
+import ./district { District }
+import ./plan { Fault }
+
+pub fn report(comparison: Comparison) -> Text {
+  [gaps(comparison), expected_sacks(comparison), changes(comparison), territories(comparison)].join(
+    "\n"
+  )
+}
+
+fn gaps(comparison: Comparison) -> Text {
+  old_verdict = if comparison.old_fault is some(fault) {
+    " (not valid: {printf.replace_control_chars(describe(comparison.district, fault))})"
+  } else {
+    ""
+  }
+
+  """
+    WORKLOAD GAP
+    Old plan: {comparison.old_plan.gap.with_noun("sack", "sacks")}{old_verdict}
+    New plan: {comparison.new_plan.gap.with_noun("sack", "sacks")}
+
+    """
+}
+
+fn describe(district: District, fault: Fault) -> Text {
+  villages = district.villages
+  match fault {
+    :incomplete => "a village has no officer"
+    :lost_depot(officer) => "{district.officers[officer].name} loses their depot"
+    :cut_off(village) => "{villages[village].name} is cut off from its depot"
+    :split(a, b) => "it splits the cooperative of {villages[a].name} and {villages[b].name}"
+  }
+}
+
+fn expected_sacks(comparison: Comparison) -> Text {
+  district = comparison.district
+  var rows: List<List<Text>> = [["Officer", "Depot", "Old plan", "New plan"]]
+  for at, officer in district.officers {
+    depot = district.villages[officer.depot]
+    rows.push([
+      officer.name,
+      depot.name,
+      "{comparison.old_plan.loads[at]}",
+      "{comparison.new_plan.loads[at]}",
+    ])
+  }
+
+  "EXPECTED SACKS\n" + format_table(rows, [:left, :left, :right, :right])
+}
+
+fn changes(comparison: Comparison) -> Text {
+  district = comparison.district
+  changed = comparison.changed_villages()
+  if changed.is_empty() { return "CHANGED ASSIGNMENTS\nNone\n" }
+
+  var rows: List<List<Text>> = [["Village", "Sacks", "Old officer", "New officer"]]
+  for at in changed {
+    village = district.villages[at]
+    old_officer = district.officers[comparison.old_plan.owners[at]]
+    new_officer = district.officers[comparison.new_plan.owners[at]]
+    rows.push([village.name, "{village.sacks}", old_officer.name, new_officer.name])
+  }
+
+  "CHANGED ASSIGNMENTS\n" + format_table(rows, [:left, :right])
+}
+
+fn territories(comparison: Comparison) -> Text {
+  district = comparison.district
+  owners = comparison.new_plan.owners
+  var rows: List<List<Text>> = [["Officer", "Village", "Sacks", "Cooperative"]]
+  for at in List.filled_by(owners.size, village => village).sorted_by(village => owners[village]) {
+    village = district.villages[at]
+    var row: List<Text> = [district.officers[owners[at]].name, village.name, "{village.sacks}"]
+    if village.cooperative is some(cooperative) { row.push(district.cooperatives[cooperative]) }
+    rows.push(row)
+  }
+
+  "NEW TERRITORIES\n" + format_table(rows, [:left, :left, :right])
+}

@@ -1,0 +1,141 @@
+// Reads a district from its three CSV sheets.
+import csv
+import unicode
+import ./area { reachable }
+import ./district { District, Officer, Road, Sacks, Village }
+
+pub type Sheet = villages | roads | officers
+pub data Mistake { sheet: Sheet, message: Text }
+
+type Name = Text where not unicode.trim(it).is_empty(), "can't be blank"
+
+data VillageRow is csv.Csv { village: Name, sacks: Sacks, cooperative: Text }
+data RoadRow is csv.Csv { from: Name, to: Name }
+data OfficerRow is csv.Csv { officer: Name, depot: Name }
+
+type BadRow { message: Text }
+
+// Numbers names from 0, in the order that they're added, whatever their case.
+type Names { numbers: Map<Text, Size> = Map(), spellings: List<Text> = [] }
+
+fn Names.find(self, name: Str) -> Size? { @numbers.get(unicode.name_key(name)) }
+
+fn Names.find_or_add(edit self, name: Str) -> Size {
+  if @find(name) is some(known) { return known }
+  number = @spellings.size
+  @numbers[unicode.name_key(name)] = number
+  @spellings.push(name)
+  number
+}
+
+fn Names.add_new(edit self, name: Str) {
+  if @find(name) is not none { fail BadRow { message: "{name} is listed twice" } }
+  _ = @find_or_add(name)
+}
+
+// In the district that's returned, every village has a route to some depot.
+pub fn read_district(villages_csv: Str, roads_csv: Str, officers_csv: Str) -> District {
+  var village_names = Names {}, cooperative_names = Names {}
+  villages = read_villages(villages_csv, edit village_names, edit cooperative_names)
+  roads = read_roads(roads_csv, village_names)
+  officers = read_officers(officers_csv, village_names)
+  district = District(villages, roads, officers, cooperative_names.spellings)
+  check_routes(district)
+  district
+}
+
+fn read_villages(
+  text: Str,
+  edit village_names: Names,
+  edit cooperative_names: Names,
+) -> List<Village> {
+  var villages = List<Village>(), total_sacks = 0
+  for_each_row<VillageRow>(:villages, text, row => {
+    village_names.add_new(row.village)
+
+    // Once the total fits in an Int, so does every workload.
+    total_sacks = total_sacks.checked_add(row.sacks)
+      else fail BadRow { message: "there are too many sacks to add up" }
+    cooperative: Size? = if unicode.trim(row.cooperative).is_empty() {
+      none
+    } else {
+      cooperative_names.find_or_add(row.cooperative)
+    }
+
+    villages.push(Village { name: row.village, sacks: row.sacks, cooperative })
+  })
+
+  villages
+}
+
+fn read_roads(text: Str, village_names: Names) -> List<Road> {
+  var roads = List<Road>()
+  for_each_row<RoadRow>(:roads, text, row => {
+    roads.push(Road {
+      from: find_village(village_names, row.from),
+      to: find_village(village_names, row.to),
+    })
+  })
+
+  roads
+}
+
+fn read_officers(text: Str, village_names: Names) -> List<Officer> {
+  var officers = List<Officer>(), names = Names {}
+  for_each_row<OfficerRow>(:officers, text, row => {
+    names.add_new(row.officer)
+    depot = find_village(village_names, row.depot)
+    if officers.first_where(officer => officer.depot == depot) is some(other) {
+      fail BadRow { message: "{row.depot} is already the depot of {other.name}" }
+    }
+
+    officers.push(Officer { name: row.officer, depot })
+  })
+
+  if officers.is_empty() {
+    fail Mistake { sheet: :officers, message: "there are no officers" }
+  }
+
+  officers
+}
+
+fn find_village(village_names: Names, name: Str) -> Size {
+  village_names.find(name) else fail BadRow { message: "there's no village named {name}" }
+}
+
+fn for_each_row<Row: csv.Csv + Owned>(sheet: Sheet, text: Str, handle: fn(Row) fails BadRow) {
+  var reader = csv.named_reader(text, ',') catch e { fail Mistake { sheet, message: "{e}" } }
+  {
+    reader.rename_columns(name => unicode.name_key(name))
+    while reader.next() {
+      if reader.row.all(cell => cell.is_blank()) { continue }
+      handle(reader.decode<Row>(csv.RecordOptions { trim_cells: true }))
+    }
+  } catch e {
+    message = match e {
+      BadRow(row) => "{row.message}, on line {reader.line}"
+      csv.ParseError(error) => "{error}"
+      csv.RecordError(error) => "{error}"
+    }
+
+    fail Mistake { sheet, message }
+  }
+
+  // Decoding a row would have noticed this, but the sheet may have none.
+  if csv.column_names<Row>().first_where(name => not reader.names.has(name)) is some(name) {
+    fail Mistake { sheet, message: "there's no column named {name}" }
+  }
+}
+
+fn check_routes(district: District) {
+  everywhere = List.filled(district.villages.size, true)
+  var stranded = List.filled_by(district.villages.size, village => village)
+  for officer in district.officers {
+    is_reached = reachable(district, everywhere, officer.depot)
+    stranded.retain(village => not is_reached[village])
+    if stranded.is_empty() { return }
+  }
+
+  names = stranded.map(village => district.villages[village].name).join(", ")
+  fail Mistake { sheet: :roads, message: "no road leads to a depot from {names}" }
+}

@@ -1,0 +1,70 @@
+// Each argument is a sheet's rows, without its header.
+fn mistake_in(
+  villages: Str = "Abo,1,\nBeso,2,",
+  roads: Str = "Abo,Beso",
+  officers: Str = "Ama,Abo",
+) -> Text {
+  _ = read_district(
+    "village,sacks,cooperative\n{villages}",
+    "from,to\n{roads}",
+    "officer,depot\n{officers}",
+  ) catch e {
+    return "{e.sheet.name}: {e.message}"
+  }
+
+  "none"
+}
+
+test "sheets are read as a spreadsheet saves them" {
+  district = read_district(
+    "\u{feff}Sacks,Village,Cooperative,Note\r\n5, Abo ,Nkɔsoɔ,x\r\n,,,\r\n0,\"Beso, Old\",NKƆSOƆ,\r\n7,Cheri, ,\r\n",
+    "From,To\nabo,\"BESO, OLD\"\nCheri,Abo",
+    "Officer,Depot\nAma,cheri\n",
+  )
+  expect district.villages == [
+    Village { name: "Abo", sacks: 5, cooperative: 0 },
+    Village { name: "Beso, Old", sacks: 0, cooperative: 0 },
+    Village { name: "Cheri", sacks: 7 },
+  ]
+  expect district.cooperatives == ["Nkɔsoɔ"]
+  expect district.roads == [Road { from: 0, to: 1 }, Road { from: 2, to: 0 }]
+  expect district.officers == [Officer { name: "Ama", depot: 2 }]
+}
+
+test "a misspelled column isn't taken to mean that there are no cooperatives" {
+  expect read_district(
+    "village,sacks,co-op\nAbo,1,A",
+    "from,to",
+    "officer,depot\nAma,Abo",
+  ) fails Mistake { sheet: :villages, .. }
+}
+
+test "a lone road isn't mistaken for a header" {
+  expect read_district(
+    "village,sacks,cooperative\nAbo,1,",
+    "Abo,Beso",
+    "officer,depot\nAma,Abo",
+  ) fails Mistake { sheet: :roads, message: "there's no column named from" }
+}
+
+expect mistake_in() == "none"
+expect mistake_in(roads: "", officers: "Ama,Abo\nYaw,Beso") == "none"
+expect mistake_in(villages: "Abo,1,\nABO,2,") == "villages: ABO is listed twice, on line 3"
+expect mistake_in(villages: "Abo,-1,") == "villages: sacks: can't be negative, on line 2"
+expect mistake_in(villages: "Abo,1.5,") == "villages: sacks: must be a whole number, on line 2"
+expect mistake_in(villages: " ,1,") == "villages: village: can't be blank, on line 2"
+
+expect mistake_in(villages: "Abo,1")
+  == "villages: a row has a different number of cells than the header, on line 2"
+
+expect mistake_in(villages: "Abo,9223372036854775807,\nBeso,1,")
+  == "villages: there are too many sacks to add up, on line 3"
+
+expect mistake_in(roads: "Abo,Bezo") == "roads: there's no village named Bezo, on line 2"
+expect mistake_in(roads: "Beso,Beso") == "roads: no road leads to a depot from Beso"
+expect mistake_in(officers: "") == "officers: there are no officers"
+expect mistake_in(officers: "Ama,Accra") == "officers: there's no village named Accra, on line 2"
+expect mistake_in(officers: "Ama,Abo\nama,Beso") == "officers: ama is listed twice, on line 3"
+
+expect mistake_in(officers: "Ama,Abo\nYaw,Abo")
+  == "officers: Abo is already the depot of Ama, on line 3"
