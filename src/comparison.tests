@@ -1,6 +1,6 @@
 import ./model
 import ./old_planner
-import ./repair { NoValidPlan }
+import ./bundles { NoValidPlan }
 import ./samples { district_of, fork, line, random_district }
 
 test "a cluster move narrows the old plan's gap" {

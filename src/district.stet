@@ -15,7 +15,7 @@ pub type District {
   pub readonly officers: List<Officer>,
   pub readonly cooperatives: List<Text>,
   pub readonly neighbours: List<List<Size>>,  // For each village, those that are one road away.
-  members: List<List<Size>>,                  // For each cooperative, its villages.
+  pub readonly members: List<List<Size>>,     // For each cooperative, its villages.
 }
   claim @officers.size > 0
   claim @neighbours.size == @villages.size

@@ -1,83 +1,62 @@
 // Turns a plan that splits cooperatives into a valid one that's much like it.
-//
-// Joining up scattered cooperatives is NP-hard, so this is a backtracking search. It drafts a plan,
-// finds a flaw in it, and gives one contested village to one officer. If that leads nowhere, it
-// denies that officer the village instead. So it only gives up when there is no valid plan.
-import ./choices { Choices, Decision }
+import ./bundles { find_bundles }
 import ./district { District }
-import ./draft { Draft }
 import ./plan { first_fault, is_valid }
 
-// `village` is where the search most often got stuck.
-pub data NoValidPlan { village: Size }
-
-type Step { decision: Decision, flaw: Size, checkpoint: Size }
-type Outcome = found(List<Size>) | impossible | out_of_patience
-
+// Fails if the district has no valid plan. Every village needs a route to some depot.
 pub fn repair(district: District, start: [Size]) -> List<Size> {
   claim if succeeds { is_valid(district, result) }
 
-  var choices = Choices(district)
-  if choices.orphan() is some(village) { fail NoValidPlan { village } }
-
-  // A bad early decision would be retried with every mix of unrelated later ones. So the search
-  // starts again, with more patience each time, from the flaws that have set it back the most.
-  beginning = choices.checkpoint()
-  var setbacks = List.filled(district.villages.size, 0), patience = 4
-  loop {
-    match search(district, start, edit choices, edit setbacks, patience) {
-      :found(owners) => {
-        if first_fault(district, owners) is not none { panic("a draft with no flaws is valid") }
-        return owners
-      }
-      :impossible => fail NoValidPlan {
-        village: setbacks.find_max_by(count => count) else panic("a district has a village"),
-      }
-      :out_of_patience => choices.restore(beginning)
-    }
-
-    patience += patience / 4
+  if first_fault(district, start) is none { return start }
+  owners = regrow(district, start, find_bundles(district, start))
+  if first_fault(district, owners) is not none {
+    panic("a plan that's grown from bundles is valid")
   }
+
+  owners
 }
 
-// Searches until it has met more than `patience` dead ends.
-fn search(
+// Grows territories from the depots, a whole bundle at a time. An officer takes a village that was
+// someone else's in `start` only when nobody can take one of their own.
+fn regrow(district: District, start: [Size], labels: [Size]) -> List<Size> {
+  var bundles = List.filled(labels.size, List<Size>())
+  for village, label in labels { bundles[label].push(village) }
+
+  var owners: List<Size?> = List.filled(labels.size, none)
+  var bids = Deque<(Size, Size)>()
+  for at, officer in district.officers {
+    for village in bundles[labels[officer.depot]] { owners[village] = at }
+  }
+
+  for at, officer in district.officers {
+    bid_around(edit bids, district, start, at, bundles[labels[officer.depot]])
+  }
+
+  while bids.pop_front() is some((officer, wanted)) {
+    if owners[wanted] is not none { continue }
+    bundle = bundles[labels[wanted]]
+    for village in bundle { owners[village] = officer }
+    bid_around(edit bids, district, start, officer, bundle)
+  }
+
+  owners.map(owner => owner else panic("every village has a route to a depot"))
+}
+
+// Queues an officer's bids for the villages next to a bundle.
+fn bid_around(
+  edit bids: Deque<(Size, Size)>,
   district: District,
   start: [Size],
-  edit choices: Choices,
-  edit setbacks: [Int],
-  patience: Int,
-) -> Outcome {
-  var steps = List<Step>(), dead_ends = 0
-  loop {
-    step = if choices.orphan() is none {
-      draft = Draft(district, choices, start)
-      flaw = draft.flaws(district)
-          .max_by(village => (setbacks[village], draft.owners[village] is none))
-        else return :found(draft.owners.filter_map(owner => owner))
-      Step {
-        decision: draft.remedy(district, choices, flaw),
-        flaw,
-        checkpoint: choices.checkpoint(),
+  officer: Size,
+  bundle: [Size],
+) {
+  for village in bundle {
+    for next in district.neighbours[village] {
+      if start[next] == officer {
+        bids.push_front((officer, next))
+      } else {
+        bids.push_back((officer, next))
       }
-    } else {
-      mistake = last_gift(edit steps, edit setbacks) else return :impossible
-      dead_ends += 1
-      if dead_ends > patience { return :out_of_patience }
-      choices.restore(mistake.checkpoint)
-      Step { ..mistake, decision: Decision { ..mistake.decision, is_given: false } }
     }
-
-    choices.decide(district, step.decision)
-    steps.push(step)
-  }
-}
-
-// Removes steps as far back as the latest one that gave a village, whose denial is yet to be tried.
-fn last_gift(edit steps: List<Step>, edit setbacks: [Int]) -> Step? {
-  loop {
-    step = try steps.pop()
-    setbacks[step.flaw] += 1
-    if step.decision.is_given { return step }
   }
 }

@@ -1,5 +1,7 @@
+import random
+import ./bundles { NoValidPlan }
 import ./model
-import ./samples { district_of, fork, line, random_district }
+import ./samples { district_of, fork, grid, line, random_district }
 
 test "a scattered cooperative gets the villages that join it up" {
   expect repair(district_of([1, 1, 1, 1], line, [0, 3], [[0, 2]]), [0, 1, 1, 1]) == [0, 0, 0, 1]
@@ -30,6 +32,26 @@ test "it finds a plan exactly when there is one, and leaves a valid plan alone" 
   if model.is_valid(district, start) {
     expect repair(district, start) == start
   } else if plans.any(owners => model.is_valid(district, owners)) {
+    expect model.is_valid(district, repair(district, start))
+  } else {
+    expect repair(district, start) fails NoValidPlan { .. }
+  }
+}
+
+test "there's no plan if two officers' cooperatives would have to cross" {
+  district = district_of([1; 25], grid(5), [0, 4], [[0, 24], [4, 20]])
+  expect repair(district, List.filled(25, 0)) fails NoValidPlan { .. }
+}
+
+test "it's right about tangles, which take many dead ends to settle" (seed: u64) {
+  var rng = random.new(seed)
+  var places: List<Size> = List.filled_by(12, village => village)
+  rng.shuffle(edit places)
+  roads = grid(4).filter(((_, to)) => to < 12)
+  pairs = List.filled_by(4, pair => copy places[2 * pair..2 * pair + 2])
+  district = district_of([1; 12], roads, [places[0], places[2]], pairs)
+  start: List<Size> = List.filled(12, 0)
+  if model.all_plans(district).any(owners => model.is_valid(district, owners)) {
     expect model.is_valid(district, repair(district, start))
   } else {
     expect repair(district, start) fails NoValidPlan { .. }

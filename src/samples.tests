@@ -49,3 +49,14 @@ pub fn random_district(seed: u64, max_villages: Size = 8) -> District {
 
   district_of(sacks, roads, order[..officer_count], cooperatives)
 }
+
+// The roads of a square of villages, which are numbered row by row.
+pub fn grid(side: Size) -> List<(Size, Size)> {
+  var roads = List<(Size, Size)>()
+  for village in 0..side * side {
+    if village % side > 0 { roads.push((village - 1, village)) }
+    if village >= side { roads.push((village - side, village)) }
+  }
+
+  roads
+}

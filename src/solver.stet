@@ -1,12 +1,11 @@
-// Keeps track of guesses about which roads lie inside territories, and learns from the wrong ones
-// so that no mistake is made twice. This is conflict-driven clause learning, as in a SAT solver.
+// Keeps track of guesses about which villages each cooperative's corridor runs through, and learns
+// from the wrong ones so that no mistake is made twice. This is conflict-driven clause learning, as
+// in a SAT solver.
 
-// Two neighbouring villages.
-pub data Link { low: Size, high: Size }
+// A cooperative, known by its first village, and a village that its corridor might use.
+pub data Link { anchor: Size, village: Size }
 
-pub fn Link.between(a: Size, b: Size) -> Link { Link { low: min(a, b), high: max(a, b) } }
-
-// A joined link has the same officer at both ends. No route may use one that isn't joined.
+// Whether the corridor uses the village.
 pub data Fact { link: Link, is_joined: Bool }
 
 // There's no way left to settle the links.
@@ -30,6 +29,14 @@ pub fn Solver.new() -> Solver { Solver {} }
 
 pub fn Solver.knows(self, fact: Fact) -> Bool {
   @positions.get(fact.link) is some(position) and @trail[position].fact == fact
+}
+
+pub fn Solver.lesson_count(self) -> Size { @lessons.size }
+
+// This is higher the more recently joining a link led to a dead end, and 0 if it never has.
+pub fn Solver.suspicion(self, link: Link) -> Int {
+  lessons = @lessons_by_fact.get(Fact { link, is_joined: true }) else return 0
+  lessons[lessons.size - 1] + 1
 }
 
 pub fn Solver.joined_links(self) -> List<Link> {

@@ -1,7 +1,7 @@
 import random
 
 fn fact(number: Size, is_joined: Bool = true) -> Fact {
-  Fact { link: Link.between(number, 99), is_joined }
+  Fact { link: Link { anchor: 99, village: number }, is_joined }
 }
 
 test "a conflict takes back unrelated guesses, and is remembered" {
@@ -35,7 +35,7 @@ test "it finds a contradiction exactly when every combination has a conflict" (s
     .filled_by(256, bits => bits)
     .any(
       bits => not conflicts.any(
-        facts => facts.all(each => each.is_joined == ((bits >> each.link.low) % 2 == 1))
+        facts => facts.all(each => each.is_joined == ((bits >> each.link.village) % 2 == 1))
       )
     )
   if has_solution {
