@@ -3,6 +3,9 @@
 ## Open questions
 - **Must a cooperative's villages adjoin each other?** The spec doesn't say so, so they needn't.
   Their officer then also needs the villages between them, and some districts have no valid plan.
+- **Should a long search give up?** Joining up scattered cooperatives is NP-hard, and the spec gives no
+  time limit, so the search has none. After 1,000 dead ends it names the trouble spot on standard
+  error, and carries on until it has an answer or is interrupted.
 - **What makes an old plan invalid?** We took it to mean breaking rule 1, 2 or 3. The old module can
   split a cooperative whose villages don't adjoin. The new plan keeps it whole, even if that takes a
   wider gap than the old plan's.
@@ -26,3 +29,9 @@
 - These are refused: a missing column, a village or officer that's listed twice, an unknown village,
   sacks that aren't a whole number of 0 or more or whose total passes 2^63 - 1, no officers, a shared
   depot, and a village with no route to any depot.
+- A cluster moves only if that brings the two officers' loads closer, and the taker can reach all of
+  it. It goes to the lightest such officer. Moves go on until none is left, even those that leave the
+  overall gap as it is.
+- When the old plan is valid, clusters are moved from both the growth and the old plan. The narrower
+  gap wins, and a tie goes to the one that began from the old plan.
+- The same sheets always give the same plan. The order of their rows breaks ties.

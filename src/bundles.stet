@@ -8,6 +8,9 @@ import graph
 import ./district { District }
 import ./solver { Fact, Link, Solver }
 
+// A search that meets this many dead ends tells the user why it's slow, and carries on.
+const many_dead_ends = 1000
+
 // `village` is in the cooperative at which the search met its last dead end.
 pub data NoValidPlan { village: Size }
 
@@ -18,7 +21,7 @@ pub fn find_bundles(district: District, start: [Size]) -> List<Size> {
   var solver = Solver()
   if depot_clash(district, solver) is some((depot, _)) { fail NoValidPlan { village: depot } }
 
-  var agenda = anchors(district), done_count = 0
+  var agenda = anchors(district), done_count = 0, dead_ends = 0
   while done_count < agenda.size {
     anchor = agenda[done_count]
     if corridor(district, solver, anchor).has_all(Set.of(district.group(anchor))) {
@@ -36,6 +39,12 @@ pub fn find_bundles(district: District, start: [Size]) -> List<Size> {
     if solver.lesson_count() > lesson_count {
       agenda.insert(0, agenda.remove(done_count))
       done_count = 0
+      dead_ends += 1
+      if dead_ends == many_dead_ends {
+        Log.line(
+          "this search may take very long: the cooperatives near {district.villages[anchor].name} are hard to join up"
+        )
+      }
     }
   }
 

@@ -1,4 +1,5 @@
 import random
+import system { FakeLog }
 import ./bundles { NoValidPlan }
 import ./model
 import ./samples { district_of, fork, grid, line, random_district }
@@ -41,6 +42,14 @@ test "it finds a plan exactly when there is one, and leaves a valid plan alone" 
 test "there's no plan if two officers' cooperatives would have to cross" {
   district = district_of([1; 25], grid(5), [0, 4], [[0, 24], [4, 20]])
   expect repair(district, List.filled(25, 0)) fails NoValidPlan { .. }
+}
+
+test "a long search says where the trouble is, and still finishes" with Log = FakeLog.new() {
+  set_time_limit(120s)
+  district = district_of([1; 36], grid(6), [0, 5], [[0, 35], [5, 30]])
+  expect repair(district, List.filled(36, 0)) fails NoValidPlan { .. }
+  expect Log.lines
+    == ["this search may take very long: the cooperatives near V0 are hard to join up"]
 }
 
 test "it's right about tangles, which take many dead ends to settle" (seed: u64) {

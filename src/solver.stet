@@ -53,8 +53,6 @@ pub fn Solver.guess(edit self, link: Link) {
 
 // Takes note that these known facts can't all be true, and takes back the guesses that led to them.
 pub fn Solver.reject(edit self, conflict: [Fact]) {
-  require conflict.all(fact => @knows(fact))
-
   @learn(conflict)
   @settle()
 }
@@ -62,7 +60,9 @@ pub fn Solver.reject(edit self, conflict: [Fact]) {
 fn Solver.depth(self) -> Int { @trail.last()?.depth else 0 }
 
 fn Solver.position_of(self, fact: Fact) -> Size {
-  @positions.get(fact.link) else panic("the fact is known")
+  require @knows(fact)
+
+  @positions.get(fact.link) else panic("a known fact has a position")
 }
 
 fn Solver.record(edit self, take entry: Entry) {
@@ -84,19 +84,21 @@ fn Solver.apply_lessons(edit self) -> List<Fact>? {
   while @followed_count < @trail.size {
     news = @trail[@followed_count].fact
     @followed_count += 1
-    for index in copy (@lessons_by_fact.get(news) else continue) {
-      unconfirmed = @lessons[index].filter(fact => not @knows(fact))
-      if unconfirmed.is_empty() { return @lessons[index] }
-      if unconfirmed is [last] and not @positions.has(last.link) {
-        @deduce_opposite(
-          last,
-          @lessons[index].filter(fact => fact != last).map(fact => @position_of(fact)),
-        )
-      }
+    affected = @lessons_by_fact.get(news) else continue
+    for index in affected.filter(index => @knows_all_but_one(@lessons[index])) {
+      lesson = @lessons[index]
+      last = lesson.first_where(fact => not @knows(fact)) else return lesson
+      if @positions.has(last.link) { continue }
+      @deduce_opposite(last, lesson.filter(fact => fact != last).map(fact => @position_of(fact)))
     }
   }
 
   none
+}
+
+fn Solver.knows_all_but_one(self, facts: [Fact]) -> Bool {
+  at = facts.find_where(fact => not @knows(fact)) else return true
+  facts[at + 1..].all(fact => @knows(fact))
 }
 
 // Replaces a conflict's latest fact by its causes, until it's the only one that rests on its guess.
