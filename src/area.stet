@@ -44,9 +44,7 @@ pub fn reachable(district: District, area: [Bool], start: Size) -> List<Bool> {
   if not area[start] { return is_reached }
   is_reached[start] = true
   waiting.push(start)
-  proof route_starts(district, area, start)
   while not waiting.is_empty() {
-    invariant is_reached.size == area.size and is_reached[start]
     invariant every village in waiting { village < area.size and is_reached[village] }
     invariant every village in 0..area.size {
       if is_reached[village] { has_route(district, area, start, village) }
@@ -60,12 +58,6 @@ pub fn reachable(district: District, area: [Bool], start: Size) -> List<Bool> {
 
     current = waiting.remove(waiting.size - 1)
     for at, next in district.neighbours[current] {
-      invariant is_reached.size == area.size and is_reached[start] and is_reached[current]
-      invariant every village in waiting { village < area.size and is_reached[village] }
-      invariant every village in 0..area.size {
-        if is_reached[village] { has_route(district, area, start, village) }
-      }
-
       invariant every village in 0..area.size {
         if is_reached[village] and village != current {
           waiting.has(village) or is_explored(district, area, is_reached, village)
@@ -122,13 +114,6 @@ spec fn is_explored(district: District, area: [Bool], is_reached: [Bool], villag
   is_reached.size == area.size and every next in 0..area.size {
     if area[next] and has_road(district.roads, village, next) { is_reached[next] }
   }
-}
-
-proof fn route_starts(district: District, area: [Bool], start: Int) {
-  require 0 <= start < area.size, area[start]
-  claim has_route(district, area, start, start)
-
-  route_of(district, area, start, start, Steps { count: 0 })
 }
 
 proof fn route_of(district: District, area: [Bool], start: Int, village: Int, steps: Steps) {

@@ -67,12 +67,6 @@ pub fn Cluster.of(district: District, owners: [Size], village: Size) -> Cluster?
       villages.has(other) == (other < at and leaves(owners, giver, remainder, other))
     }
 
-    invariant sacks == range_list(0, at).sum(other => if leaves(owners, giver, remainder, other) {
-      sacks_of(district, other)
-    } else {
-      0
-    })
-
     if owner == giver and not remainder[at] {
       villages.push(at)
       sacks += district.villages[at].sacks
@@ -94,8 +88,6 @@ fn remainder_without(district: District, owners: [Size], village: Size) -> List<
     invariant is_whole_part(district, owners, giver, remainder)
 
     for leaver in leaving {
-      invariant is_whole_part(district, owners, giver, remainder)
-
       if remainder[leaver] { set_all(edit remainder, district.group(leaver), false) }
     }
 

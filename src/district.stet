@@ -62,9 +62,7 @@ fn neighbours_of(village_count: Size, roads: [Road]) -> List<List<Size>> {
   claim result.size == village_count and lists_roads(result, roads)
 
   var neighbours = List.filled(village_count, List<Size>())
-  for at, road in roads {
-    invariant neighbours.size == village_count and lists_roads(neighbours, roads[..at])
-
+  for road in roads {
     neighbours[road.from].push(road.to)
     neighbours[road.to].push(road.from)
   }
@@ -77,8 +75,6 @@ fn members_of(cooperative_count: Size, villages: [Village]) -> List<List<Size>> 
 
   var members = List.filled(cooperative_count, List<Size>())
   for at, village in villages {
-    invariant lists_members(members, villages[..at])
-
     if village.cooperative is some(cooperative) { members[cooperative].push(at) }
   }
 

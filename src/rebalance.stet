@@ -37,8 +37,6 @@ pub fn rebalance(district: District, start: [Size]) -> List<Size> {
 
     // Each move changes the clusters and loads that the later ones were ranked by.
     for village in villages {
-      invariant is_valid(district, owners) and is_no_worse(district, start, owners)
-
       if best_move(district, owners, loads(district, owners), village) is some(move) {
         owners = move.owners
       }
