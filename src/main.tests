@@ -1,5 +1,6 @@
 // These tests run the real main, with the real Python module, on a simulated machine.
 import server/scenarios { CommandResult, run_command, write_file }
+import ./old_planner { OldPlanner }
 
 const example_villages: [u8] = embed "../example/villages.csv"
 const example_roads: [u8] = embed "../example/roads.csv"
@@ -82,5 +83,13 @@ test "bad input is reported with its file" with scenarios {
     expect run_command("v x o") == refusal(2, "x: no such file or folder")
     write_file("r", "from,to\nWiawso,Accra")
     expect run_command("v r o") == refusal(2, "r: there's no village named Accra, on line 2")
+  })
+}
+
+test "a bad answer from Python gets no report" with scenarios {
+  OldPlanner.plan.answer_next(old_planner.OldPlans { grown: [], traded: [] })
+  with_example(() => {
+    expect run_command("v r o")
+      == refusal(4, "the old Python module failed: it didn't give each village one officer")
   })
 }
