@@ -41,8 +41,9 @@ pub fn find_bundles(district: District, start: [Size]) -> List<Size> {
       done_count = 0
       dead_ends += 1
       if dead_ends == many_dead_ends {
+        place = district.villages[anchor].name
         Log.line(
-          "this search may take very long: the cooperatives near {district.villages[anchor].name} are hard to join up"
+          "this search may take very long: the cooperatives near {place} are hard to join up"
         )
       }
     }
@@ -124,12 +125,8 @@ fn links_between(district: District, solver: Solver, depot: Size, other_depot: S
     district.villages.size,
     facts.map(fact => (Int(fact.link.anchor), Int(fact.link.village))),
   ) else panic("links are between the district's villages")
-  path = network.shortest_path(depot, other_depot, facts.map(fact => if solver.knows(fact) {
-    u32(1)
-  } else {
-    u32(0)
-  })) else panic("the depots are in one bundle")
-
+  costs: List<u32> = facts.map(fact => if solver.knows(fact) { 1 } else { 0 })
+  path = network.shortest_path(depot, other_depot, costs) else panic("the depots are in one bundle")
   path.edges.map(edge => facts[edge]).filter(fact => solver.knows(fact))
 }
 
@@ -153,15 +150,12 @@ fn route_onward(district: District, start: [Size], solver: Solver, anchor: Size)
   while search.next() is some((from, _)) {
     if unconnected.has(from) {
       path = search.paths.path(from) else panic("the search has reached this village")
-      links = path.nodes.map(village => Link { anchor, village })
+      way = path.nodes.map(village => Link { anchor, village })
+      missing = way.filter(link => not is_in_corridor(district, solver, link))
 
       // Trying the likeliest dead end first saves guesses that would only be taken back.
-      return :through(
-        links
-            .filter(link => not is_in_corridor(district, solver, link))
-            .max_by(link => solver.suspicion(link))
-          else panic("the way leaves the corridor")
-      )
+      next = missing.max_by(link => solver.suspicion(link)) else panic("the corridor has a gap")
+      return :through(next)
     }
 
     for village in district.neighbours[from] {
