@@ -52,6 +52,8 @@ pub fn District.new(
   take cooperatives: List<Text>,
 ) -> District {
   require officers.size > 0
+  claim result.villages == villages and result.roads == roads
+  claim result.officers == officers and result.cooperatives == cooperatives
 
   neighbours = neighbours_of(villages.size, roads)
   members = members_of(cooperatives.size, villages)
