@@ -32,6 +32,7 @@
 - A cluster moves only if that brings the two officers' loads closer, and the taker can reach all of
   it. It goes to the lightest such officer. Moves go on until none is left, even those that leave the
   overall gap as it is.
+- Moves are made in rounds. Each takes first the move that most lowers the heavier of its two loads.
 - When the old plan is valid, clusters are moved from both the growth and the old plan. The narrower
   gap wins, and a tie goes to the one that began from the old plan.
 - The same sheets always give the same plan. The order of their rows breaks ties.

@@ -1,7 +1,7 @@
 import ./model
 import ./old_planner
 import ./bundles { NoValidPlan }
-import ./samples { district_of, fork, line, random_district }
+import ./samples { district_of, fork, line, open_to_all, random_district }
 
 test "a cluster move narrows the old plan's gap" {
   district = district_of([50, 5, 5, 5], fork, [0, 3])
@@ -19,6 +19,25 @@ test "the better of the two starting points wins" {
   even: List<Size> = [0, 1, 0, 1, 0, 1]
   old_plans = each(OldPlans { grown: stuck, traded: even }, OldPlans { grown: even, traded: stuck })
   expect Comparison(district, old_plans).new_plan.owners == even
+}
+
+test "a tie goes to the old plan, so that nobody is reassigned for nothing" {
+  district = district_of([0, 0, 5, 5], open_to_all(2, 4), [0, 1])
+  comparison = Comparison(district, OldPlans { grown: [0, 1, 0, 1], traded: [0, 1, 1, 0] })
+  expect comparison.changed_villages().is_empty()
+}
+
+test "a growth that isn't valid is passed over, however even it is" {
+  district = district_of([1, 1, 1, 1], line, [0, 3], [[1, 2]])
+  comparison = Comparison(district, OldPlans { grown: [0, 0, 1, 1], traded: [0, 1, 1, 1] })
+  expect comparison.new_plan.owners == [0, 1, 1, 1]
+}
+
+test "if the old plan isn't valid, the new one starts from the growth" {
+  district = district_of([1, 1, 1, 1], line, [0, 3], [[1, 2]])
+  middle: Size = each(0, 1)
+  grown: List<Size> = [0, middle, middle, 1]
+  expect Comparison(district, OldPlans { grown, traded: [0, 0, 1, 1] }).new_plan.owners == grown
 }
 
 test "a cooperative is made whole, even if an invalid old plan had a narrower gap" {
@@ -43,4 +62,15 @@ test "with the real Python module, the result keeps the model's rules" (seed: u6
   expect new_plan.gap == model.gap(district, new_plan.owners)
   expect comparison.old_plan.gap == model.gap(district, old_plans.traded)
   if model.is_valid(district, old_plans.traded) { expect new_plan.gap <= comparison.old_plan.gap }
+}
+
+test "from a valid old plan, the new one is exactly the model's" (seed: u64) {
+  district = random_district(seed, max_villages: 24, max_officers: 8)
+  old_plans = old_planner.run(district)
+  if not model.is_valid(district, old_plans.traded) { return }
+
+  starts = [old_plans.traded, old_plans.grown].filter(owners => model.is_valid(district, owners))
+  ends = starts.map(start => model.rebalanced(district, start))
+  best = ends.sorted_by(owners => model.gap(district, owners))[0]
+  expect Comparison(district, old_plans).new_plan.owners == best
 }

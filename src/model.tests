@@ -104,3 +104,46 @@ pub fn has_useful_move(district: District, owners: [Size]) -> Bool {
 
   false
 }
+
+// The plan after a village's cluster goes to the lightest officer for whom that's valid and brings
+// the two loads closer. Of officers who tie, it's the one that an earlier row leads to.
+fn moved(district: District, owners: [Size], first: Size) -> List<Size>? {
+  giver = owners[first]
+  moving = cluster(district, owners, first).sorted()
+  var takers = List<Size>()
+  for village in moving {
+    for road in district.roads {
+      if road.from == village { takers.push_unique(owners[road.to]) }
+      if road.to == village { takers.push_unique(owners[road.from]) }
+    }
+  }
+
+  for taker in takers.sorted_by(officer => load(district, owners, officer)) {
+    var next = copy owners
+    for village in moving { next[village] = taker }
+    before = load(district, owners, giver) - load(district, owners, taker)
+    after = load(district, next, giver) - load(district, next, taker)
+    if after.abs() < before.abs() and is_valid(district, next) { return next }
+  }
+
+  none
+}
+
+// Moves clusters in rounds, each of which starts with the move that most lowers the heavier of its
+// two officers' loads.
+pub fn rebalanced(district: District, start: [Size]) -> List<Size> {
+  var owners = copy start
+  loop {
+    var reliefs = List<(Size, Int)>()
+    for village, giver in owners {
+      next = moved(district, owners, village) else continue
+      heavier = max(load(district, next, giver), load(district, next, next[village]))
+      reliefs.push((village, load(district, owners, giver) - heavier))
+    }
+
+    if reliefs.is_empty() { return owners }
+    for (village, _) in reliefs.sorted_by(((_, relief)) => -relief) {
+      if moved(district, owners, village) is some(next) { owners = next }
+    }
+  }
+}

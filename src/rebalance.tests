@@ -1,5 +1,5 @@
 import ./model
-import ./samples { district_of, fork, line, random_district }
+import ./samples { district_of, fork, line, open_to_all, random_district }
 
 test "a cluster moves where no single village could" {
   expect rebalance(district_of([50, 5, 5, 5], fork, [0, 3]), [0, 0, 0, 1]) == [0, 1, 1, 1]
@@ -13,6 +13,31 @@ test "nothing moves if the officers would only swap loads" {
   expect rebalance(district_of([5, 5, 5, 5], fork, [0, 3]), [0, 0, 0, 1]) == [0, 0, 0, 1]
 }
 
+test "the move that gives the most relief comes first" {
+  // Moving V2's 3 sacks first would leave a gap that no move narrows.
+  district = district_of([2, 0, 3, 5], open_to_all(2, 4), [0, 1])
+  expect rebalance(district, [0, 1, 0, 0]) == [0, 1, 0, 1]
+}
+
+test "a move that overshoots gives less relief, and the earlier village wins a tie" {
+  // The loads are 20 apart, so the reliefs are 2, 6, 7 and 6.
+  district = district_of([0, 9, 2, 14, 7, 6], open_to_all(2, 6), [0, 1])
+  expect worth_moving(district, [0, 1, 0, 0, 0, 0]) == [4, 3, 5, 2]
+}
+
+test "a cluster goes to the lightest officer, or in a tie, along the earlier road" {
+  roads = open_to_all(3, 4)
+  expect rebalance(district_of([9, 2, 1, 5], roads, [0, 1, 2]), [0, 1, 2, 0])[3] == 2
+  expect rebalance(district_of([9, 1, 1, 5], roads, [0, 1, 2]), [0, 1, 2, 0])[3] == 1
+  expect rebalance(district_of([9, 1, 1, 5], roads.reversed(), [0, 1, 2]), [0, 1, 2, 0])[3] == 2
+}
+
+test "a lighter officer who can't reach all of a cluster doesn't keep it from the next" {
+  roads: List<(Size, Size)> = [(0, 3), (0, 4), (1, 3), (2, 3), (2, 4)]
+  district = district_of([9, 0, 1, 2, 2], roads, [0, 1, 2], [[3, 4]])
+  expect rebalance(district, [0, 1, 2, 0, 0]) == [0, 1, 2, 2, 2]
+}
+
 test "from any valid plan, it ends with a valid one that no move improves" (seed: u64) {
   district = random_district(seed)
   for start in model.all_plans(district).filter(owners => model.is_valid(district, owners)) {
@@ -20,5 +45,6 @@ test "from any valid plan, it ends with a valid one that no move improves" (seed
     expect model.is_valid(district, owners)
     expect model.gap(district, owners) <= model.gap(district, start)
     expect not model.has_useful_move(district, owners)
+    expect owners == model.rebalanced(district, start)
   }
 }

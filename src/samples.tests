@@ -27,12 +27,23 @@ pub const line: List<(Size, Size)> = [(0, 1), (1, 2), (2, 3)]
 // 0 - 1 - 3, with 2 up a side road from 1.
 pub const fork: List<(Size, Size)> = [(0, 1), (1, 2), (1, 3)]
 
-// A district of up to three officers, in which every village has a road to some depot. It may have
-// separate road networks, repeated roads, villages with no sacks, and no valid plan.
-pub fn random_district(seed: u64, max_villages: Size = 8) -> District {
+// Roads that join each of the first `depot_count` villages to all of the rest, so that any officer
+// can have any of those.
+pub fn open_to_all(depot_count: Size, village_count: Size) -> List<(Size, Size)> {
+  var roads = List<(Size, Size)>()
+  for depot in 0..depot_count {
+    for village in depot_count..village_count { roads.push((depot, village)) }
+  }
+
+  roads
+}
+
+// A district in which every village has a road to some depot. It may have separate road networks,
+// repeated roads, villages with no sacks, and no valid plan.
+pub fn random_district(seed: u64, max_villages: Size = 8, max_officers: Size = 3) -> District {
   var rng = random.new(seed)
   count = 1 + rng.below(max_villages)
-  officer_count = 1 + rng.below(min(count, 3))
+  officer_count = 1 + rng.below(min(count, max_officers))
   var order: List<Size> = List.filled_by(count, at => at)
   rng.shuffle(edit order)
 
