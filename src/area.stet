@@ -32,6 +32,12 @@ pub spec fn is_connected(district: District, area: [Bool], start: Int) -> Bool {
   }
 }
 
+pub spec fn is_part_of(area: [Bool], whole: [Bool]) -> Bool {
+  area.size == whole.size and every village in 0..area.size {
+    if area[village] { whole[village] }
+  }
+}
+
 // The part of an area that can be reached from `start` without leaving it.
 pub fn reachable(district: District, area: [Bool], start: Size) -> List<Bool> {
   require area.size == district.villages.size
@@ -155,4 +161,35 @@ proof fn misses_nothing(
   decreases max(steps + 1, 0)
 
   if steps >= 0 { misses_nothing(district, area, is_reached, start, steps - 1) }
+}
+
+// Adding villages to an area cuts none of its routes.
+pub proof fn routes_remain(district: District, area: [Bool], whole: [Bool], start: Int) {
+  require is_part_of(area, whole)
+  claim every village in 0..area.size {
+    if has_route(district, area, start, village) { has_route(district, whole, start, village) }
+  }
+
+  prove every steps: Steps {
+    every village in 0..area.size {
+      if is_within(district, area, start, village, steps.count) {
+        is_within(district, whole, start, village, steps.count)
+      }
+    }
+  } by {
+    stays_within(district, area, whole, start, steps.count)
+  }
+}
+
+proof fn stays_within(district: District, area: [Bool], whole: [Bool], start: Int, steps: Int) {
+  require is_part_of(area, whole)
+  claim every village in 0..area.size {
+    if is_within(district, area, start, village, steps) {
+      is_within(district, whole, start, village, steps)
+    }
+  }
+
+  decreases max(steps + 1, 0)
+
+  if steps >= 0 { stays_within(district, area, whole, start, steps - 1) }
 }

@@ -1,6 +1,6 @@
 // A village's cluster is all that has to change officer along with it: the rest of its cooperative,
 // the villages that reach the depot only through those, their cooperatives in turn, and so on.
-import ./area { cut_off, is_connected }
+import ./area { cut_off, is_connected, is_part_of, routes_remain }
 import ./district { District }
 import ./plan { is_valid, territory, territory_of }
 import ./workload { load_of, sacks_of }
@@ -54,10 +54,39 @@ pub spec fn Cluster.can_leave(self, district: District, owners: [Size]) -> Bool 
       })
 }
 
+// Whether a village's officer could give it up, and keep just the area `kept`.
+spec fn can_spare(district: District, owners: [Size], village: Int, kept: [Bool]) -> Bool {
+  0 <= village < owners.size
+    and can_remain(district, owners, owners[village], kept)
+    and not kept[village]
+}
+
+// Whether `remainder` has all that a village's officer could keep without it.
+spec fn keeps_all_it_can(
+  district: District,
+  owners: [Size],
+  village: Int,
+  remainder: [Bool],
+) -> Bool {
+  every kept: List<Bool> {
+    if can_spare(district, owners, village, kept) { is_part_of(kept, remainder) }
+  }
+}
+
+// Whether this is a village, and just those that have to leave with it.
+pub spec fn Cluster.is_of(self, district: District, owners: [Size], village: Int) -> Bool {
+  @can_leave(district, owners)
+    and leaves(owners, @giver, @remainder, village)
+    and keeps_all_it_can(district, owners, village, @remainder)
+}
+
 // Returns none if the cluster would have the depot in it.
 pub fn Cluster.of(district: District, owners: [Size], village: Size) -> Cluster? {
   proved require is_valid(district, owners)
-  claim if result is some(cluster) { cluster.can_leave(district, owners) }
+  claim if result is some(cluster) { cluster.is_of(district, owners, village) }
+  claim if result is none {
+    every kept: List<Bool> { not can_spare(district, owners, village, kept) }
+  }
 
   giver = owners[village]
   remainder = try remainder_without(district, owners, village)
@@ -78,7 +107,14 @@ pub fn Cluster.of(district: District, owners: [Size], village: Size) -> Cluster?
 
 fn remainder_without(district: District, owners: [Size], village: Size) -> List<Bool>? {
   proved require is_valid(district, owners)
-  claim if result is some(remainder) { can_remain(district, owners, owners[village], remainder) }
+  claim if result is some(remainder) {
+    can_spare(district, owners, village, remainder)
+      and keeps_all_it_can(district, owners, village, remainder)
+  }
+
+  claim if result is none {
+    every kept: List<Bool> { not can_spare(district, owners, village, kept) }
+  }
 
   giver = owners[village]
   depot = district.officers[giver].depot
@@ -86,14 +122,34 @@ fn remainder_without(district: District, owners: [Size], village: Size) -> List<
   var leaving: List<Size> = [village]
   loop {
     invariant is_whole_part(district, owners, giver, remainder)
+    invariant leaving.has(village) or not remainder[village]
+    invariant keeps_all_it_can(district, owners, village, remainder)
+    invariant every kept: List<Bool> {
+      if can_spare(district, owners, village, kept) {
+        every leaver in leaving { leaver < kept.size and not kept[leaver] }
+      }
+    }
 
-    for leaver in leaving {
+    for at, leaver in leaving {
+      invariant is_whole_part(district, owners, giver, remainder)
+      invariant leaving[at..].has(village) or not remainder[village]
+      invariant keeps_all_it_can(district, owners, village, remainder)
+
       if remainder[leaver] { set_all(edit remainder, district.group(leaver), false) }
     }
 
     if not remainder[depot] { return none }
     leaving = cut_off(district, remainder, depot)
     if leaving.is_empty() { return remainder }
+
+    // A village that's cut off from this area is cut off from any smaller one.
+    prove every kept: List<Bool> {
+      if can_spare(district, owners, village, kept) {
+        every leaver in leaving { leaver < kept.size and not kept[leaver] }
+      }
+    } by {
+      routes_remain(district, kept, remainder, depot)
+    }
   }
 }
 
