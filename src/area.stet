@@ -193,3 +193,22 @@ proof fn stays_within(district: District, area: [Bool], whole: [Bool], start: In
 
   if steps >= 0 { stays_within(district, area, whole, start, steps - 1) }
 }
+
+// A route that starts in `inner` and ends outside it has a road out of it.
+pub proof fn route_crosses(district: District, area: [Bool], inner: [Bool], start: Int, end: Int) {
+  require inner.size == area.size, 0 <= start < area.size, 0 <= end < area.size
+  require has_route(district, area, start, end), inner[start], not inner[end]
+  claim any from in 0..area.size {
+    any to in 0..area.size {
+      inner[from] and area[to] and not inner[to] and has_road(district.roads, from, to)
+    }
+  }
+
+  if every village in 0..area.size {
+    if inner[village] { is_explored(district, area, inner, village) }
+  } {
+    prove every steps: Steps { not is_within(district, area, start, end, steps.count) } by {
+      misses_nothing(district, area, inner, start, steps.count)
+    }
+  }
+}

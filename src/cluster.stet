@@ -1,7 +1,7 @@
 // A village's cluster is all that has to change officer along with it: the rest of its cooperative,
 // the villages that reach the depot only through those, their cooperatives in turn, and so on.
-import ./area { cut_off, is_connected, is_part_of, routes_remain }
-import ./district { District }
+import ./area { cut_off, is_connected, is_part_of, route_crosses, routes_remain }
+import ./district { District, has_road }
 import ./plan { is_valid, territory, territory_of }
 import ./workload { load_of, sacks_of }
 
@@ -153,13 +153,64 @@ fn remainder_without(district: District, owners: [Size], village: Size) -> List<
   }
 }
 
+// Whether `next` is a valid plan in which a village has gone to another officer, along with just
+// those that had to leave with it.
+pub spec fn is_cluster_move(
+  district: District,
+  owners: [Size],
+  village: Int,
+  next: [Size],
+) -> Bool {
+  0 <= village < owners.size
+    and next.size == owners.size
+    and is_valid(district, next)
+    and next[village] != owners[village]
+    and (every other in 0..owners.size {
+      next[other] == owners[other]
+        or (owners[other] == owners[village] and next[other] == next[village])
+    })
+    and keeps_all_it_can(district, owners, village, territory_of(next, owners[village]))
+}
+
+// Whether `next` is `owners`, except that `taker` has the cluster.
+pub spec fn Cluster.is_handover(self, owners: [Size], taker: Int, next: [Size]) -> Bool {
+  next.size == owners.size and every village in 0..owners.size {
+    next[village]
+      == if leaves(owners, @giver, @remainder, village) { taker } else { owners[village] }
+  }
+}
+
+pub spec fn borders(district: District, owners: [Size], villages: [Size], officer: Int) -> Bool {
+  any village in villages {
+    any neighbour in 0..owners.size {
+      owners[neighbour] == officer and has_road(district.roads, village, neighbour)
+    }
+  }
+}
+
 // The officers whose territories a cluster borders.
 pub fn Cluster.bordering_officers(self, district: District, owners: [Size]) -> List<Size> {
-  claim not result.has(@giver)
+  claim every officer: Size {
+    result.has(officer) == (officer != @giver and borders(district, owners, @villages, officer))
+  }
 
   var officers = List<Size>()
-  for village in @villages {
-    for neighbour in district.neighbours[village] {
+  for at, village in @villages {
+    invariant every officer: Size {
+      officers.has(officer)
+        == (officer != @giver and borders(district, owners, @villages[..at], officer))
+    }
+
+    spec earlier = officers
+    for road, neighbour in district.neighbours[village] {
+      invariant every officer: Size {
+        officers.has(officer)
+          == (earlier.has(officer)
+            or (officer != @giver and any other in district.neighbours[village][..road] {
+              other < owners.size and owners[other] == officer
+            }))
+      }
+
       if owners[neighbour] != @giver { officers.push_unique(owners[neighbour]) }
     }
   }
@@ -171,7 +222,16 @@ pub fn Cluster.bordering_officers(self, district: District, owners: [Size]) -> L
 // pieces, so this is none unless the taker can reach them all.
 pub fn Cluster.handed_to(self, district: District, owners: [Size], taker: Size) -> List<Size>? {
   proved require is_valid(district, owners) and @can_leave(district, owners) and taker != @giver
-  claim if result is some(next) { is_valid(district, next) }
+  claim if result is some(next) {
+    @is_handover(owners, taker, next) and is_valid(district, next)
+  }
+
+  claim if result is none {
+    every next: List<Size> {
+      if @is_handover(owners, taker, next) { not is_valid(district, next) }
+    }
+  }
+
   claim if result is some(next) {
     every officer in 0..district.officers.size {
       change = if officer == taker { @sacks } else if officer == @giver { -@sacks } else { 0 }
@@ -201,4 +261,51 @@ fn set_all<T: Plain>(edit items: [T], positions: [Size], value: T) {
   }
 
   for position in positions { items[position] = value }
+}
+
+// A village's cluster moves are the valid handovers of its cluster.
+pub proof fn handover_is_move(
+  district: District,
+  owners: [Size],
+  village: Int,
+  cluster: Cluster,
+  taker: Int,
+  next: [Size],
+) {
+  require cluster.is_of(district, owners, village), taker != cluster.giver
+  require cluster.is_handover(owners, taker, next), is_valid(district, next)
+  claim is_cluster_move(district, owners, village, next) and next[village] == taker
+
+  prove territory_of(next, cluster.giver) == cluster.remainder
+}
+
+pub proof fn move_is_handover(
+  district: District,
+  owners: [Size],
+  village: Int,
+  cluster: Cluster,
+  next: [Size],
+) {
+  require is_valid(district, owners), cluster.is_of(district, owners, village)
+  require is_cluster_move(district, owners, village, next)
+  claim cluster.is_handover(owners, next[village], next)
+  claim borders(district, owners, cluster.villages, next[village])
+  claim load_of(district, next, cluster.giver)
+    == load_of(district, owners, cluster.giver) - cluster.sacks
+  claim load_of(district, next, next[village])
+    == load_of(district, owners, next[village]) + cluster.sacks
+
+  taker = next[village]
+  prove can_spare(district, owners, village, cluster.remainder)
+  prove can_spare(district, owners, village, territory_of(next, cluster.giver))
+  prove is_part_of(territory_of(next, cluster.giver), cluster.remainder)
+  prove is_part_of(cluster.remainder, territory_of(next, cluster.giver))
+  prove cluster.is_handover(owners, taker, next)
+  route_crosses(
+    district,
+    territory_of(next, taker),
+    territory_of(owners, taker),
+    district.officers[taker].depot,
+    village,
+  )
 }

@@ -3,7 +3,7 @@
 import ./district { District }
 import ./old_planner { OldPlans }
 import ./plan { Fault, first_fault, is_valid }
-import ./rebalance { rebalance }
+import ./rebalance { is_settled, rebalance }
 import ./repair { repair }
 import ./workload { are_loads, gap, is_gap, loads }
 
@@ -24,6 +24,9 @@ pub type Comparison {
   // Rule 6.
   claim @old_plan.is_accurate(@district) and @new_plan.is_accurate(@district)
   claim (@old_fault is none) == is_valid(@district, @old_plan.owners)
+
+  // No cluster is left whose move would bring two officers' loads closer.
+  claim is_settled(@district, @new_plan.owners)
 
 spec fn Measured.is_accurate(self, district: District) -> Bool {
   are_loads(district, @owners, @loads) and is_gap(district, @owners, @gap)
@@ -58,7 +61,7 @@ pub fn Comparison.new(district: District, old_plans: OldPlans) -> Comparison {
 fn improve_on(district: District, old_plan: Measured, grown: [Size]) -> Measured {
   proved require is_valid(district, old_plan.owners) and old_plan.is_accurate(district)
   claim is_valid(district, result.owners) and result.is_accurate(district)
-  claim result.gap <= old_plan.gap
+  claim result.gap <= old_plan.gap and is_settled(district, result.owners)
 
   from_old = Measured(district, rebalance(district, old_plan.owners))
   if first_fault(district, grown) is not none { return from_old }

@@ -1,5 +1,5 @@
 // Evens out the workloads of a valid plan by moving clusters from heavier officers to lighter ones.
-import ./cluster { Cluster }
+import ./cluster { Cluster, handover_is_move, is_cluster_move, move_is_handover }
 import ./district { District }
 import ./plan { is_valid }
 import ./workload { are_loads, load_of, loads }
@@ -22,15 +22,35 @@ pub spec fn is_no_worse(district: District, before: [Size], after: [Size]) -> Bo
   }
 }
 
+// Whether `next` moves a village's cluster, and so brings its two officers' loads closer.
+spec fn is_useful_move(district: District, owners: [Size], village: Int, next: [Size]) -> Bool {
+  if not is_cluster_move(district, owners, village, next) { return false }
+  (giver, taker) = (owners[village], next[village])
+  before = load_of(district, owners, giver) - load_of(district, owners, taker)
+  after = load_of(district, next, giver) - load_of(district, next, taker)
+  after.abs() < before.abs()
+}
+
+spec fn has_useful_move(district: District, owners: [Size], village: Int) -> Bool {
+  any next: List<Size> { is_useful_move(district, owners, village, next) }
+}
+
+pub spec fn is_settled(district: District, owners: [Size]) -> Bool {
+  every village in 0..owners.size { not has_useful_move(district, owners, village) }
+}
+
 // Makes moves until none is left. That ends, since each lowers the sum of the loads' squares.
 pub fn rebalance(district: District, start: [Size]) -> List<Size> {
   proved require is_valid(district, start)
   claim is_valid(district, result)
   claim is_no_worse(district, start, result)
+  claim is_settled(district, result)
+  claim if is_settled(district, start) { result == start }
 
   var owners = copy start
   loop {
     invariant is_valid(district, owners) and is_no_worse(district, start, owners)
+    invariant if is_settled(district, start) { owners == start }
 
     villages = worth_moving(district, owners)
     if villages.is_empty() { return owners }
@@ -47,10 +67,14 @@ pub fn rebalance(district: District, start: [Size]) -> List<Size> {
 // The villages whose clusters have a move, with the most relief first.
 fn worth_moving(district: District, owners: [Size]) -> List<Size> {
   proved require is_valid(district, owners)
+  claim result.is_empty() == is_settled(district, owners)
 
   totals = loads(district, owners)
   var ranked = List<(Int, Size)>()
   for village in 0..owners.size {
+    invariant ranked.is_empty()
+      == every earlier in 0..village { not has_useful_move(district, owners, earlier) }
+
     if best_move(district, owners, totals, village) is some(move) {
       ranked.push((-move.relief, village))
     }
@@ -67,11 +91,35 @@ fn best_move(district: District, owners: [Size], totals: [Int], village: Size) -
     is_valid(district, move.owners) and is_no_worse(district, owners, move.owners)
   }
 
+  claim if result is some(move) { is_useful_move(district, owners, village, move.owners) }
+  claim every next: List<Size> {
+    if is_useful_move(district, owners, village, next) {
+      result is some(move) and totals[move.owners[village]] <= totals[next[village]]
+    }
+  }
+
   cluster = try Cluster.of(district, owners, village)
-  for taker in cluster.bordering_officers(district, owners).sorted_by(officer => totals[officer]) {
+  takers = cluster.bordering_officers(district, owners).sorted_by(officer => totals[officer])
+  prove cluster.sacks >= 0
+  prove every next: List<Size> {
+    if is_useful_move(district, owners, village, next) {
+      takers.has(next[village])
+        and cluster.is_handover(owners, next[village], next)
+        and 0 < cluster.sacks < totals[cluster.giver] - totals[next[village]]
+    }
+  } by {
+    move_is_handover(district, owners, village, cluster, next)
+  }
+
+  for at, taker in takers {
+    invariant every next: List<Size> {
+      if is_useful_move(district, owners, village, next) { takers[at..].has(next[village]) }
+    }
+
     difference = totals[cluster.giver] - totals[taker]
     if not 0 < cluster.sacks < difference { return none }
     next = cluster.handed_to(district, owners, taker) else continue
+    proof handover_is_move(district, owners, village, cluster, taker, next)
     return Move { owners: next, relief: min(cluster.sacks, difference - cluster.sacks) }
   }
 
