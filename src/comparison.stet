@@ -28,6 +28,11 @@ pub type Comparison {
   // No cluster is left whose move would bring two officers' loads closer.
   claim is_settled(@district, @new_plan.owners)
 
+  // If the old plan is valid and has no such move, villages are only reassigned for a narrower gap.
+  claim if is_valid(@district, @old_plan.owners) and is_settled(@district, @old_plan.owners) {
+    @new_plan.owners == @old_plan.owners or @new_plan.gap < @old_plan.gap
+  }
+
 spec fn Measured.is_accurate(self, district: District) -> Bool {
   are_loads(district, @owners, @loads) and is_gap(district, @owners, @gap)
 }
@@ -62,6 +67,16 @@ fn improve_on(district: District, old_plan: Measured, grown: [Size]) -> Measured
   proved require is_valid(district, old_plan.owners) and old_plan.is_accurate(district)
   claim is_valid(district, result.owners) and result.is_accurate(district)
   claim result.gap <= old_plan.gap and is_settled(district, result.owners)
+  claim if is_settled(district, old_plan.owners) {
+    result.owners == old_plan.owners or result.gap < old_plan.gap
+  }
+
+  // The narrower gap wins, and a tie goes to the plan that began from the old one.
+  claim result.owners == rebalance(district, old_plan.owners)
+    or (is_valid(district, grown)
+      and result.owners == rebalance(district, grown)
+      and result.gap < gap(district, rebalance(district, old_plan.owners)))
+  claim if is_valid(district, grown) { result.gap <= gap(district, rebalance(district, grown)) }
 
   from_old = Measured(district, rebalance(district, old_plan.owners))
   if first_fault(district, grown) is not none { return from_old }
