@@ -41,6 +41,7 @@ pub spec fn is_part_of(area: [Bool], whole: [Bool]) -> Bool {
 // The part of an area that can be reached from `start` without leaving it.
 pub fn reachable(district: District, area: [Bool], start: Size) -> List<Bool> {
   require area.size == district.villages.size
+  claim terminates
   claim result.size == area.size
   claim every village in 0..area.size {
     result[village] == has_route(district, area, start, village)
@@ -51,6 +52,7 @@ pub fn reachable(district: District, area: [Bool], start: Size) -> List<Bool> {
   is_reached[start] = true
   waiting.push(start)
   while not waiting.is_empty() {
+    decreases is_reached.count(each => not each) + waiting.size
     invariant every village in waiting { village < area.size and is_reached[village] }
     invariant every village in 0..area.size {
       if is_reached[village] { has_route(district, area, start, village) }
@@ -63,7 +65,9 @@ pub fn reachable(district: District, area: [Bool], start: Size) -> List<Bool> {
     }
 
     current = waiting.remove(waiting.size - 1)
+    spec left = is_reached.count(each => not each) + waiting.size
     for at, next in district.neighbours[current] {
+      invariant is_reached.count(each => not each) + waiting.size == left
       invariant every village in 0..area.size {
         if is_reached[village] and village != current {
           waiting.has(village) or is_explored(district, area, is_reached, village)
@@ -211,4 +215,9 @@ pub proof fn route_crosses(district: District, area: [Bool], inner: [Bool], star
       misses_nothing(district, area, inner, start, steps.count)
     }
   }
+}
+
+pub proof fn part_is_smaller(area: [Bool], whole: [Bool], missing: Int) {
+  require is_part_of(area, whole), 0 <= missing < area.size, whole[missing], not area[missing]
+  claim area.count(is_inside => is_inside) < whole.count(is_inside => is_inside)
 }

@@ -1,6 +1,6 @@
 // A village's cluster is all that has to change officer along with it: the rest of its cooperative,
 // the villages that reach the depot only through those, their cooperatives in turn, and so on.
-import ./area { cut_off, is_connected, is_part_of, route_crosses, routes_remain }
+import ./area { cut_off, is_connected, is_part_of, part_is_smaller, route_crosses, routes_remain }
 import ./district { District, has_road }
 import ./plan { is_valid, territory, territory_of }
 import ./workload { load_of, sacks_of }
@@ -107,6 +107,7 @@ pub fn Cluster.of(district: District, owners: [Size], village: Size) -> Cluster?
 
 fn remainder_without(district: District, owners: [Size], village: Size) -> List<Bool>? {
   proved require is_valid(district, owners)
+  claim terminates
   claim if result is some(remainder) {
     can_spare(district, owners, village, remainder)
       and keeps_all_it_can(district, owners, village, remainder)
@@ -121,6 +122,8 @@ fn remainder_without(district: District, owners: [Size], village: Size) -> List<
   var remainder = territory(owners, giver)
   var leaving: List<Size> = [village]
   loop {
+    decreases remainder.count(stays => stays)
+    invariant leaving.size > 0 and leaving[0] < remainder.size and remainder[leaving[0]]
     invariant is_whole_part(district, owners, giver, remainder)
     invariant leaving.has(village) or not remainder[village]
     invariant keeps_all_it_can(district, owners, village, remainder)
@@ -130,7 +133,9 @@ fn remainder_without(district: District, owners: [Size], village: Size) -> List<
       }
     }
 
+    spec before = remainder
     for at, leaver in leaving {
+      invariant is_part_of(remainder, before) and (at == 0 or not remainder[leaving[0]])
       invariant is_whole_part(district, owners, giver, remainder)
       invariant leaving[at..].has(village) or not remainder[village]
       invariant keeps_all_it_can(district, owners, village, remainder)
@@ -138,6 +143,7 @@ fn remainder_without(district: District, owners: [Size], village: Size) -> List<
       if remainder[leaver] { set_all(edit remainder, district.group(leaver), false) }
     }
 
+    proof part_is_smaller(remainder, before, leaving[0])
     if not remainder[depot] { return none }
     leaving = cut_off(district, remainder, depot)
     if leaving.is_empty() { return remainder }

@@ -4,6 +4,8 @@ import ./district { District }
 import ./plan { is_valid }
 import ./workload { are_loads, load_of, loads }
 
+part proofs/rebalance
+
 type Move {
   owners: List<Size>,  // The plan after the move.
   relief: Int,         // How far the heavier of the two officers' loads falls.
@@ -39,9 +41,10 @@ pub spec fn is_settled(district: District, owners: [Size]) -> Bool {
   every village in 0..owners.size { not has_useful_move(district, owners, village) }
 }
 
-// Makes moves until none is left. That ends, since each lowers the sum of the loads' squares.
+// Makes moves until none is left.
 pub fn rebalance(district: District, start: [Size]) -> List<Size> {
   proved require is_valid(district, start)
+  claim terminates
   claim is_valid(district, result)
   claim is_no_worse(district, start, result)
   claim is_settled(district, result)
@@ -49,6 +52,7 @@ pub fn rebalance(district: District, start: [Size]) -> List<Size> {
 
   var owners = copy start
   loop {
+    decreases sum_of_squares(district, owners)
     invariant is_valid(district, owners) and is_no_worse(district, start, owners)
     invariant if is_settled(district, start) { owners == start }
 
@@ -56,8 +60,16 @@ pub fn rebalance(district: District, start: [Size]) -> List<Size> {
     if villages.is_empty() { return owners }
 
     // Each move changes the clusters and loads that the later ones were ranked by.
-    for village in villages {
+    spec before = owners
+    for at, village in villages {
+      invariant if at == 0 {
+        owners == before
+      } else {
+        sum_of_squares(district, owners) < sum_of_squares(district, before)
+      }
+
       if best_move(district, owners, loads(district, owners), village) is some(move) {
+        proof move_lowers_squares(district, owners, village, move.owners)
         owners = move.owners
       }
     }
@@ -68,10 +80,12 @@ pub fn rebalance(district: District, start: [Size]) -> List<Size> {
 fn worth_moving(district: District, owners: [Size]) -> List<Size> {
   proved require is_valid(district, owners)
   claim result.is_empty() == is_settled(district, owners)
+  claim every village in result { has_useful_move(district, owners, village) }
 
   totals = loads(district, owners)
   var ranked = List<(Int, Size)>()
   for village in 0..owners.size {
+    invariant every entry in ranked { has_useful_move(district, owners, entry.1) }
     invariant ranked.is_empty()
       == every earlier in 0..village { not has_useful_move(district, owners, earlier) }
 
