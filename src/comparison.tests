@@ -1,7 +1,8 @@
 import ./model
 import ./old_planner
 import ./bundles { NoValidPlan }
-import ./samples { district_of, fork, line, open_to_all, random_district }
+import ./district { Road, Village }
+import ./samples { district_of, fork, line, open_to_all, planted_district, random_district }
 
 test "a cluster move narrows the old plan's gap" {
   district = district_of([50, 5, 5, 5], fork, [0, 3])
@@ -73,4 +74,35 @@ test "from a valid old plan, the new one is exactly the model's" (seed: u64) {
   ends = starts.map(start => model.rebalanced(district, start))
   best = ends.sorted_by(owners => model.gap(district, owners))[0]
   expect Comparison(district, old_plans).new_plan.owners == best
+}
+
+// These seeds are fixed, since the search has no time limit. One in five meets dead ends.
+test "a district of 100 to 225 villages that's built around a valid plan isn't refused" {
+  seed = each(0..150)
+  (district, planted) = planted_district(u64(seed), side: 10 + seed % 6)
+  expect model.is_valid(district, planted)
+  expect model.is_valid(district, Comparison(district, old_planner.run(district)).new_plan.owners)
+}
+
+test "a large district is refused if two officers need one junction, but not if it has a bypass" {
+  (square, _) = planted_district(u64(each(0..20)), side: 10)
+  (first, second) = (square.officers[0].depot, square.officers[1].depot)
+
+  // V101 and V102 lie beyond the junction, V100. Each is in a cooperative with one of those depots.
+  villages = square.villages + [
+    Village { name: "V100", sacks: 0 },
+    Village { ..square.villages[first], name: "V101" },
+    Village { ..square.villages[second], name: "V102" },
+  ]
+  roads = square.roads + [first, second, 101, 102].map(to => Road { from: 100, to })
+  blocked = District(villages, roads, square.officers, square.cooperatives)
+  expect Comparison(blocked, old_planner.run(blocked)) fails NoValidPlan { .. }
+
+  bypassed = District(
+    villages,
+    roads + [Road { from: second, to: 102 }],
+    square.officers,
+    square.cooperatives,
+  )
+  expect model.is_valid(bypassed, Comparison(bypassed, old_planner.run(bypassed)).new_plan.owners)
 }

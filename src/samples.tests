@@ -71,3 +71,39 @@ pub fn grid(side: Size) -> List<(Size, Size)> {
 
   roads
 }
+
+// A square district of eight officers, and the valid plan that it's built around. That plan's
+// territories wind about each other, and a cooperative's villages may be anywhere in one of them.
+pub fn planted_district(seed: u64, side: Size) -> (District, List<Size>) {
+  var rng = random.new(seed)
+  var order: List<Size> = List.filled_by(side * side, at => at)
+  rng.shuffle(edit order)
+  depots = order[..8]
+
+  var taken: List<Size?> = List.filled_by(order.size, village => depots.find(village))
+  var ways = grid(side), roads = List<(Size, Size)>()
+  while taken.has(none) {
+    rng.shuffle(edit ways)
+    for (from, to) in ways {
+      if (taken[from] is none) == (taken[to] is none) { continue }
+      owner = taken[from] else taken[to]
+      (taken[from], taken[to]) = (owner, owner)
+      roads.push((from, to))
+    }
+  }
+
+  roads.extend(ways[..rng.below(ways.size + 1)])
+  owners: List<Size> = taken.filter_map(owner => owner)
+
+  var sacks = List<Sacks>(), cooperatives = List.filled(2 * depots.size, List<Size>())
+  for village, owner in owners {
+    sacks.push(rng.below(400))
+
+    // A depot's cooperative can't share a corridor with another depot's, which makes for dead ends.
+    if depots.has(village) or rng.below(3) == 0 {
+      cooperatives[2 * owner + rng.below(2)].push(village)
+    }
+  }
+
+  (district_of(sacks, roads, depots, cooperatives), owners)
+}
