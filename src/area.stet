@@ -204,15 +204,20 @@ pub proof fn route_crosses(district: District, area: [Bool], inner: [Bool], star
   require has_route(district, area, start, end), inner[start], not inner[end]
   claim any from in 0..area.size {
     any to in 0..area.size {
-      inner[from] and area[to] and not inner[to] and has_road(district.roads, from, to)
+      area[from]
+        and area[to]
+        and inner[from]
+        and not inner[to]
+        and has_road(district.roads, from, to)
     }
   }
 
+  both = range_list(0, area.size).map(village => area[village] and inner[village])
   if every village in 0..area.size {
-    if inner[village] { is_explored(district, area, inner, village) }
+    if both[village] { is_explored(district, area, both, village) }
   } {
     prove every steps: Steps { not is_within(district, area, start, end, steps.count) } by {
-      misses_nothing(district, area, inner, start, steps.count)
+      misses_nothing(district, area, both, start, steps.count)
     }
   }
 }

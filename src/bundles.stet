@@ -5,8 +5,12 @@
 // Finding those is NP-hard. The search extends each corridor a village at a time, and tells the
 // solver whenever that bundles two depots or leaves a cooperative with no route.
 import graph
-import ./district { District }
-import ./solver { Fact, Link, Solver }
+import ./area { route_crosses }
+import ./district { District, Road, has_road }
+import ./plan { has_valid_plan, is_valid, territory_of }
+import ./solver { Fact, Link, Solver, all_hold }
+
+part proofs/bundles
 
 // A search that meets this many dead ends tells the user why it's slow, and carries on.
 const many_dead_ends = 1000
@@ -18,11 +22,15 @@ pub data NoValidPlan { village: Size }
 // is connected by its own roads. Corridors keep within the territories of `start` where that's
 // easy.
 pub fn find_bundles(district: District, start: [Size]) -> List<Size> {
+  claim if has_valid_plan(district) { succeeds }
+
   var solver = Solver()
   if depot_clash(district, solver) is some((depot, _)) { fail NoValidPlan { village: depot } }
 
   var agenda = anchors(district), done_count = 0, dead_ends = 0
   while done_count < agenda.size {
+    invariant allows_valid_plans(district, solver)
+
     anchor = agenda[done_count]
     if corridor(district, solver, anchor).has_all(Set.of(district.group(anchor))) {
       done_count += 1
@@ -80,18 +88,26 @@ fn corridor(district: District, solver: Solver, anchor: Size) -> Set<Size> {
 
 // Adds a village to an unfinished corridor, or learns why it can't. Either way, no depots clash.
 fn extend_corridor(district: District, start: [Size], edit solver: Solver, anchor: Size) {
+  proved require allows_valid_plans(district, solver)
+  claim if has_valid_plan(district) { succeeds }
+  claim allows_valid_plans(district, solver)
+
   match route_onward(district, start, solver, anchor) {
     :through(link) => solver.guess(link)
     :blocked(closures) => solver.reject(closures)
   }
 
   while depot_clash(district, solver) is some((depot, other_depot)) {
+    invariant allows_valid_plans(district, solver)
+
     solver.reject(links_between(district, solver, depot, other_depot))
   }
 }
 
 // Ties each cooperative's anchor to its villages, and to those of its corridor.
 fn ties(district: District, solver: Solver) -> List<Link> {
+  claim every link in result { is_tied(district, solver, link) }
+
   var links = solver.joined_links()
   for villages in district.members {
     for village in villages { links.push(Link { anchor: villages[0], village }) }
@@ -101,16 +117,45 @@ fn ties(district: District, solver: Solver) -> List<Link> {
 }
 
 fn label_bundles(district: District, solver: Solver) -> List<Size> {
+  claim every owners: List<Size> {
+    if keeps_ties(district, solver, owners) {
+      every village, label in result { owners.get(village) == owners.get(label) }
+    }
+  }
+
   var bundles = graph.UnionFind()
-  for link in ties(district, solver) { _ = bundles.union(link.anchor, link.village) }
+  for link in ties(district, solver) {
+    invariant every owners: List<Size> {
+      if keeps_ties(district, solver, owners) {
+        every village: Size {
+          owners.get(village) == owners.get(bundles.smallest_in_set(village))
+        }
+      }
+    }
+
+    _ = bundles.union(link.anchor, link.village)
+  }
+
   bundles.labels(district.villages.size)
 }
 
 // Two depots that are in one bundle.
 fn depot_clash(district: District, solver: Solver) -> (Size, Size)? {
+  claim if result is some((a, b)) {
+    are_rivals(district, a, b) and every owners: List<Size> {
+      if keeps_ties(district, solver, owners) { owners.get(a) == owners.get(b) }
+    }
+  }
+
   labels = label_bundles(district, solver)
   var depots = Map<Size, Size>()
   for officer in district.officers {
+    invariant every label, depot in depots {
+      depot < labels.size
+        and labels[depot] == label
+        and any other in district.officers { other.depot == depot }
+    }
+
     earlier = depots.get_or_insert(labels[officer.depot], officer.depot)
     if earlier != officer.depot { return (earlier, officer.depot) }
   }
@@ -120,6 +165,8 @@ fn depot_clash(district: District, solver: Solver) -> (Size, Size)? {
 
 // The fewest of the solver's facts that put two clashing depots in one bundle.
 fn links_between(district: District, solver: Solver, depot: Size, other_depot: Size) -> List<Fact> {
+  claim if are_rivals(district, depot, other_depot) { is_dead_end(district, result) }
+
   facts = ties(district, solver).map(link => Fact { link, is_joined: true })
   network = graph.Network.undirected(
     district.villages.size,
@@ -127,7 +174,35 @@ fn links_between(district: District, solver: Solver, depot: Size, other_depot: S
   ) else panic("links are between the district's villages")
   costs: List<u32> = facts.map(fact => if solver.knows(fact) { 1 } else { 0 })
   path = network.shortest_path(depot, other_depot, costs) else panic("the depots are in one bundle")
-  path.edges.map(edge => facts[edge]).filter(fact => solver.knows(fact))
+  chain = path.edges.map(edge => facts[edge])
+
+  // The graph library doesn't claim this, and a refusal may rest on it.
+  if far_end(depot, chain) != other_depot { panic("a path joins its ends") }
+  prove every fact in chain { fact.is_joined and is_tied(district, solver, fact.link) }
+  chain.filter(fact => solver.knows(fact))
+}
+
+// Where a chain of links leads from `first`, or none if it's broken.
+fn far_end(first: Size, chain: [Fact]) -> Size? {
+  claim if result is some(last) and every fact in chain { fact.is_joined } {
+    every owners: List<Size> {
+      if all_hold(chain, owners) { owners.get(first) == owners.get(last) }
+    }
+  }
+
+  var end = first
+  for fact in chain {
+    invariant if every each in chain { each.is_joined } {
+      every owners: List<Size> {
+        if all_hold(chain, owners) { owners.get(first) == owners.get(end) }
+      }
+    }
+
+    Link { anchor, village } = fact.link
+    end = if end == anchor { village } else if end == village { anchor } else { return none }
+  }
+
+  end
 }
 
 type Route = through(Link) | blocked(closures: List<Fact>)
@@ -135,6 +210,8 @@ type Route = through(Link) | blocked(closures: List<Fact>)
 // Looks for the next village on the way to a part of the cooperative that isn't yet connected. The
 // way goes round large bundles and depots if it can, to leave more freedom to even out workloads.
 fn route_onward(district: District, start: [Size], solver: Solver, anchor: Size) -> Route {
+  claim if result is :blocked(closures) { is_dead_end(district, closures) }
+
   labels = label_bundles(district, solver)
   var tolls = List.filled(labels.size, 0)
   for village, label in labels {
@@ -145,7 +222,7 @@ fn route_onward(district: District, start: [Size], solver: Solver, anchor: Size)
   tolls[labels[anchor]] = 0
 
   unconnected = Set.of(district.group(anchor)).difference(corridor(district, solver, anchor))
-  var search = graph.Search(labels.size), closures = List<Fact>()
+  var search = graph.Search(labels.size)
   search.start([graph.Step { to: anchor, cost: 0 }])
   while search.next() is some((from, _)) {
     if unconnected.has(from) {
@@ -161,13 +238,37 @@ fn route_onward(district: District, start: [Size], solver: Solver, anchor: Size)
     for village in district.neighbours[from] {
       closure = Fact { link: Link { anchor, village }, is_joined: false }
       toll = if labels[village] == labels[from] { 0 } else { tolls[labels[village]] }
-      if solver.knows(closure) {
-        closures.push(closure)
-      } else {
+      if not solver.knows(closure) {
         _ = search.relax(graph.Step { to: village, cost: u32(1 + toll) })
       }
     }
   }
 
-  :blocked(closures)
+  is_reached = List.filled_by(labels.size, village => search.paths.cost(village) is not none)
+  :blocked(closures_around(district, anchor, is_reached))
+}
+
+// The facts that would shut a corridor inside an area, away from the rest of its cooperative.
+fn closures_around(district: District, anchor: Size, area: [Bool]) -> List<Fact> {
+  require area.size == district.villages.size, anchor < area.size, area[anchor]
+  require district.group(anchor).any(partner => area.get(partner) == false)
+  claim is_dead_end(district, result)
+
+  var closures = List<Fact>()
+  for at, road in district.roads {
+    invariant every closure in closures { closure.link.anchor == anchor and not closure.is_joined }
+    invariant every earlier in district.roads[..at] { closes(closures, area, earlier) }
+
+    if area[road.from] == area[road.to] { continue }
+    village = if area[road.from] { road.to } else { road.from }
+    closures.push(Fact { link: Link { anchor, village }, is_joined: false })
+  }
+
+  prove every owners: List<Size> {
+    if is_valid(district, owners) { not all_hold(closures, owners) }
+  } by {
+    territory_leaves(district, owners, area, anchor)
+  }
+
+  closures
 }

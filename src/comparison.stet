@@ -2,7 +2,7 @@
 // below cover every plan that's printed.
 import ./district { District }
 import ./old_planner { OldPlans }
-import ./plan { Fault, first_fault, is_valid }
+import ./plan { Fault, first_fault, has_valid_plan, is_valid }
 import ./rebalance { is_settled, rebalance }
 import ./repair { repair }
 import ./workload { are_loads, gap, is_gap, loads }
@@ -49,6 +49,9 @@ pub fn Comparison.new(district: District, old_plans: OldPlans) -> Comparison {
   }
 
   claim if is_valid(district, old_plans.traded) { succeeds }
+
+  // Rule 5.
+  claim succeeds == has_valid_plan(district)
 
   old_plan = Measured(district, old_plans.traded)
   old_fault = first_fault(district, old_plan.owners)

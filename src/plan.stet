@@ -8,6 +8,10 @@ pub spec fn is_valid(district: District, owners: [Size]) -> Bool {
     and keeps_cooperatives(district, owners)
 }
 
+pub spec fn has_valid_plan(district: District) -> Bool {
+  any owners: List<Size> { is_valid(district, owners) }
+}
+
 // Rule 1: every village has exactly one officer, and no officer loses their depot.
 pub spec fn assigns_everything(district: District, owners: [Size]) -> Bool {
   owners.size == district.villages.size

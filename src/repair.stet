@@ -1,11 +1,12 @@
 // Turns a plan that splits cooperatives into a valid one that's much like it.
 import ./bundles { find_bundles }
 import ./district { District }
-import ./plan { first_fault, is_valid }
+import ./plan { first_fault, has_valid_plan, is_valid }
 
 // Fails if the district has no valid plan. Every village needs a route to some depot.
 pub fn repair(district: District, start: [Size]) -> List<Size> {
   claim if succeeds { is_valid(district, result) }
+  claim succeeds == has_valid_plan(district)
 
   if first_fault(district, start) is none { return start }
   owners = regrow(district, start, find_bundles(district, start))

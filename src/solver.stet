@@ -24,6 +24,9 @@ pub type Solver {
   lessons: List<List<Fact>> = [],      // Each is a set of facts that can't all be true.
   lessons_by_fact: Map<Fact, List<Size>> = Map(),
 }
+  claim every link, position in @positions {
+    position < @trail.size and @trail[position].fact.link == link
+  }
   claim every at, entry in @trail {
     @positions.get(entry.fact.link) is some(position) and position == at
   }
@@ -272,6 +275,18 @@ fn Solver.go_back_to(edit self, depth: Int) {
   }
 
   kept_count = @trail.partition_point(entry => entry.depth <= depth)
-  for entry in @trail.split_off(kept_count) { _ = @positions.swap_remove(entry.fact.link) }
+  for at, entry in @trail.split_off(kept_count) {
+    invariant every link: Link {
+      was = (old @positions).get(link)
+      if was is some(position) and kept_count <= position < kept_count + at {
+        not @positions.has(link)
+      } else {
+        @positions.get(link) == was
+      }
+    }
+
+    _ = @positions.swap_remove(entry.fact.link)
+  }
+
   @followed_count = min(@followed_count, kept_count)
 }
