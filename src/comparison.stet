@@ -24,6 +24,7 @@ pub type Comparison {
   // Rule 6.
   claim @old_plan.is_accurate(@district) and @new_plan.is_accurate(@district)
   claim (@old_fault is none) == is_valid(@district, @old_plan.owners)
+  claim if @old_fault is some(fault) { fault.is_true(@district, @old_plan.owners) }
 
   // No cluster is left whose move would bring two officers' loads closer.
   claim is_settled(@district, @new_plan.owners)
@@ -95,6 +96,8 @@ pub fn Comparison.changed_villages(self) -> List<Size> {
       == (village < @new_plan.owners.size
         and @new_plan.owners.get(village) != @old_plan.owners.get(village))
   }
+
+  claim every at in 1..result.size { result[at - 1] < result[at] }
 
   var changed = List<Size>()
   for village, owner in @new_plan.owners {

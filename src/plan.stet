@@ -1,5 +1,5 @@
 // What makes a plan valid. A plan is a list, named `owners`, that gives each village's officer.
-import ./area { cut_off, is_connected }
+import ./area { cut_off, has_route, is_connected }
 import ./district { District }
 
 pub spec fn is_valid(district: District, owners: [Size]) -> Bool {
@@ -14,11 +14,13 @@ pub spec fn has_valid_plan(district: District) -> Bool {
 
 // Rule 1: every village has exactly one officer, and no officer loses their depot.
 pub spec fn assigns_everything(district: District, owners: [Size]) -> Bool {
-  owners.size == district.villages.size
-    and (every owner in owners { owner < district.officers.size })
-    and every at, officer in district.officers {
-      officer.depot < owners.size and owners[officer.depot] == at
-    }
+  is_complete(district, owners) and every at, officer in district.officers {
+    officer.depot < owners.size and owners[officer.depot] == at
+  }
+}
+
+spec fn is_complete(district: District, owners: [Size]) -> Bool {
+  owners.size == district.villages.size and every owner in owners { owner < district.officers.size }
 }
 
 // Rule 2: every village can reach its depot by road without leaving its territory.
@@ -54,8 +56,21 @@ pub type Fault =
   | cut_off(village: Size)
   | split(village: Size, partner: Size)
 
+pub spec fn Fault.is_true(self, district: District, owners: [Size]) -> Bool {
+  match self {
+    :incomplete => not is_complete(district, owners)
+    :lost_depot(at) =>
+      district.officers.get(at) is some(officer) and owners.get(officer.depot) != at
+    :cut_off(village) => owners.get(village) is some(owner)
+      and district.officers.get(owner) is some(officer)
+      and not has_route(district, territory_of(owners, owner), officer.depot, village)
+    :split(a, b) => district.share_cooperative(a, b) and owners.get(a) != owners.get(b)
+  }
+}
+
 pub fn first_fault(district: District, owners: [Size]) -> Fault? {
   claim (result is none) == is_valid(district, owners)
+  claim if result is some(fault) { fault.is_true(district, owners) }
 
   if owners.size != district.villages.size or owners.any(owner => owner >= district.officers.size) {
     return :incomplete
