@@ -5,6 +5,7 @@ import system
 import ./comparison { Comparison }
 import ./district { District }
 import ./old_planner
+import ./plan { has_valid_plan }
 import ./report { report }
 import ./sheets
 
@@ -28,6 +29,9 @@ table Cause     | exit_code: u8 {
 
 type Failure { cause: Cause, message: Text }
 
+// The command line library prints the help.
+claim never uses Stdout except [run, cli.read, cli.report]
+
 fn read_sheet(file: cli.File) -> Text {
   io.read_text(file.path()) catch e {
     fail Failure { cause: :bad_input, message: "{e.unquoted()}" }
@@ -50,6 +54,24 @@ fn read_district(options: Options) -> District {
 }
 
 fn run(options: Options) {
+  // All that's printed is the report, of the district that was read and the old module's plan for
+  // it.
+  claim never uses Stdout except [io.write_stdout]
+  claim before io.write_stdout(output) {
+    any report(comparison) returned text {
+      output == text.bytes
+        and (any read_district(_) returned district { identical(comparison.district, district) })
+        and any old_planner.run(district) returned plans {
+          identical(comparison.district, district) and comparison.old_plan.owners == plans.traded
+        }
+    }
+  }
+
+  // Rule 5.
+  claim if fails Failure { cause: :no_valid_plan, .. } {
+    any read_district(_) returned district { not has_valid_plan(district) }
+  }
+
   district = read_district(options)
   old_plans = old_planner.run(district) catch e {
     fail Failure { cause: :old_module, message: "the old Python module failed: {e.message}" }
