@@ -4,6 +4,20 @@ fn fact(anchor: Size, village: Size, is_joined: Bool = true) -> Fact {
   Fact { link: Link { anchor, village }, is_joined }
 }
 
+// There are two ways from 1 to 2, by 0 and by 4. The road to 3 starts at 4.
+const diamond: List<(Size, Size)> = [(1, 0), (0, 2), (1, 4), (4, 2), (4, 3)]
+
+test "a corridor keeps within its territory if it can" {
+  district = district_of([1; 6], diamond + [(0, 5)], [5, 3], [[1, 2]])
+  expect find_bundles(district, [0, 0, 1, 1, 1, 0]) == [0, 0, 0, 3, 4, 5]
+  expect find_bundles(district, [0, 1, 0, 1, 1, 0]) == [0, 1, 1, 3, 1, 5]
+}
+
+test "a corridor goes round a depot, so that its cooperative is still free to move" {
+  district = district_of([1; 5], diamond, [0, 3], [[1, 2]])
+  expect find_bundles(district, [0, 0, 1, 1, 1]) == [0, 1, 1, 3, 1]
+}
+
 test "a chain's links can face either way, but have to meet" {
   expect far_end(0, [fact(1, 0), fact(1, 2), fact(3, 2)]) == 3
   expect far_end(0, [fact(1, 0), fact(3, 2)]) is none

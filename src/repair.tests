@@ -8,6 +8,11 @@ test "a scattered cooperative gets the villages that join it up" {
   expect repair(district_of([1, 1, 1, 1], line, [0, 3], [[0, 2]]), [0, 1, 1, 1]) == [0, 0, 0, 1]
 }
 
+test "a village keeps its officer if it can, even where another depot is nearer" {
+  district = district_of([1; 6], line + [(3, 4), (4, 5), (5, 0)], [0, 3], [[0, 2]])
+  expect repair(district, [0, 1, 1, 1, 1, 1]) == [0, 0, 0, 1, 1, 1]
+}
+
 test "there's no plan if a cooperative has two depots" {
   expect repair(district_of([1, 1, 1, 1], line, [0, 3], [[0, 3]]), [0, 0, 1, 1]) fails NoValidPlan {
     village: 0,
