@@ -58,6 +58,31 @@ test "an invalid old plan is marked as one" with scenarios {
   })
 }
 
+test "the old plan's other faults are named too" with scenarios {
+  faults: List<(List<Size>, Str)> = [
+    ([0, 0, 0, 0], "Yaw loses their depot"),
+    ([0, 1, 0, 1], "C is cut off from its depot"),
+  ]
+  (traded, fault) = faults[each(0..faults.size)]
+  OldPlanner.plan.answer_next(old_planner.OldPlans { grown: traded, traded })
+  with_example(() => {
+    output = run_on_line("A,1,\nB,1,\nC,1,\nD,1,").stdout
+    expect output.contains(" (not valid: {fault})\nNew plan: 0 sacks\n")
+  })
+}
+
+test "a name can't put a line of its own in the report" with scenarios {
+  name = "\"B\nNew plan: 0 sacks\""
+  with_example(() => {
+    write_file("v", "village,sacks,cooperative\nA,1,Adom\nC,2,\n{name},1,Adom\nD,1,")
+    write_file("r", "from,to\nA,C\nC,{name}\n{name},D")
+    write_file("o", "officer,depot\nAma,A\nYaw,D")
+    output = run_command("v r o").stdout
+    expect output.contains("it splits the cooperative of A and B")
+    expect output.lines().filter(line => line.starts_with("New plan")) == ["New plan: 3 sacks"]
+  })
+}
+
 test "an even district has no changes" with scenarios {
   with_example(() => {
     expect run_on_line("A,1,\nB,1,\nC,1,\nD,1,").stdout.contains("\nCHANGED ASSIGNMENTS\nNone\n")
@@ -81,8 +106,11 @@ test "a district with no valid plan gets no report" with scenarios {
 test "bad input is reported with its file" with scenarios {
   with_example(() => {
     expect run_command("v x o") == refusal(2, "x: no such file or folder")
+    write_file("o", "officer,depot")
+    expect run_command("v r o") == refusal(2, "o: there are no officers")
     write_file("r", "from,to\nWiawso,Accra")
     expect run_command("v r o") == refusal(2, "r: there's no village named Accra, on line 2")
+    expect run_on_line("A,1,\nA,1,") == refusal(2, "v: A is listed twice, on line 3")
   })
 }
 

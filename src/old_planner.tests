@@ -6,6 +6,14 @@ test "the real module grows territories, and then trades a border village" {
   expect run(district) == OldPlans { grown: [0, 0, 0, 1], traded: [0, 0, 1, 1] }
 }
 
+test "the module is given the district as it is" {
+  _ = run(district_of([4, 5, 6, 7], line, [3, 0], [[2], [0, 1]]))
+  given = OldPlanner.plan.calls[0].args
+  expect given.sacks == [4, 5, 6, 7] and given.depots == [3, 0]
+  expect given.neighbours == [[1], [0, 2], [1, 3], [2]]
+  expect given.cooperatives == [1, 1, 0, none]
+}
+
 test "a split cooperative is the only fault that its plans have" (seed: u64) {
   district = random_district(seed, max_villages: 20)
   plans = run(district)

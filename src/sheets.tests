@@ -1,3 +1,5 @@
+import ./samples { random_district }
+
 // Each argument is a sheet's rows, without its header.
 fn mistake_in(
   villages: Str = "Abo,1,\nBeso,2,",
@@ -29,6 +31,38 @@ test "sheets are read as a spreadsheet saves them" {
   expect district.cooperatives == ["Nkɔsoɔ"]
   expect district.roads == [Road { from: 0, to: 1 }, Road { from: 2, to: 0 }]
   expect district.officers == [Officer { name: "Ama", depot: 2 }]
+}
+
+fn cooperative_name(district: District, village: Village) -> Text {
+  if village.cooperative is some(at) { district.cooperatives[at] } else { "" }
+}
+
+fn village_rows(district: District) -> Text {
+  district.villages
+    .map(each => "\n{each.name},{each.sacks},{cooperative_name(district, each)}")
+    .join("")
+}
+
+test "a district reads back from its sheets" (seed: u64) {
+  district = random_district(seed, max_villages: 120, max_officers: 8)
+  read_back = read_district(
+    "village,sacks,cooperative" + village_rows(district),
+    "from,to" + district.roads.map(road => "\nV{road.from},V{road.to}").join(""),
+    "officer,depot"
+      + district.officers.map(officer => "\n{officer.name},V{officer.depot}").join(""),
+  )
+  expect village_rows(read_back) == village_rows(district)
+  expect read_back.roads == district.roads and read_back.officers == district.officers
+}
+
+test "a cell with just a no-break space is blank" {
+  district = read_district(
+    "village,sacks,cooperative\nAbo,1,\u{a0}\n\u{a0},,",
+    "from,to",
+    "officer,depot\nAma,Abo",
+  )
+  expect district.villages == [Village { name: "Abo", sacks: 1 }]
+  expect mistake_in(villages: "\u{a0},1,") == "villages: village: can't be blank, on line 2"
 }
 
 test "a misspelled column isn't taken to mean that there are no cooperatives" {
