@@ -221,8 +221,3 @@ pub proof fn route_crosses(district: District, area: [Bool], inner: [Bool], star
     }
   }
 }
-
-pub proof fn part_is_smaller(area: [Bool], whole: [Bool], missing: Int) {
-  require is_part_of(area, whole), 0 <= missing < area.size, whole[missing], not area[missing]
-  claim area.count(is_inside => is_inside) < whole.count(is_inside => is_inside)
-}

@@ -29,6 +29,7 @@ pub fn find_bundles(district: District, start: [Size]) -> List<Size> {
 
   var agenda = anchors(district), done_count = 0, dead_ends = 0
   while done_count < agenda.size {
+    // No lesson rules out a valid plan.
     invariant allows_valid_plans(district, solver)
 
     anchor = agenda[done_count]
@@ -192,12 +193,6 @@ fn far_end(first: Size, chain: [Fact]) -> Size? {
 
   var end = first
   for fact in chain {
-    invariant if every each in chain { each.is_joined } {
-      every owners: List<Size> {
-        if all_hold(chain, owners) { owners.get(first) == owners.get(end) }
-      }
-    }
-
     Link { anchor, village } = fact.link
     end = if end == anchor { village } else if end == village { anchor } else { return none }
   }

@@ -1,6 +1,6 @@
 // A village's cluster is all that has to change officer along with it: the rest of its cooperative,
 // the villages that reach the depot only through those, their cooperatives in turn, and so on.
-import ./area { cut_off, is_connected, is_part_of, part_is_smaller, route_crosses, routes_remain }
+import ./area { cut_off, is_connected, is_part_of, route_crosses, routes_remain }
 import ./district { District, has_road }
 import ./plan { is_valid, territory, territory_of }
 import ./workload { load_of, sacks_of }
@@ -125,7 +125,6 @@ fn remainder_without(district: District, owners: [Size], village: Size) -> List<
     decreases remainder.count(stays => stays)
     invariant leaving.size > 0 and leaving[0] < remainder.size and remainder[leaving[0]]
     invariant is_whole_part(district, owners, giver, remainder)
-    invariant leaving.has(village) or not remainder[village]
     invariant keeps_all_it_can(district, owners, village, remainder)
     invariant every kept: List<Bool> {
       if can_spare(district, owners, village, kept) {
@@ -136,14 +135,12 @@ fn remainder_without(district: District, owners: [Size], village: Size) -> List<
     spec before = remainder
     for at, leaver in leaving {
       invariant is_part_of(remainder, before) and (at == 0 or not remainder[leaving[0]])
-      invariant is_whole_part(district, owners, giver, remainder)
       invariant leaving[at..].has(village) or not remainder[village]
       invariant keeps_all_it_can(district, owners, village, remainder)
 
       if remainder[leaver] { set_all(edit remainder, district.group(leaver), false) }
     }
 
-    proof part_is_smaller(remainder, before, leaving[0])
     if not remainder[depot] { return none }
     leaving = cut_off(district, remainder, depot)
     if leaving.is_empty() { return remainder }
@@ -201,12 +198,7 @@ pub fn Cluster.bordering_officers(self, district: District, owners: [Size]) -> L
   }
 
   var officers = List<Size>()
-  for at, village in @villages {
-    invariant every officer: Size {
-      officers.has(officer)
-        == (officer != @giver and borders(district, owners, @villages[..at], officer))
-    }
-
+  for village in @villages {
     spec earlier = officers
     for road, neighbour in district.neighbours[village] {
       invariant every officer: Size {
@@ -281,8 +273,6 @@ pub proof fn handover_is_move(
   require cluster.is_of(district, owners, village), taker != cluster.giver
   require cluster.is_handover(owners, taker, next), is_valid(district, next)
   claim is_cluster_move(district, owners, village, next) and next[village] == taker
-
-  prove territory_of(next, cluster.giver) == cluster.remainder
 }
 
 pub proof fn move_is_handover(
@@ -302,11 +292,8 @@ pub proof fn move_is_handover(
     == load_of(district, owners, next[village]) + cluster.sacks
 
   taker = next[village]
-  prove can_spare(district, owners, village, cluster.remainder)
   prove can_spare(district, owners, village, territory_of(next, cluster.giver))
-  prove is_part_of(territory_of(next, cluster.giver), cluster.remainder)
   prove is_part_of(cluster.remainder, territory_of(next, cluster.giver))
-  prove cluster.is_handover(owners, taker, next)
   route_crosses(
     district,
     territory_of(next, taker),

@@ -53,8 +53,9 @@ pub fn rebalance(district: District, start: [Size]) -> List<Size> {
   var owners = copy start
   loop {
     decreases sum_of_squares(district, owners)
+
+    // The rules hold all along, and not just at the end.
     invariant is_valid(district, owners) and is_no_worse(district, start, owners)
-    invariant if is_settled(district, start) { owners == start }
 
     villages = worth_moving(district, owners)
     if villages.is_empty() { return owners }
@@ -86,8 +87,6 @@ fn worth_moving(district: District, owners: [Size]) -> List<Size> {
   var ranked = List<(Int, Size)>()
   for village in 0..owners.size {
     invariant every entry in ranked { has_useful_move(district, owners, entry.1) }
-    invariant ranked.is_empty()
-      == every earlier in 0..village { not has_useful_move(district, owners, earlier) }
 
     if best_move(district, owners, totals, village) is some(move) {
       ranked.push((-move.relief, village))

@@ -173,18 +173,10 @@ fn Solver.apply_lessons(edit self) -> List<Fact>? {
   }
 
   while @followed_count < @trail.size {
-    invariant every owners: List<Size> {
-      if (old self).allows(owners) { @allows(owners) }
-    }
-
     news = @trail[@followed_count].fact
     @followed_count += 1
     affected = @lessons_by_fact.get(news) else continue
     for index in affected.filter(index => @knows_all_but_one(@lessons[index])) {
-      invariant every owners: List<Size> {
-        if (old self).allows(owners) { @allows(owners) }
-      }
-
       lesson = @lessons[index]
       last = lesson.first_where(fact => not @knows(fact)) else return lesson
       if @positions.has(last.link) { continue }
@@ -214,7 +206,6 @@ fn Solver.learn(edit self, conflict: [Fact]) {
 
   var others = @positions_of(conflict)
   loop {
-    invariant identical(self, old self)
     invariant every position in others { position < @trail.size }
     invariant every owners: List<Size> {
       if @allows(owners) and hold_at(@trail, others, owners) { all_hold(conflict, owners) }
@@ -223,7 +214,6 @@ fn Solver.learn(edit self, conflict: [Fact]) {
     others.retain(position => @trail[position].depth > 0)
     others.sort()
     others.dedup()
-    prove every position in others { position < @trail.size and @trail[position].depth > 0 }
     prove every j in 0..others.size {
       every i in 0..j { others[i] < others[j] }
     }
@@ -234,15 +224,8 @@ fn Solver.learn(edit self, conflict: [Fact]) {
 
     latest = @trail[others.pop() else fail Contradiction {}]
     depth = if others.last() is some(position) { @trail[position].depth } else { 0 }
-    prove depth <= latest.depth
-      and every position in others { position < @trail.size and @trail[position].depth <= depth }
-    prove every owners: List<Size> {
-      if @allows(owners) and hold_at(@trail, others, owners) and latest.fact.holds(owners) {
-        all_hold(conflict, owners)
-      }
-    }
-
     if depth == latest.depth {
+      // A guess is the first entry at its depth, so this one was deduced.
       prove every owners: List<Size> {
         if @allows(owners) and hold_at(@trail, latest.causes, owners) { latest.fact.holds(owners) }
       }

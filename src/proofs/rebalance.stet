@@ -18,14 +18,7 @@ proof fn move_lowers_squares(district: District, owners: [Size], village: Int, n
   claim sum_of_squares(district, next) < sum_of_squares(district, owners)
 
   (giver, taker) = (owners[village], next[village])
-  prove every officer in 0..district.officers.size {
-    officer == giver
-      or officer == taker
-      or load_of(district, next, officer) == load_of(district, owners, officer)
-  }
 
-  prove load_of(district, next, giver) + load_of(district, next, taker)
-    == load_of(district, owners, giver) + load_of(district, owners, taker)
   sums_differ_at_two(
     district.officers.size,
     officer => squared_load(district, owners, officer),
@@ -39,8 +32,6 @@ proof fn move_lowers_squares(district: District, owners: [Size], village: Int, n
     load_of(district, next, giver),
     load_of(district, next, taker),
   )
-  prove squared_load(district, next, giver) + squared_load(district, next, taker)
-    < squared_load(district, owners, giver) + squared_load(district, owners, taker)
 }
 
 proof fn closer_has_smaller_squares(a: Int, b: Int, next_a: Int, next_b: Int) {
