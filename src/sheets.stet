@@ -1,8 +1,9 @@
 // Reads a district from its three CSV sheets.
 import csv
 import unicode
-import ./area { reachable }
+import ./area { has_route, reachable, routes_remain }
 import ./district { District, Officer, Road, Sacks, Village }
+import ./plan { has_valid_plan, is_valid, territory_of }
 
 pub type Sheet = villages | roads | officers
 pub data Mistake { sheet: Sheet, message: Text }
@@ -128,12 +129,35 @@ fn for_each_row<Row: csv.Csv + Owned>(sheet: Sheet, text: Str, handle: fn(Row) f
 }
 
 fn check_routes(district: District) {
+  // Rule 5.
+  claim if has_valid_plan(district) { succeeds }
+
   everywhere = List.filled(district.villages.size, true)
   var stranded = List.filled_by(district.villages.size, village => village)
-  for officer in district.officers {
+  for at, officer in district.officers {
+    invariant at == 0 or stranded.size > 0
+    invariant every village in stranded {
+      0 <= village < everywhere.size and every earlier in district.officers[..at] {
+        not has_route(district, everywhere, earlier.depot, village)
+      }
+    }
+
     is_reached = reachable(district, everywhere, officer.depot)
     stranded.retain(village => not is_reached[village])
     if stranded.is_empty() { return }
+  }
+
+  // In a valid plan, a stranded village would have a route within its own territory.
+  prove every owners: List<Size> { not is_valid(district, owners) } by {
+    if is_valid(district, owners) {
+      owner = owners[stranded[0]]
+      routes_remain(
+        district,
+        territory_of(owners, owner),
+        everywhere,
+        district.officers[owner].depot,
+      )
+    }
   }
 
   names = stranded.map(village => district.villages[village].name).join(", ")
