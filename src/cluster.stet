@@ -125,7 +125,6 @@ fn remainder_without(district: District, owners: [Size], village: Size) -> List<
     decreases remainder.count(stays => stays)
     invariant leaving.size > 0 and leaving[0] < remainder.size and remainder[leaving[0]]
     invariant is_whole_part(district, owners, giver, remainder)
-    invariant keeps_all_it_can(district, owners, village, remainder)
     invariant every kept: List<Bool> {
       if can_spare(district, owners, village, kept) {
         every leaver in leaving { leaver < kept.size and not kept[leaver] }

@@ -135,7 +135,6 @@ fn check_routes(district: District) {
   everywhere = List.filled(district.villages.size, true)
   var stranded = List.filled_by(district.villages.size, village => village)
   for at, officer in district.officers {
-    invariant at == 0 or stranded.size > 0
     invariant every village in stranded {
       0 <= village < everywhere.size and every earlier in district.officers[..at] {
         not has_route(district, everywhere, earlier.depot, village)

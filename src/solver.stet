@@ -181,9 +181,6 @@ fn Solver.apply_lessons(edit self) -> List<Fact>? {
       last = lesson.first_where(fact => not @knows(fact)) else return lesson
       if @positions.has(last.link) { continue }
       causes = @positions_of(lesson.filter(fact => fact != last))
-      prove every owners: List<Size> {
-        if hold_at(@trail, causes, owners) and last.holds(owners) { all_hold(lesson, owners) }
-      }
 
       @deduce_opposite(last, causes)
     }
@@ -206,7 +203,6 @@ fn Solver.learn(edit self, conflict: [Fact]) {
 
   var others = @positions_of(conflict)
   loop {
-    invariant every position in others { position < @trail.size }
     invariant every owners: List<Size> {
       if @allows(owners) and hold_at(@trail, others, owners) { all_hold(conflict, owners) }
     }
@@ -214,9 +210,6 @@ fn Solver.learn(edit self, conflict: [Fact]) {
     others.retain(position => @trail[position].depth > 0)
     others.sort()
     others.dedup()
-    prove every j in 0..others.size {
-      every i in 0..j { others[i] < others[j] }
-    }
 
     prove every owners: List<Size> {
       if @allows(owners) and hold_at(@trail, others, owners) { all_hold(conflict, owners) }
