@@ -54,18 +54,33 @@ generated districts with many scattered cooperatives took over a minute. A slow 
 trouble spot on standard error, so that you can stop it and check the roads and memberships there.
 
 ## What's proved, checked and tested
-**Proved** of the plans and figures that the report is made from, whatever Python returns:
+**Proved,** for the district that was read and whatever plans Python returns:
 - In the new plan every village has exactly one officer, and can reach that officer's depot by roads
-  within the territory. Officers keep their depots, and no cooperative is split. Every cluster move
-  keeps all that true.
-- The old plan is called valid exactly when it keeps those same rules. If it does, the district isn't
-  refused as impossible, and the new gap is no wider than the old.
-- Both plans' sacks and gaps are right, and the changed villages are those whose officer differs.
+  within the territory. Officers keep their depots, and no cooperative is split.
+- A district of any size that has such a plan is never refused as impossible, or for a village with no
+  road to a depot.
+- The old plan is called valid exactly when it keeps those same rules, and then the new gap is no
+  wider than the old. Otherwise it does have the fault that was found.
+- A cluster is a village and just those that have to leave with it. Every village that its officer
+  could give up has one.
+- The move that's chosen for a cluster brings two officers' loads closer, and goes to the lightest
+  officer for whom it does. The moves come to an end, and the new plan has no such move left.
+- Of the results from the growth and from a valid old plan, the narrower gap wins, and a tie goes to
+  the old plan's. So a valid old plan with no move left is only changed for a narrower gap.
+- Both plans' sacks and gaps are right. The changed villages are those whose officer differs, once each.
+- Apart from the help, standard output only gets the report that's laid out from those plans and figures.
 
-**Checked on every call:** the search for scattered cooperatives isn't proved. Its plan is checked
-against the rules before any cluster moves, and the program stops if the check fails.
+The proofs don't say that the search for scattered cooperatives ends, or that the program never crashes.
+
+**Checked on every call** of that search. If a check fails, the program crashes with exit code 101, and
+gives neither a plan nor a refusal:
+- The plan that it finds keeps the rules.
+- Each dead end is real: a chain of corridors does join two depots, or a corridor is shut in.
 
 **Only tested:**
-- That the search finds a plan whenever one exists, against every plan of small districts.
-- That a cluster takes no more villages than it must, and that the moves end, with no useful one left.
-- Reading the CSV files, the Python module and the call to it, and laying out the report.
+- That the search gets to its answer. It's compared with every plan of districts of up to 12 villages,
+  and run on 190 districts of 100 to 225 villages and eight officers, built to have a plan or none.
+- That its plan stays close to the growth, and which village a refusal names.
+- The order of the moves, and how rows break ties, against a slow model that makes the whole plan.
+- Reading the CSV files, the Python module and the call to it, the report's words and layout, and the
+  exit codes.
