@@ -83,6 +83,22 @@ test "a name can't put a line of its own in the report" with scenarios {
   })
 }
 
+test "a cooperative isn't split for a difference in its name that nobody can see" with scenarios {
+  twin = each("Kuapa Adom\u{200b}", "Kuapa\u{a0}Adom", "Kuapa  Adom")
+  with_example(() => {
+    output = run_on_line("A,1,\nB,2,Kuapa Adom\nC,2,{twin}\nD,1,").stdout
+    expect output.contains("New plan: 4 sacks\n")
+  })
+}
+
+test "cells that look blank don't make a cooperative" with scenarios {
+  unseen = each("\u{200b}", "\u{200e}", "\u{feff}")
+  with_example(() => {
+    expect run_on_line("A,1,{unseen}\nB,2,\nC,2,\nD,1,{unseen}")
+      == run_on_line("A,1,\nB,2,\nC,2,\nD,1,")
+  })
+}
+
 test "an even district has no changes" with scenarios {
   with_example(() => {
     expect run_on_line("A,1,\nB,1,\nC,1,\nD,1,").stdout.contains("\nCHANGED ASSIGNMENTS\nNone\n")
