@@ -1,3 +1,4 @@
+import random
 import ./samples { random_district }
 
 // Each argument is a sheet's rows, without its header.
@@ -53,6 +54,69 @@ test "a district reads back from its sheets" (seed: u64) {
   )
   expect village_rows(read_back) == village_rows(district)
   expect read_back.roads == district.roads and read_back.officers == district.officers
+}
+
+const spaces: List<Text> = [" ", "  ", "\t", "\n", "\u{a0}", "\u{202f}"]
+
+const invisibles: List<Text> = [
+  "",
+  "\u{ad}",
+  "\u{200b}",
+  "\u{200e}",
+  "\u{202c}",
+  "\u{2060}",
+  "\u{feff}",
+]
+
+fn pick(edit rng: random.Rng, choices: [Text]) -> Text { choices[rng.below(choices.size)] }
+
+// A quoted cell that a person would read as `text`.
+fn disguise(edit rng: random.Rng, text: Str) -> Text {
+  var cell = pick(edit rng, spaces + invisibles)
+  for char in text.chars {
+    forms: List<Text> = if char == ' ' { spaces } else { ["{char}", unicode.upper("{char}")] }
+    cell += pick(edit rng, forms)
+    cell += pick(edit rng, invisibles)
+  }
+
+  "\"{cell}{pick(edit rng, spaces + invisibles)}\""
+}
+
+fn disguised_sheet(edit rng: random.Rng, rows: [Text]) -> Text {
+  rows.map(row => row.split(',').map(cell => disguise(edit rng, cell)).join(",")).join("\n")
+}
+
+test "sheets that read the same to a person give the same district" (seed: u64) {
+  var rng = random.new(seed)
+  district = random_district(seed, max_villages: 20)
+  var villages = disguised_sheet(edit rng, ["village,cooperative,sacks", ",,"])
+  for village in district.villages {
+    cooperative = if village.cooperative is some(at) { "Nkɔsoɔ Kuo {at}" } else { "" }
+    villages += "\n{disguised_sheet(edit rng, ["Old {village.name},{cooperative}"])},{village.sacks}"
+  }
+
+  road_rows = district.roads.map(road => "Old V{road.from},Old V{road.to}")
+  officer_rows = district.officers.map(officer => "{officer.name},Old V{officer.depot}")
+  roads = disguised_sheet(edit rng, ["from,to"] + road_rows)
+  officers = disguised_sheet(edit rng, ["officer,depot"] + officer_rows)
+  read_back = read_district(villages, roads, officers)
+  expect read_back.roads == district.roads
+  expect read_back.officers.map(each => each.depot) == district.officers.map(each => each.depot)
+  for at, village in district.villages {
+    expect read_back.group(at) == district.group(at)
+    expect (read_back.villages[at].cooperative is none) == (village.cooperative is none)
+  }
+}
+
+test "a name that looks blank is refused" (seed: u64) {
+  var rng = random.new(seed)
+  expect mistake_in(officers: "{disguise(edit rng, "")},Abo")
+    == "officers: officer: can't be blank, on line 2"
+}
+
+test "names that look different are different" {
+  other = each("AboKrom", "Abo-Krom", "Abɔ Krom", "Abó Krom")
+  expect mistake_in("Abo Krom,1,\n{other},2,", "Abo Krom,{other}", "Ama,{other}") == "none"
 }
 
 test "a cell with just a no-break space is blank" {
