@@ -24,8 +24,10 @@
 
 ## Other rules
 - A workload is the sum of a territory's expected sacks. Roads run both ways, and have no length.
-- Names and column headings match whatever their case and the spaces around them. Extra columns and
-  empty rows are ignored, and so are repeated roads and a road from a village to itself.
+- Names and column headings match whatever their case, their invisible characters and the spaces around
+  them. Any run of spaces between words counts as one. A cell that looks blank is blank.
+- Extra columns and empty rows are ignored, and so are repeated roads and a road from a village to
+  itself.
 - These are refused: a missing column, a village or officer that's listed twice, an unknown village,
   sacks that aren't a whole number of 0 or more or whose total passes 2^63 - 1, no officers, a shared
   depot, and a village with no route to any depot.

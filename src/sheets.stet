@@ -8,7 +8,16 @@ import ./plan { has_valid_plan, is_valid, territory_of }
 pub type Sheet = villages | roads | officers
 pub data Mistake { sheet: Sheet, message: Text }
 
-type Name = Text where not unicode.trim(it).is_empty(), "can't be blank"
+// Names that read the same have the same key, whatever their case, spacing and invisible
+// characters.
+fn name_key(name: Str) -> Text {
+  visible = unicode.split_where(name, unicode.is_default_ignorable).join("")
+  unicode.name_key(unicode.words(visible).join(" "))
+}
+
+fn looks_blank(cell: Str) -> Bool { name_key(cell).is_empty() }
+
+type Name = Text where not looks_blank(it), "can't be blank"
 
 data VillageRow is csv.Csv { village: Name, sacks: Sacks, cooperative: Text }
 data RoadRow is csv.Csv { from: Name, to: Name }
@@ -19,12 +28,12 @@ type BadRow { message: Text }
 // Numbers names from 0, in the order that they're added, whatever their case.
 type Names { numbers: Map<Text, Size> = Map(), spellings: List<Text> = [] }
 
-fn Names.find(self, name: Str) -> Size? { @numbers.get(unicode.name_key(name)) }
+fn Names.find(self, name: Str) -> Size? { @numbers.get(name_key(name)) }
 
 fn Names.find_or_add(edit self, name: Str) -> Size {
   if @find(name) is some(known) { return known }
   number = @spellings.size
-  @numbers[unicode.name_key(name)] = number
+  @numbers[name_key(name)] = number
   @spellings.push(name)
   number
 }
@@ -57,7 +66,7 @@ fn read_villages(
     // Once the total fits in an Int, so does every workload.
     total_sacks = total_sacks.checked_add(row.sacks)
       else fail BadRow { message: "there are too many sacks to add up" }
-    cooperative: Size? = if unicode.trim(row.cooperative).is_empty() {
+    cooperative: Size? = if looks_blank(row.cooperative) {
       none
     } else {
       cooperative_names.find_or_add(row.cooperative)
@@ -107,9 +116,9 @@ fn find_village(village_names: Names, name: Str) -> Size {
 fn for_each_row<Row: csv.Csv + Owned>(sheet: Sheet, text: Str, handle: fn(Row) fails BadRow) {
   var reader = csv.named_reader(text, ',') catch e { fail Mistake { sheet, message: "{e}" } }
   {
-    reader.rename_columns(name => unicode.name_key(name))
+    reader.rename_columns(name => name_key(name))
     while reader.next() {
-      if reader.row.all(cell => cell.is_blank()) { continue }
+      if reader.row.all(cell => looks_blank(cell)) { continue }
       handle(reader.decode<Row>(csv.RecordOptions { trim_cells: true }))
     }
   } catch e {
