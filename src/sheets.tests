@@ -129,6 +129,19 @@ test "a cell with just a no-break space is blank" {
   expect mistake_in(villages: "\u{a0},1,") == "villages: village: can't be blank, on line 2"
 }
 
+test "a line with only a space or a comma is an empty row" {
+  expect mistake_in(villages: "Abo,1,\n{each(" ", ",")}\nBeso,2,") == "none"
+}
+
+test "a sheet can begin with an empty row, or have two columns of notes" {
+  villages = each(
+    ",,\nvillage,sacks,cooperative\nAbo,1,",
+    "village,Note,sacks,Note,cooperative\nAbo,new,1,estimate,",
+  )
+  district = read_district(villages, "from,to", "officer,depot\nAma,Abo")
+  expect district.villages == [Village { name: "Abo", sacks: 1 }]
+}
+
 test "a misspelled column isn't taken to mean that there are no cooperatives" {
   expect read_district(
     "village,sacks,co-op\nAbo,1,A",
