@@ -44,14 +44,19 @@ fn village_rows(district: District) -> Text {
     .join("")
 }
 
-test "a district reads back from its sheets" (seed: u64) {
-  district = random_district(seed, max_villages: 120, max_officers: 8)
-  read_back = read_district(
+fn sheets_of(district: District) -> (Text, Text, Text) {
+  (
     "village,sacks,cooperative" + village_rows(district),
     "from,to" + district.roads.map(road => "\nV{road.from},V{road.to}").join(""),
     "officer,depot"
       + district.officers.map(officer => "\n{officer.name},V{officer.depot}").join(""),
   )
+}
+
+test "a district reads back from its sheets" (seed: u64) {
+  district = random_district(seed, max_villages: 120, max_officers: 8)
+  (villages, roads, officers) = sheets_of(district)
+  read_back = read_district(villages, roads, officers)
   expect village_rows(read_back) == village_rows(district)
   expect read_back.roads == district.roads and read_back.officers == district.officers
 }
@@ -142,6 +147,38 @@ test "a sheet can begin with an empty row, or have two columns of notes" {
   expect district.villages == [Village { name: "Abo", sacks: 1 }]
 }
 
+// The sheet with extra columns, and with empty rows of any width, all in random places.
+fn cluttered(edit rng: random.Rng, sheet: Str) -> Text {
+  notes: List<Text> = ["", " ", "note", "Note", "7", "\"far, hilly\""]
+  var rows = csv.rows(sheet, ',')
+  for _ in 0..rng.below(4) {
+    column = rng.below(rows[0].size + 1)
+    for edit row in rows { row.insert(column, pick(edit rng, notes)) }
+  }
+
+  for _ in 0..rng.below(4) {
+    empty_row = List.filled(1 + rng.below(8), pick(edit rng, ["", " ", "\t", "\"\""]))
+    rows.insert(rng.below(rows.size + 1), empty_row)
+  }
+
+  rows.map(row => row.join(",")).join("\n")
+}
+
+test "empty rows and extra columns make no difference, wherever they are" (seed: u64) {
+  var rng = random.new(seed)
+  (villages, roads, officers) = sheets_of(random_district(seed))
+  sheets = [villages, roads, officers].map(sheet => cluttered(edit rng, sheet))
+  expect sheets_of(read_district(sheets[0], sheets[1], sheets[2])) == (villages, roads, officers)
+}
+
+test "a column that's read can't be there twice" {
+  expect read_district(
+    "village,sacks,cooperative,Sacks\nAbo,1,,2",
+    "from,to",
+    "officer,depot\nAma,Abo",
+  ) fails Mistake { sheet: :villages, .. }
+}
+
 test "a misspelled column isn't taken to mean that there are no cooperatives" {
   expect read_district(
     "village,sacks,co-op\nAbo,1,A",
@@ -167,6 +204,12 @@ expect mistake_in(villages: " ,1,") == "villages: village: can't be blank, on li
 
 expect mistake_in(villages: "Abo,1")
   == "villages: a row has a different number of cells than the header, on line 2"
+
+expect mistake_in(villages: "Abo,1,200,")
+  == "villages: a row has a different number of cells than the header, on line 2"
+
+expect mistake_in(villages: "\n,,\n\"Old\nAbo\",1,\nBeso,x,")
+  == "villages: sacks: must be a whole number, on line 6"
 
 expect mistake_in(villages: "Abo,9223372036854775807,\nBeso,1,")
   == "villages: there are too many sacks to add up, on line 3"
