@@ -28,9 +28,10 @@
   them. Any run of spaces between words counts as one. A cell that looks blank is blank.
 - Extra columns and empty rows are ignored, and so are repeated roads and a road from a village to
   itself.
-- These are refused: a missing column, a village or officer that's listed twice, an unknown village,
-  sacks that aren't a whole number of 0 or more or whose total passes 2^63 - 1, no officers, a shared
-  depot, and a village with no route to any depot.
+- These are refused: a needed column that's missing or repeated, a row with more or fewer cells than the
+  header, a village or officer that's listed twice, an unknown village, sacks that aren't a whole number
+  of 0 or more or whose total passes 2^63 - 1, no officers, a shared depot, and a village with no route
+  to any depot.
 - A cluster moves only if that brings the two officers' loads closer, and the taker can reach all of
   it. It goes to the lightest such officer. Moves go on until none is left, even those that leave the
   overall gap as it is.

@@ -23,6 +23,7 @@ data VillageRow is csv.Csv { village: Name, sacks: Sacks, cooperative: Text }
 data RoadRow is csv.Csv { from: Name, to: Name }
 data OfficerRow is csv.Csv { officer: Name, depot: Name }
 
+type BadHeader { message: Text }
 type BadRow { message: Text }
 
 // Numbers names from 0, in the order that they're added, whatever their case.
@@ -113,28 +114,57 @@ fn find_village(village_names: Names, name: Str) -> Size {
   village_names.find(name) else fail BadRow { message: "there's no village named {name}" }
 }
 
+// The header is read here, since `csv.named_reader` would refuse some empty rows and extra columns.
 fn for_each_row<Row: csv.Csv + Owned>(sheet: Sheet, text: Str, handle: fn(Row) fails BadRow) {
-  var reader = csv.named_reader(text, ',') catch e { fail Mistake { sheet, message: "{e}" } }
+  var reader = csv.reader(text, ',')
   {
-    reader.rename_columns(name => name_key(name))
-    while reader.next() {
-      if reader.row.all(cell => looks_blank(cell)) { continue }
-      handle(reader.decode<Row>(csv.RecordOptions { trim_cells: true }))
+    header = next_filled_row(edit reader) else []
+    headings = header.map(heading => name_key(heading))
+    columns = csv.column_names<Row>().map(name => find_column(headings, name))
+    while next_filled_row(edit reader) is some(cells) {
+      if cells.size != header.size {
+        fail csv.ParseError { line: reader.line, kind: :wrong_cell_count }
+      }
+
+      handle(decode<Row>(columns.map(column => cells[column])))
     }
   } catch e {
     message = match e {
+      BadHeader(error) => error.message
       BadRow(row) => "{row.message}, on line {reader.line}"
       csv.ParseError(error) => "{error}"
-      csv.RecordError(error) => "{error}"
+      csv.RecordError(error) => "{csv.RecordError { ..error, line: reader.line }}"
     }
 
     fail Mistake { sheet, message }
   }
+}
 
-  // Decoding a row would have noticed this, but the sheet may have none.
-  if csv.column_names<Row>().first_where(name => not reader.names.has(name)) is some(name) {
-    fail Mistake { sheet, message: "there's no column named {name}" }
+fn next_filled_row(edit reader: csv.Reader) -> List<Text>? {
+  while reader.next() {
+    if not reader.row.all(cell => looks_blank(cell)) { return reader.row }
   }
+
+  none
+}
+
+fn find_column(headings: [Text], name: Str) -> Size {
+  if headings.count(heading => heading == name) > 1 {
+    fail BadHeader { message: "there's more than one column named {name}" }
+  }
+
+  headings.find(name) else fail BadHeader { message: "there's no column named {name}" }
+}
+
+// Takes a cell for each of the row's fields, in order. The library only decodes from CSV text.
+fn decode<Row: csv.Csv + Owned>(cells: [Text]) -> Row {
+  var writer = csv.Writer.for_programs(',')
+  writer.write_header<Row>()
+  writer.write_row(cells)
+  text = writer.take_text()
+  var reader = csv.named_reader(text, ',')
+  _ = reader.next()
+  reader.decode<Row>(csv.RecordOptions { trim_cells: true })
 }
 
 fn check_routes(district: District) {

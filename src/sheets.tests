@@ -176,7 +176,7 @@ test "a column that's read can't be there twice" {
     "village,sacks,cooperative,Sacks\nAbo,1,,2",
     "from,to",
     "officer,depot\nAma,Abo",
-  ) fails Mistake { sheet: :villages, .. }
+  ) fails Mistake { sheet: :villages, message: "there's more than one column named sacks" }
 }
 
 test "a misspelled column isn't taken to mean that there are no cooperatives" {
