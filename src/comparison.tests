@@ -1,8 +1,11 @@
+import system { FakeLog }
 import ./model
 import ./old_planner
 import ./bundles { NoValidPlan }
 import ./district { Road, Village }
-import ./samples { district_of, fork, line, open_to_all, planted_district, random_district }
+import ./samples {
+  district_of, fork, line, mingled_district, open_to_all, planted_district, random_district,
+}
 
 test "a cluster move narrows the old plan's gap" {
   district = district_of([50, 5, 5, 5], fork, [0, 3])
@@ -105,4 +108,11 @@ test "a large district is refused if two officers need one junction, but not if 
     square.cooperatives,
   )
   expect model.is_valid(bypassed, Comparison(bypassed, old_planner.run(bypassed)).new_plan.owners)
+}
+
+test "two officers whose cooperatives overlap get their plan without a long search"
+    with Log = FakeLog.new() {
+  district = mingled_district(each(309, 437, 1260))
+  expect model.is_valid(district, Comparison(district, old_planner.run(district)).new_plan.owners)
+  expect Log.lines.is_empty()
 }

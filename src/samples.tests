@@ -107,3 +107,23 @@ pub fn planted_district(seed: u64, side: Size) -> (District, List<Size>) {
 
   (district_of(sacks, roads, depots, cooperatives), owners)
 }
+
+// A square of 144 villages and two officers. Each of its 24 cooperatives has some of the villages
+// around a centre, so they overlap. It may have no valid plan.
+pub fn mingled_district(seed: u64) -> District {
+  var rng = random.new(seed)
+  side = 12
+  villages: List<Size> = List.filled_by(side * side, at => at)
+  var cooperatives = List<List<Size>>()
+  for _ in 0..24 {
+    (row, column) = (rng.below(side), rng.below(side))
+    nearby = villages.filter(at => (at / side - row).abs() <= 4 and (at % side - column).abs() <= 4)
+    drawn = nearby.filter(_ => rng.below(4) == 0)
+    cooperatives.push(drawn.filter(at => not cooperatives.any(members => members.has(at))))
+  }
+
+  cooperatives.sort()  // This is the order in which a sheet would name them.
+  var order = copy villages
+  rng.shuffle(edit order)
+  district_of(List.filled(villages.size, 1), grid(side), order[..2], cooperatives)
+}
