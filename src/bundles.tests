@@ -1,4 +1,6 @@
-import ./samples { district_of, fork }
+import system { FakeLog }
+import ./old_planner
+import ./samples { district_of, fork, mingled_district }
 
 fn fact(anchor: Size, village: Size, is_joined: Bool = true) -> Fact {
   Fact { link: Link { anchor, village }, is_joined }
@@ -27,4 +29,33 @@ test "an area is closed in by the villages just outside it" {
   district = district_of([1, 1, 1, 1], fork, [0], [[0, 3]])
   expect closures_around(district, 0, [true, true, false, false])
     == [fact(0, 2, false), fact(0, 3, false)]
+}
+
+test "the search never goes on with two villages in a bundle that it knows to be apart" (
+  seed: u64,
+) {
+  district = mingled_district(seed)
+  start: List<Size> = List.filled(district.villages.size, 0)
+  var solver = Solver()
+  for _ in 0..400 {
+    unfinished = anchors(district).first_where(
+      anchor => not corridor(district, solver, anchor).has_all(Set.of(district.group(anchor)))
+    ) else return
+    extend_corridor(district, start, edit solver, unfinished) catch _ { return }
+
+    labels = label_bundles(district, solver)
+    for a in anchors(district) {
+      for b, label in labels {
+        if label != labels[a] { continue }
+        expect not solver.knows(fact(a, b, false)) and not solver.knows(fact(b, a, false))
+      }
+    }
+  }
+}
+
+// These seeds are fixed, since about 1 in 400 does need a long search.
+test "overlapping cooperatives are settled in few dead ends" with Log = FakeLog.new() {
+  district = mingled_district(u64(each(0..100)))
+  _ = find_bundles(district, old_planner.run(district).grown) catch _ {}
+  expect Log.lines.is_empty()
 }
