@@ -3,7 +3,8 @@
 // a valid plan exactly if there are corridors that leave no two depots in one bundle.
 //
 // Finding those is NP-hard. The search extends each corridor a village at a time, and tells the
-// solver whenever that bundles two depots or leaves a cooperative with no route.
+// solver whenever that bundles villages that have to be apart, or leaves a cooperative with no
+// route.
 import graph
 import ./area { route_crosses }
 import ./district { District, Road, has_road }
@@ -71,23 +72,36 @@ fn anchors(district: District) -> List<Size> {
   district.members.filter_map(villages => villages.first())
 }
 
-fn is_in_corridor(district: District, solver: Solver, link: Link) -> Bool {
-  district.villages[link.village].cooperative == district.villages[link.anchor].cooperative
-    or solver.knows(Fact { link, is_joined: true })
+// A corridor that uses one village of another cooperative is bundled with all of it. So two
+// cooperatives have just one link, and what's learned at one village holds wherever they meet.
+fn link_to(district: District, anchor: Size, village: Size) -> Link {
+  claim every owners: List<Size> {
+    if is_valid(district, owners) {
+      (owners.get(result.anchor) == owners.get(result.village))
+        == (owners.get(anchor) == owners.get(village))
+    }
+  }
+
+  cooperative = district.villages[village].cooperative else return Link { anchor, village }
+  other_anchor = district.members[cooperative][0]
+  Link { anchor: min(anchor, other_anchor), village: max(anchor, other_anchor) }
+}
+
+fn is_in_corridor(solver: Solver, link: Link) -> Bool {
+  link.village == link.anchor or solver.knows(Fact { link, is_joined: true })
 }
 
 // As much of a cooperative and its corridor as is connected to the anchor.
 fn corridor(district: District, solver: Solver, anchor: Size) -> Set<Size> {
   graph.reachable(
     [anchor],
-    from => district.neighbours[from].filter(village => is_in_corridor(district, solver, Link {
-      anchor,
-      village,
-    })),
+    from => district.neighbours[from].filter(
+      village => is_in_corridor(solver, link_to(district, anchor, village))
+    ),
   )
 }
 
-// Adds a village to an unfinished corridor, or learns why it can't. Either way, no depots clash.
+// Adds a village to an unfinished corridor, or learns why it can't. Either way, no clash is left.
 fn extend_corridor(district: District, start: [Size], edit solver: Solver, anchor: Size) {
   proved require allows_valid_plans(district, solver)
   claim if has_valid_plan(district) { succeeds }
@@ -98,11 +112,26 @@ fn extend_corridor(district: District, start: [Size], edit solver: Solver, ancho
     :blocked(closures) => solver.reject(closures)
   }
 
-  while depot_clash(district, solver) is some((depot, other_depot)) {
+  while find_clash(district, solver) is some(facts) {
     invariant allows_valid_plans(district, solver)
 
-    solver.reject(links_between(district, solver, depot, other_depot))
+    solver.reject(facts)
   }
+}
+
+// Facts that put two depots in one bundle, or two villages that are known to be apart.
+fn find_clash(district: District, solver: Solver) -> List<Fact>? {
+  claim if result is some(facts) { is_dead_end(district, facts) }
+
+  if depot_clash(district, solver) is some((depot, other_depot)) {
+    return links_between(district, solver, depot, other_depot)
+  }
+
+  closed = solver.closed_links()
+  if closed.is_empty() { return none }
+  labels = label_bundles(district, solver)
+  link = try closed.first_where(each => labels[each.anchor] == labels[each.village])
+  links_between(district, solver, link.anchor, link.village) + [Fact { link, is_joined: false }]
 }
 
 // Ties each cooperative's anchor to its villages, and to those of its corridor.
@@ -164,9 +193,13 @@ fn depot_clash(district: District, solver: Solver) -> (Size, Size)? {
   none
 }
 
-// The fewest of the solver's facts that put two clashing depots in one bundle.
-fn links_between(district: District, solver: Solver, depot: Size, other_depot: Size) -> List<Fact> {
-  claim if are_rivals(district, depot, other_depot) { is_dead_end(district, result) }
+// The fewest of the solver's facts that put two villages in one bundle.
+fn links_between(district: District, solver: Solver, from: Size, to: Size) -> List<Fact> {
+  claim every owners: List<Size> {
+    if is_valid(district, owners) and all_hold(result, owners) {
+      owners.get(from) == owners.get(to)
+    }
+  }
 
   facts = ties(district, solver).map(link => Fact { link, is_joined: true })
   network = graph.Network.undirected(
@@ -174,11 +207,11 @@ fn links_between(district: District, solver: Solver, depot: Size, other_depot: S
     facts.map(fact => (Int(fact.link.anchor), Int(fact.link.village))),
   ) else panic("links are between the district's villages")
   costs: List<u32> = facts.map(fact => if solver.knows(fact) { 1 } else { 0 })
-  path = network.shortest_path(depot, other_depot, costs) else panic("the depots are in one bundle")
+  path = network.shortest_path(from, to, costs) else panic("the villages are in one bundle")
   chain = path.edges.map(edge => facts[edge])
 
   // The graph library doesn't claim this, and a refusal may rest on it.
-  if far_end(depot, chain) != other_depot { panic("a path joins its ends") }
+  if far_end(from, chain) != to { panic("a path joins its ends") }
   prove every fact in chain { fact.is_joined and is_tied(district, solver, fact.link) }
   chain.filter(fact => solver.knows(fact))
 }
@@ -222,8 +255,8 @@ fn route_onward(district: District, start: [Size], solver: Solver, anchor: Size)
   while search.next() is some((from, _)) {
     if unconnected.has(from) {
       path = search.paths.path(from) else panic("the search has reached this village")
-      way = path.nodes.map(village => Link { anchor, village })
-      missing = way.filter(link => not is_in_corridor(district, solver, link))
+      way = path.nodes.map(village => link_to(district, anchor, village))
+      missing = way.filter(link => not is_in_corridor(solver, link))
 
       // Trying the likeliest dead end first saves guesses that would only be taken back.
       next = missing.max_by(link => solver.suspicion(link)) else panic("the corridor has a gap")
@@ -231,7 +264,7 @@ fn route_onward(district: District, start: [Size], solver: Solver, anchor: Size)
     }
 
     for village in district.neighbours[from] {
-      closure = Fact { link: Link { anchor, village }, is_joined: false }
+      closure = Fact { link: link_to(district, anchor, village), is_joined: false }
       toll = if labels[village] == labels[from] { 0 } else { tolls[labels[village]] }
       if not solver.knows(closure) {
         _ = search.relax(graph.Step { to: village, cost: u32(1 + toll) })
@@ -240,7 +273,11 @@ fn route_onward(district: District, start: [Size], solver: Solver, anchor: Size)
   }
 
   is_reached = List.filled_by(labels.size, village => search.paths.cost(village) is not none)
-  :blocked(closures_around(district, anchor, is_reached))
+  closures = closures_around(district, anchor, is_reached)
+  :blocked(closures.map(fact => Fact {
+    ..fact,
+    link: link_to(district, fact.link.anchor, fact.link.village),
+  }))
 }
 
 // The facts that would shut a corridor inside an area, away from the rest of its cooperative.

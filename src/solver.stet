@@ -90,6 +90,10 @@ pub fn Solver.joined_links(self) -> List<Link> {
   @trail.filter_map(entry => if entry.fact.is_joined { entry.fact.link } else { none })
 }
 
+pub fn Solver.closed_links(self) -> List<Link> {
+  @trail.filter_map(entry => if entry.fact.is_joined { none } else { entry.fact.link })
+}
+
 // Supposes that a link is joined, until that's found to be wrong.
 pub fn Solver.guess(edit self, link: Link) {
   require not @positions.has(link)
