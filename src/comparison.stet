@@ -54,6 +54,21 @@ pub fn Comparison.new(district: District, old_plans: OldPlans) -> Comparison {
   // Rule 5.
   claim succeeds == has_valid_plan(district)
 
+  // The new plan is what comes of the growth, and of the old plan if that's valid.
+  claim if succeeds and is_valid(district, old_plans.traded) {
+    any improve_on(_, old_plan, grown) returned best {
+      old_plan.owners == old_plans.traded and grown == old_plans.grown and result.new_plan == best
+    }
+  }
+
+  claim if succeeds and not is_valid(district, old_plans.traded) {
+    any repair(_, grown) returned repaired {
+      grown == old_plans.grown and any rebalance(_, start) returned owners {
+        start == repaired and result.new_plan.owners == owners
+      }
+    }
+  }
+
   old_plan = Measured(district, old_plans.traded)
   old_fault = first_fault(district, old_plan.owners)
   new_plan = if old_fault is none {

@@ -54,7 +54,7 @@ fn read_district(options: Options) -> District {
 }
 
 fn run(options: Options) {
-  // All that's printed is the report, of the district that was read and the old module's plan for
+  // All that's printed is the report, of the district that was read and the old module's plans for
   // it.
   claim never uses Stdout except [io.write_stdout]
   claim before io.write_stdout(output) {
@@ -62,10 +62,17 @@ fn run(options: Options) {
       output == text.bytes
         and (any read_district(_) returned district { identical(comparison.district, district) })
         and any old_planner.run(district) returned plans {
-          identical(comparison.district, district) and comparison.old_plan.owners == plans.traded
+          identical(comparison.district, district)
+            and comparison.old_plan.owners == plans.traded
+            and any Comparison.new(_, given) returned made {
+              given == plans and identical(made, comparison)
+            }
         }
     }
   }
+
+  // It only succeeds once the report has been written.
+  claim if succeeds { io.write_stdout returned _ }
 
   // Rule 5.
   claim if fails Failure { cause: :no_valid_plan, .. } {

@@ -71,6 +71,21 @@ test "the old plan's other faults are named too" with scenarios {
   })
 }
 
+test "the growth is used when it leads to the narrower gap" with scenarios {
+  // No one move improves on C and D against E and F.
+  OldPlanner.plan.answer_next(old_planner.OldPlans {
+    grown: [0, 1, 0, 1, 0, 1],
+    traded: [0, 1, 0, 0, 1, 1],
+  })
+
+  with_example(() => {
+    write_file("v", "village,sacks,cooperative\nA,0,\nB,0,\nC,5,\nD,5,\nE,4,\nF,4,")
+    write_file("r", "from,to\nA,C\nA,D\nA,E\nA,F\nB,C\nB,D\nB,E\nB,F")
+    write_file("o", "officer,depot\nAma,A\nYaw,B")
+    expect run_command("v r o").stdout.contains("Old plan: 2 sacks\nNew plan: 0 sacks\n")
+  })
+}
+
 test "a name can't put a line of its own in the report" with scenarios {
   name = "\"B\nNew plan: 0 sacks\""
   with_example(() => {
