@@ -28,6 +28,15 @@ test "two officers can't both use one crossroads, but one of them can take a det
   expect repair(detour, [0, 1, 1, 1, 1, 1, 1]) == [0, 0, 0, 1, 1, 1, 1]
 }
 
+test "a refusal names a cooperative that's in the tangle" {
+  // V5 and V7 are scattered too, but on a side road of their own.
+  roads = fork + [(1, 4), (0, 5), (5, 6), (6, 7)]
+  var cooperatives: List<List<Size>> = [[0, 2], [3, 4]]
+  cooperatives.insert(each(0..3), [5, 7])
+  district = district_of([1; 8], roads, [0, 3], cooperatives)
+  expect repair(district, List.filled(8, 0)) fails NoValidPlan { village: 0 | 3 }
+}
+
 test "it finds a plan exactly when there is one, and leaves a valid plan alone" (
   seed: u64,
   pick: u16,

@@ -1,4 +1,5 @@
 import random
+import ./model
 import ./samples { random_district }
 
 // Each argument is a sheet's rows, without its header.
@@ -169,6 +170,29 @@ test "empty rows and extra columns make no difference, wherever they are" (seed:
   (villages, roads, officers) = sheets_of(random_district(seed))
   sheets = [villages, roads, officers].map(sheet => cluttered(edit rng, sheet))
   expect sheets_of(read_district(sheets[0], sheets[1], sheets[2])) == (villages, roads, officers)
+}
+
+const example_villages: Str = embed "../example/villages.csv"
+const example_roads: Str = embed "../example/roads.csv"
+const example_officers: Str = embed "../example/officers.csv"
+
+// stet damages no input in the tests of main, since they run Python.
+test "a damaged sheet is refused, or every village in it still has a route to a depot" (seed: u64) {
+  var rng = random.new(seed)
+  var sheets: List<Text> = [example_villages, example_roads, example_officers]
+  edit sheet = sheets[rng.below(3)]
+  from = rng.below(sheet.size)
+  to = min(from + rng.below(20), sheet.size)
+  sheet =
+    "{sheet[..from]}{pick(edit rng, ["", ",", "\"", "\n", "\r", "-", "\u{0}", "ɔ"])}{sheet[to..]}"
+
+  district = read_district(sheets[0], sheets[1], sheets[2]) catch _ { return }
+  var reached = Set<Size>()
+  for officer in 0..district.officers.size {
+    reached.add_all(model.served(district, List.filled(district.villages.size, officer), officer))
+  }
+
+  expect reached.size == district.villages.size
 }
 
 test "a column that's read can't be there twice" {
