@@ -6,6 +6,12 @@
 - **Should a long search give up?** Joining up scattered cooperatives is NP-hard, and the spec gives no
   time limit, so the search has none. After 1,000 dead ends it names the trouble spot on standard
   error, and carries on until it has an answer or is interrupted.
+- **Should there be a list of cooperatives?** There's none to check the villages' sheet against. So a
+  misspelled name is a second cooperative, which may go to another officer, and `N/A` or `none` is a
+  cooperative like any other. A fourth sheet would let both be refused.
+- **Should officers swap villages?** The spec only has moves, so the plan can stop at a gap that a swap
+  would narrow. It was wider than the narrowest possible in 7 of 100 generated districts of up to 11
+  villages.
 - **What makes an old plan invalid?** We took it to mean breaking rule 1, 2 or 3. The old module can
   split a cooperative whose villages don't adjoin. The new plan keeps it whole, even if that takes a
   wider gap than the old plan's.

@@ -15,7 +15,7 @@ Building needs Python 3.11 or later and a C compiler. Keep `main.foreign` beside
 
 | CSV file | Columns | |
 |-|-|-|
-| villages | `village,sacks,cooperative` | Leave the cooperative blank if there's none. |
+| villages | `village,sacks,cooperative` | Leave the cooperative blank if there's none. Any text, even `N/A`, names one. |
 | roads | `from,to` | Two villages. A road runs both ways. |
 | officers | `officer,depot` | The depot is a village. List one that stands alone as a village with 0 sacks. |
 
@@ -40,8 +40,11 @@ In the example, the old module can't hand over Asawinso, since two more villages
 
 The gap is the heaviest workload less the lightest. The new one needn't be the narrowest possible.
 The exit code is 0 for a report, 1 if no valid plan exists, 2 for bad input, 3 if the report couldn't
-be written, and 4 if the Python module failed. A thousand villages take a fraction of a second, and
-10,000 take 3 to 20 seconds.
+be written, and 4 if the Python module failed. It's also 2 if Python can't start, as when `main.foreign`
+is missing.
+
+A thousand villages usually take under a second, and 10,000 take 3 to 40 seconds. One cooperative of
+3,000 villages, scattered among those, can make that five minutes.
 
 ## Scattered cooperatives
 The old module may split a cooperative whose villages don't adjoin. The report then marks the old
@@ -49,9 +52,10 @@ plan as not valid, and the command searches for villages that join each cooperat
 may then be the wider one.
 
 That search is exact, and has no time limit. Where cooperatives tied to different depots have to
-cross each other, it may not finish in any useful time, even with 50 villages. About 3 in 100
-generated districts with many scattered cooperatives took over a minute. A slow search names the
-trouble spot on standard error, so that you can stop it and check the roads and memberships there.
+cross each other, it may not finish in any useful time, even with 50 villages. Of 3,000 generated
+districts of 30 to 400 villages, most with scattered cooperatives, 12 had no answer after 10 seconds. A
+search that meets many dead ends names the trouble spot on standard error, so that you can stop it and
+check the roads and memberships there.
 
 ## What's proved, checked and tested
 **Proved,** for the district that was read and whatever plans Python returns:
@@ -69,17 +73,20 @@ trouble spot on standard error, so that you can stop it and check the roads and 
   the old plan's. So a valid old plan with no move left is only changed for a narrower gap.
 - Both plans' sacks and gaps are right. The changed villages are those whose officer differs, once each.
 - Apart from the help, standard output only gets the report that's laid out from those plans and figures.
+  A run only succeeds if that report was written.
 
 The proofs don't say that the search for scattered cooperatives ends, or that the program never crashes.
 
 **Checked on every call** of that search. If a check fails, the program crashes with exit code 101, and
 gives neither a plan nor a refusal:
 - The plan that it finds keeps the rules.
-- Each dead end is real: a chain of corridors does join two depots, or a corridor is shut in.
+- Each dead end is real: a chain of corridors does join two villages that have to be apart, or a
+  corridor is shut in.
 
 **Only tested:**
 - That the search gets to its answer. It's compared with every plan of districts of up to 12 villages,
-  and run on 190 districts of 100 to 225 villages and eight officers, built to have a plan or none.
+  and run on 190 districts of 100 to 225 villages and eight officers, built to have a plan or none. On
+  100 more, whose cooperatives overlap, it has to answer within 1,000 dead ends.
 - That its plan stays close to the growth, and which village a refusal names.
 - The order of the moves, and how rows break ties, against a slow model that makes the whole plan.
 - Reading the CSV files, the Python module and the call to it, the report's words and layout, and the

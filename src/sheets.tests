@@ -176,7 +176,6 @@ const example_villages: Str = embed "../example/villages.csv"
 const example_roads: Str = embed "../example/roads.csv"
 const example_officers: Str = embed "../example/officers.csv"
 
-// stet damages no input in the tests of main, since they run Python.
 test "a damaged sheet is refused, or every village in it still has a route to a depot" (seed: u64) {
   var rng = random.new(seed)
   var sheets: List<Text> = [example_villages, example_roads, example_officers]
