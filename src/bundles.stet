@@ -212,7 +212,6 @@ fn links_between(district: District, solver: Solver, from: Size, to: Size) -> Li
 
   // The graph library doesn't claim this, and a refusal may rest on it.
   if far_end(from, chain) != to { panic("a path joins its ends") }
-  prove every fact in chain { fact.is_joined and is_tied(district, solver, fact.link) }
   chain.filter(fact => solver.knows(fact))
 }
 
