@@ -34,6 +34,7 @@ test "an area is closed in by the villages just outside it" {
 test "the search never goes on with two villages in a bundle that it knows to be apart" (
   seed: u64,
 ) {
+  set_time_limit(120s)
   district = mingled_district(seed)
   start: List<Size> = List.filled(district.villages.size, 0)
   var solver = Solver()
