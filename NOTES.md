@@ -1,24 +1,7 @@
 # Notes
 
 ## Open questions
-- **Must a cooperative's villages adjoin each other?** The spec doesn't say so, so they needn't.
-  Their officer then also needs the villages between them, and some districts have no valid plan.
-- **Should a long search give up?** Joining up scattered cooperatives is NP-hard, and the spec gives no
-  time limit, so the search has none. After 1,000 dead ends it names the trouble spot on standard
-  error, and carries on until it has an answer or is interrupted.
-- **Should there be a list of cooperatives?** There's none to check the villages' sheet against. So a
-  misspelled name is a second cooperative, which may go to another officer, and `N/A` or `none` is a
-  cooperative like any other. A fourth sheet would let both be refused.
-- **Should officers swap villages?** The spec only has moves, so the plan can stop at a gap that a swap
-  would narrow. It was wider than the narrowest possible in 7 of 100 generated districts of up to 11
-  villages.
-- **What makes an old plan invalid?** We took it to mean breaking rule 1, 2 or 3. The old module can
-  split a cooperative whose villages don't adjoin. The new plan keeps it whole, even if that takes a
-  wider gap than the old plan's.
-- **Changed from what?** Changed assignments are counted from the old module's plan for the same
-  input, valid or not. Today's real assignments aren't an input.
-- **Can officers share a depot?** We assumed not. Each depot is in a village of its own, which stays
-  with its officer and counts toward that officer's sacks.
+None.
 
 ## Rules that must always hold
 1. Every village has exactly one officer, and no officer loses their depot.
@@ -27,21 +10,42 @@
 4. The gap between the heaviest and the lightest workload is never wider than a valid old plan's.
 5. A district is never refused as impossible when it has a valid plan.
 6. The report's sacks, gaps and changed assignments are those of the plans that it shows.
+7. A villages sheet with placeholders gets exactly the answer that it would with those cells blank.
+8. With a list of cooperatives, no report is given while a village names one that isn't on it.
+9. A list that's accepted changes nothing in the answer, whatever its order or its spelling.
 
 ## Other rules
 - A workload is the sum of a territory's expected sacks. Roads run both ways, and have no length.
+- Officers don't share a depot. Each depot is in a village of its own, which counts toward its
+  officer's sacks.
+- A cooperative's villages needn't adjoin. Their officer then also needs the villages between them, and
+  some districts have no valid plan.
 - Names and column headings match whatever their case, their invisible characters and the spaces around
   them. Any run of spaces between words counts as one. A cell that looks blank is blank.
 - Extra columns and empty rows are ignored, and so are repeated roads and a road from a village to
   itself.
+- A placeholder matches as a name does, and only as the whole cell. It's only blank below the villages
+  sheet's `cooperative` heading, so a village or an officer may have such a name. A row with nothing
+  else in it is an empty row.
 - These are refused: a needed column that's missing or repeated, a row with more or fewer cells than the
   header, a village or officer that's listed twice, an unknown village, sacks that aren't a whole number
   of 0 or more or whose total passes 2^63 - 1, no officers, a shared depot, and a village with no route
   to any depot.
+- The list of cooperatives is checked before any other sheet is opened. It's refused for a repeated name,
+  a placeholder, or a blank name in a row that isn't empty.
+- A listed cooperative needn't have a village, and a list with only its heading allows no cooperatives.
+  The report spells a cooperative as the villages sheet first does. Spellings are never guessed at.
+- An old plan is invalid just when it breaks rule 1, 2 or 3. The new plan keeps those rules, even if
+  that takes a wider gap than an invalid old plan's.
+- Changed assignments are counted from the old module's plan for the same input, valid or not.
+- A long search doesn't give up. After 1,000 dead ends it names the trouble spot on standard error, and
+  carries on until it has an answer or is interrupted.
+- Officers don't swap villages. The gap needn't be the narrowest possible.
 - A cluster moves only if that brings the two officers' loads closer, and the taker can reach all of
   it. It goes to the lightest such officer. Moves go on until none is left, even those that leave the
   overall gap as it is.
 - Moves are made in rounds. Each takes first the move that most lowers the heavier of its two loads.
 - When the old plan is valid, clusters are moved from both the growth and the old plan. The narrower
   gap wins, and a tie goes to the one that began from the old plan.
-- The same sheets always give the same plan. The order of their rows breaks ties.
+- The same sheets always give the same plan. The order of the villages, roads and officers breaks ties.
+- The speed that README.md gives is enough.
