@@ -15,9 +15,12 @@ Building needs Python 3.11 or later and a C compiler. Keep `main.foreign` beside
 
 | CSV file | Columns | |
 |-|-|-|
-| villages | `village,sacks,cooperative` | Leave the cooperative blank if there's none. Any text, even `N/A`, names one. |
+| villages | `village,sacks,cooperative` | If there's no cooperative, leave it blank or write a placeholder. |
 | roads | `from,to` | Two villages. A road runs both ways. |
 | officers | `officer,depot` | The depot is a village. List one that stands alone as a village with 0 sacks. |
+
+The placeholders are `N/A`, `#N/A`, `NA`, `none`, `nil` and `-`, in capitals or not. One has to be the whole
+cell, so `Na Nkabom` is a cooperative.
 
 In the example, the old module can't hand over Asawinso, since two more villages lie behind it. The
 [report](example/report.txt) begins like this, and ends with the new territories in full:

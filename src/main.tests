@@ -114,6 +114,122 @@ test "cells that look blank don't make a cooperative" with scenarios {
   })
 }
 
+// Runs the command on villages that lie along one road, in order, with a depot at each end.
+fn run_on_road(villages: [Text], second_officer: Str = "Kofi Mensah") -> CommandResult {
+  names = villages.map(row => row.cut(',').0)
+  var roads = "from,to\n"
+  for at in 1..names.size { roads += "{names[at - 1]},{names[at]}\n" }
+
+  write_file("villages.csv", "village,sacks,cooperative\n{villages.join("\n")}\n")
+  write_file("roads.csv", roads)
+  write_file(
+    "officers.csv",
+    "officer,depot\nAma Owusu,{names[0]}\n{second_officer},{names[names.size - 1]}\n",
+  )
+  run_command("villages.csv roads.csv officers.csv")
+}
+
+test "N/A doesn't tie villages together" with scenarios {
+  villages: List<Text> = ["Wiawso,300,N/A", "Boako,150,N/A", "Surano,110,N/A", "Bekwai,320,N/A"]
+  expected = """
+    WORKLOAD GAP
+    Old plan: 20 sacks
+    New plan: 20 sacks
+
+    EXPECTED SACKS
+    Officer      Depot   Old plan  New plan
+    Ama Owusu    Wiawso       450       450
+    Kofi Mensah  Bekwai       430       430
+
+    CHANGED ASSIGNMENTS
+    None
+
+    NEW TERRITORIES
+    Officer      Village  Sacks  Cooperative
+    Ama Owusu    Wiawso     300
+    Ama Owusu    Boako      150
+    Kofi Mensah  Surano     110
+    Kofi Mensah  Bekwai     320
+
+    """
+  with_example(() => {
+    expect run_on_road(villages) == CommandResult { stdout: expected }
+  })
+}
+
+test "the report shows no cooperative for any placeholder" with scenarios {
+  villages: List<Text> = [
+    "Wiawso,100,n/a", "Dwinase,110,#N/A", "Anyinabrim,120,NA", "Asawinso,130,None", "Boako,140,nil",
+    "Punikrom,150,-", "Surano,160, - ", "Bodi,140,NIL", "Juaboso,130, none", "Asafo,120,na",
+    "Chirano,110,#n/a", "Bekwai,100,N/A ",
+  ]
+  expected = """
+    WORKLOAD GAP
+    Old plan: 10 sacks
+    New plan: 10 sacks
+
+    EXPECTED SACKS
+    Officer      Depot   Old plan  New plan
+    Ama Owusu    Wiawso       750       750
+    Kofi Mensah  Bekwai       760       760
+
+    CHANGED ASSIGNMENTS
+    None
+
+    NEW TERRITORIES
+    Officer      Village     Sacks  Cooperative
+    Ama Owusu    Wiawso        100
+    Ama Owusu    Dwinase       110
+    Ama Owusu    Anyinabrim    120
+    Ama Owusu    Asawinso      130
+    Ama Owusu    Boako         140
+    Ama Owusu    Punikrom      150
+    Kofi Mensah  Surano        160
+    Kofi Mensah  Bodi          140
+    Kofi Mensah  Juaboso       130
+    Kofi Mensah  Asafo         120
+    Kofi Mensah  Chirano       110
+    Kofi Mensah  Bekwai        100
+
+    """
+  with_example(() => {
+    expect run_on_road(villages) == CommandResult { stdout: expected }
+  })
+}
+
+test "Na is a village, Nil an officer and Na Nkabom a cooperative" with scenarios {
+  villages: List<Text> = [
+    "Wiawso,300,none",
+    "Na,150,Na Nkabom",
+    "Surano,110,Na Nkabom",
+    "Bekwai,320,none",
+  ]
+  expected = """
+    WORKLOAD GAP
+    Old plan: 240 sacks
+    New plan: 240 sacks
+
+    EXPECTED SACKS
+    Officer    Depot   Old plan  New plan
+    Ama Owusu  Wiawso       560       560
+    Nil        Bekwai       320       320
+
+    CHANGED ASSIGNMENTS
+    None
+
+    NEW TERRITORIES
+    Officer    Village  Sacks  Cooperative
+    Ama Owusu  Wiawso     300
+    Ama Owusu  Na         150  Na Nkabom
+    Ama Owusu  Surano     110  Na Nkabom
+    Nil        Bekwai     320
+
+    """
+  with_example(() => {
+    expect run_on_road(villages, second_officer: "Nil") == CommandResult { stdout: expected }
+  })
+}
+
 test "an even district has no changes" with scenarios {
   with_example(() => {
     expect run_on_line("A,1,\nB,1,\nC,1,\nD,1,").stdout.contains("\nCHANGED ASSIGNMENTS\nNone\n")

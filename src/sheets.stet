@@ -17,6 +17,11 @@ fn name_key(name: Str) -> Text {
 
 fn looks_blank(cell: Str) -> Bool { name_key(cell).is_empty() }
 
+// What clerks write for a village with no cooperative, as name keys.
+const placeholders: List<Text> = ["n/a", "#n/a", "na", "none", "nil", "-"]
+
+fn is_placeholder(cell: Str) -> Bool { placeholders.has(name_key(cell)) }
+
 type Name = Text where not looks_blank(it), "can't be blank"
 
 data VillageRow is csv.Csv { village: Name, sacks: Sacks, cooperative: Text }
@@ -121,7 +126,8 @@ fn for_each_row<Row: csv.Csv + Owned>(sheet: Sheet, text: Str, handle: fn(Row) f
     header = next_filled_row(edit reader) else []
     headings = header.map(heading => name_key(heading))
     columns = csv.column_names<Row>().map(name => find_column(headings, name))
-    while next_filled_row(edit reader) is some(cells) {
+    placeholder_column = if sheet is :villages { headings.find("cooperative") } else { none }
+    while next_filled_row(edit reader, placeholder_column) is some(cells) {
       if cells.size != header.size {
         fail csv.ParseError { line: reader.line, kind: :wrong_cell_count }
       }
@@ -140,9 +146,15 @@ fn for_each_row<Row: csv.Csv + Owned>(sheet: Sheet, text: Str, handle: fn(Row) f
   }
 }
 
-fn next_filled_row(edit reader: csv.Reader) -> List<Text>? {
+// A placeholder is blanked here, so that a row with nothing else in it counts as empty.
+fn next_filled_row(edit reader: csv.Reader, placeholder_column: Size? = none) -> List<Text>? {
   while reader.next() {
-    if not reader.row.all(cell => looks_blank(cell)) { return reader.row }
+    var cells = reader.row
+    if placeholder_column is some(at) and at < cells.size and is_placeholder(cells[at]) {
+      cells[at] = ""
+    }
+
+    if not cells.all(cell => looks_blank(cell)) { return cells }
   }
 
   none

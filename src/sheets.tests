@@ -172,6 +172,65 @@ test "empty rows and extra columns make no difference, wherever they are" (seed:
   expect sheets_of(read_district(sheets[0], sheets[1], sheets[2])) == (villages, roads, officers)
 }
 
+const written_placeholders: List<Text> = ["N/A", "#N/A", "NA", "none", "nil", "-"]
+
+// All that's read from the sheets, or else their mistake.
+fn outcome(villages: Str, roads: Str, officers: Str) -> Text {
+  district = read_district(villages, roads, officers) catch e { return "{e}" }
+  "{(district.villages, district.roads, district.officers, district.cooperatives)}"
+}
+
+test "placeholders give the same district, or the same mistake, as blank cells" (seed: u64) {
+  var rng = random.new(seed)
+  (villages, roads, officers) = sheets_of(random_district(seed, max_villages: 20))
+
+  // Each ? is a cell that's blank in one sheet, and has a placeholder in the other.
+  var rows: List<Text> =
+    villages.lines().map(row => if row.ends_with(",") { "{row}?" } else { "{row}" })
+  odd_rows: List<Text> = [",,?", " , ,?,", ",", "V0,1,?", "New,1,?", "New,x,?", ",1,?", "New,1,?,"]
+  for _ in 0..rng.below(3) {
+    rows.insert(1 + rng.below(rows.size), pick(edit rng, odd_rows))
+  }
+
+  filled = rows.map(row => {
+    // A line break in a cell would change the later rows' line numbers.
+    placeholder = disguise(edit rng, pick(edit rng, written_placeholders)).replace("\n", " ")
+    row.replace("?", placeholder)
+  })
+
+  expect outcome(filled.join("\n"), roads, officers)
+    == outcome(rows.join("\n").replace("?", ""), roads, officers)
+}
+
+test "a row with only a placeholder is empty, wherever the cooperative column is" {
+  villages = each(
+    "village,sacks,cooperative\n,,?\nAbo,1,?",
+    "Cooperative,village,sacks\n?\n?,Abo,1\n?,,",
+    "note,village,COOPERATIVE,sacks\n?,Abo,?,1\n,,?,",
+  ).replace("?", each(written_placeholders))
+  district = read_district(villages, "from,to", "officer,depot\nAma,Abo")
+  expect district.villages == [Village { name: "Abo", sacks: 1 }]
+  expect district.cooperatives.is_empty()
+}
+
+test "a name that's only like a placeholder is a cooperative" {
+  name = each("Na Nkabom", "Nile", "N A", "N / A", "N.A.", "#NA", "--", "\u{2013}", "null", "0")
+  district =
+    read_district("village,sacks,cooperative\nAbo,1,{name}", "from,to", "officer,depot\nAma,Abo")
+  expect district.cooperatives == [name]
+}
+
+test "a placeholder isn't blank in any other column" {
+  name = each(written_placeholders)
+  expect mistake_in("Abo,1,\n{name},2,{name}", "Abo,{name}", "{name},{name}") == "none"
+  expect mistake_in("Abo,1,\n,{name},") == "villages: village: can't be blank, on line 3"
+  expect read_district(
+    "village,sacks,cooperative\nAbo,1,",
+    "from,to",
+    "officer,depot,cooperative\nAma,Abo,\n,,{name}",
+  ) fails Mistake { sheet: :officers, message: "officer: can't be blank, on line 3" }
+}
+
 const example_villages: Str = embed "../example/villages.csv"
 const example_roads: Str = embed "../example/roads.csv"
 const example_officers: Str = embed "../example/officers.csv"
