@@ -18,9 +18,14 @@ Building needs Python 3.11 or later and a C compiler. Keep `main.foreign` beside
 | villages | `village,sacks,cooperative` | If there's no cooperative, leave it blank or write a placeholder. |
 | roads | `from,to` | Two villages. A road runs both ways. |
 | officers | `officer,depot` | The depot is a village. List one that stands alone as a village with 0 sacks. |
+| `--cooperatives FILE` | `cooperative` | Optional. Every cooperative, once each, and no placeholders. |
 
 The placeholders are `N/A`, `#N/A`, `NA`, `none`, `nil` and `-`, in capitals or not. One has to be the whole
 cell, so `Na Nkabom` is a cooperative.
+
+A misspelled cooperative is only caught with a list. With `--cooperatives`, a village that names one
+that isn't listed is bad input. Without it, any other text names a cooperative, so `Kuapa Adom` and
+`Kuapa Adon` are two, and may go to different officers.
 
 In the example, the old module can't hand over Asawinso, since two more villages lie behind it. The
 [report](example/report.txt) begins like this, and ends with the new territories in full:

@@ -1,4 +1,4 @@
-// cocoa-districts VILLAGES ROADS OFFICERS
+// cocoa-districts VILLAGES ROADS OFFICERS [--cooperatives FILE]
 import cli
 import io
 import system
@@ -7,17 +7,21 @@ import ./district { District }
 import ./old_planner
 import ./plan { has_valid_plan }
 import ./report { report }
-import ./sheets
+import ./sheets { CooperativeList }
 
 // Evens out buying officers' territories, keeping each connected by road and cooperatives whole.
 data Options {
-  villages: cli.File,  // CSV with the columns village, sacks and cooperative
-  roads: cli.File,     // CSV with the columns from and to
-  officers: cli.File,  // CSV with the columns officer and depot
+  villages: cli.File,       // CSV with the columns village, sacks and cooperative
+  roads: cli.File,          // CSV with the columns from and to
+  officers: cli.File,       // CSV with the columns officer and depot
+  cooperatives: cli.File?,  // CSV with the column cooperative; refuse any that it doesn't list
 }
 
 Options is cli.Cli {
-  villages as "VILLAGES", roads as "ROADS", officers as "OFFICERS"
+  villages as "VILLAGES",
+  roads as "ROADS",
+  officers as "OFFICERS",
+  cooperatives as "--cooperatives FILE"
 }
 
 table Cause     | exit_code: u8 {
@@ -39,14 +43,23 @@ fn read_sheet(file: cli.File) -> Text {
 }
 
 fn read_district(options: Options) -> District {
-  villages = read_sheet(options.villages)
-  roads = read_sheet(options.roads)
-  officers = read_sheet(options.officers)
-  sheets.read_district(villages, roads, officers) catch mistake {
+  {
+    allowed: CooperativeList? = if options.cooperatives is some(file) {
+      sheets.read_cooperatives(read_sheet(file))
+    } else {
+      none
+    }
+
+    villages = read_sheet(options.villages)
+    roads = read_sheet(options.roads)
+    officers = read_sheet(options.officers)
+    sheets.read_district(villages, roads, officers, allowed)
+  } catch sheets.Mistake(mistake) {
     file = match mistake.sheet {
       :villages => options.villages
       :roads => options.roads
       :officers => options.officers
+      :cooperatives => options.cooperatives else panic("only a list that was given is read")
     }
 
     fail Failure { cause: :bad_input, message: "{file}: {mistake.message}" }

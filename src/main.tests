@@ -115,7 +115,11 @@ test "cells that look blank don't make a cooperative" with scenarios {
 }
 
 // Runs the command on villages that lie along one road, in order, with a depot at each end.
-fn run_on_road(villages: [Text], second_officer: Str = "Kofi Mensah") -> CommandResult {
+fn run_on_road(
+  villages: [Text],
+  second_officer: Str = "Kofi Mensah",
+  list: Str? = none,
+) -> CommandResult {
   names = villages.map(row => row.cut(',').0)
   var roads = "from,to\n"
   for at in 1..names.size { roads += "{names[at - 1]},{names[at]}\n" }
@@ -126,7 +130,9 @@ fn run_on_road(villages: [Text], second_officer: Str = "Kofi Mensah") -> Command
     "officers.csv",
     "officer,depot\nAma Owusu,{names[0]}\n{second_officer},{names[names.size - 1]}\n",
   )
-  run_command("villages.csv roads.csv officers.csv")
+  text = list else return run_command("villages.csv roads.csv officers.csv")
+  write_file("list.csv", text)
+  run_command("villages.csv roads.csv officers.csv --cooperatives list.csv")
 }
 
 test "N/A doesn't tie villages together" with scenarios {
@@ -227,6 +233,96 @@ test "Na is a village, Nil an officer and Na Nkabom a cooperative" with scenario
     """
   with_example(() => {
     expect run_on_road(villages, second_officer: "Nil") == CommandResult { stdout: expected }
+  })
+}
+
+const mistyped: List<Text> = [
+  "Wiawso,300,",
+  "Boako,150,Kuapa Adom",
+  "Surano,110,Kuapa Adon",
+  "Bekwai,320,",
+]
+
+test "a misspelled cooperative is refused with a list, and only then" with scenarios {
+  with_example(() => {
+    expect run_on_road(mistyped, list: "cooperative\nKuapa Adom\n")
+      == refusal(2, "villages.csv: there's no cooperative named Kuapa Adon, on line 4")
+    expect run_on_road(mistyped).stdout.contains("\nKofi Mensah  Surano     110  Kuapa Adon\n")
+  })
+}
+
+test "a list needs no placeholders, and its spelling isn't the report's" with scenarios {
+  villages: List<Text> = [
+    "Wiawso,300,N/A",
+    "Boako,150,Kuapa Adom",
+    "Surano,110,Kuapa Adom",
+    "Bekwai,320,",
+  ]
+  expected = """
+    WORKLOAD GAP
+    Old plan: 240 sacks
+    New plan: 240 sacks
+
+    EXPECTED SACKS
+    Officer      Depot   Old plan  New plan
+    Ama Owusu    Wiawso       560       560
+    Kofi Mensah  Bekwai       320       320
+
+    CHANGED ASSIGNMENTS
+    None
+
+    NEW TERRITORIES
+    Officer      Village  Sacks  Cooperative
+    Ama Owusu    Wiawso     300
+    Ama Owusu    Boako      150  Kuapa Adom
+    Ama Owusu    Surano     110  Kuapa Adom
+    Kofi Mensah  Bekwai     320
+
+    """
+  with_example(() => {
+    expect run_on_road(villages, list: "members,Cooperative\n40,Nkabom\n\n85,KUAPA  ADOM\n")
+      == CommandResult { stdout: expected }
+  })
+}
+
+test "a list with only its heading allows no cooperatives" with scenarios {
+  villages: List<Text> = [
+    "Wiawso,300,-",
+    "Boako,150,Kuapa Adom",
+    "Surano,110,Kuapa Adom",
+    "Bekwai,320,",
+  ]
+  with_example(() => {
+    expect run_on_road(villages, list: "cooperative\n")
+      == refusal(2, "villages.csv: there's no cooperative named Kuapa Adom, on line 3")
+    expect run_on_road(["Wiawso,300,-", "Bekwai,320,"], list: "cooperative\n").exit_code == 0
+  })
+}
+
+test "a placeholder in the list gets no report" with scenarios {
+  villages = mistyped.map(row => row.replace("Adon", "Adom"))
+  with_example(() => {
+    expect run_on_road(villages, list: "cooperative\nKuapa Adom\nNA\n")
+      == refusal(2, "list.csv: NA means no cooperative, on line 3")
+  })
+}
+
+test "the list is checked before the other sheets" with scenarios {
+  repeated = refusal(2, "list.csv: kuapa adom is listed twice, on line 3")
+  with_example(() => {
+    expect run_on_road(mistyped, list: "cooperative\nKuapa Adom\nkuapa adom\n") == repeated
+    expect run_command("x r o --cooperatives list.csv") == repeated
+    expect run_command("x r o --cooperatives y") == refusal(2, "y: no such file or folder")
+  })
+}
+
+test "the first bad row is named, whether or not its mistake is an unlisted cooperative"
+    with scenarios {
+  with_example(() => {
+    expect run_on_road(["A,1,Adon", "B,x,"], list: "cooperative\nAdom")
+      == refusal(2, "villages.csv: there's no cooperative named Adon, on line 2")
+    expect run_on_road(["A,x,", "B,1,Adon"], list: "cooperative\nAdom")
+      == refusal(2, "villages.csv: sacks: must be a whole number, on line 2")
   })
 }
 

@@ -1,11 +1,11 @@
-// Reads a district from its three CSV sheets.
+// Reads a district from its three CSV sheets, and checks it against any list of cooperatives.
 import csv
 import unicode
 import ./area { has_route, reachable, routes_remain }
 import ./district { District, Officer, Road, Sacks, Village }
 import ./plan { has_valid_plan, is_valid, territory_of }
 
-pub type Sheet = villages | roads | officers
+pub type Sheet = villages | roads | officers | cooperatives
 pub data Mistake { sheet: Sheet, message: Text }
 
 // Names that read the same have the same key, whatever their case, spacing and invisible
@@ -27,6 +27,7 @@ type Name = Text where not looks_blank(it), "can't be blank"
 data VillageRow is csv.Csv { village: Name, sacks: Sacks, cooperative: Text }
 data RoadRow is csv.Csv { from: Name, to: Name }
 data OfficerRow is csv.Csv { officer: Name, depot: Name }
+data CooperativeRow is csv.Csv { cooperative: Name }
 
 type BadHeader { message: Text }
 type BadRow { message: Text }
@@ -49,10 +50,34 @@ fn Names.add_new(edit self, name: Str) {
   _ = @find_or_add(name)
 }
 
+// The cooperatives that a village may name. It only says yes or no, so that neither its order nor
+// its spelling can reach the plan or the report.
+pub type CooperativeList { names: Names }
+
+pub fn CooperativeList.has(self, name: Str) -> Bool { @names.find(name) is not none }
+
+pub fn read_cooperatives(text: Str) -> CooperativeList {
+  var names = Names {}
+  for_each_row<CooperativeRow>(:cooperatives, text, row => {
+    if is_placeholder(row.cooperative) {
+      fail BadRow { message: "{row.cooperative} means no cooperative" }
+    }
+
+    names.add_new(row.cooperative)
+  })
+
+  CooperativeList { names }
+}
+
 // In the district that's returned, every village has a route to some depot.
-pub fn read_district(villages_csv: Str, roads_csv: Str, officers_csv: Str) -> District {
+pub fn read_district(
+  villages_csv: Str,
+  roads_csv: Str,
+  officers_csv: Str,
+  allowed: CooperativeList? = none,
+) -> District {
   var village_names = Names {}, cooperative_names = Names {}
-  villages = read_villages(villages_csv, edit village_names, edit cooperative_names)
+  villages = read_villages(villages_csv, allowed, edit village_names, edit cooperative_names)
   roads = read_roads(roads_csv, village_names)
   officers = read_officers(officers_csv, village_names)
   district = District(villages, roads, officers, cooperative_names.spellings)
@@ -62,6 +87,7 @@ pub fn read_district(villages_csv: Str, roads_csv: Str, officers_csv: Str) -> Di
 
 fn read_villages(
   text: Str,
+  allowed: CooperativeList?,
   edit village_names: Names,
   edit cooperative_names: Names,
 ) -> List<Village> {
@@ -74,6 +100,8 @@ fn read_villages(
       else fail BadRow { message: "there are too many sacks to add up" }
     cooperative: Size? = if looks_blank(row.cooperative) {
       none
+    } else if allowed is some(list) and not list.has(row.cooperative) {
+      fail BadRow { message: "there's no cooperative named {row.cooperative}" }
     } else {
       cooperative_names.find_or_add(row.cooperative)
     }

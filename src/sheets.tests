@@ -175,8 +175,8 @@ test "empty rows and extra columns make no difference, wherever they are" (seed:
 const written_placeholders: List<Text> = ["N/A", "#N/A", "NA", "none", "nil", "-"]
 
 // All that's read from the sheets, or else their mistake.
-fn outcome(villages: Str, roads: Str, officers: Str) -> Text {
-  district = read_district(villages, roads, officers) catch e { return "{e}" }
+fn outcome(villages: Str, roads: Str, officers: Str, allowed: CooperativeList? = none) -> Text {
+  district = read_district(villages, roads, officers, allowed) catch e { return "{e}" }
   "{(district.villages, district.roads, district.officers, district.cooperatives)}"
 }
 
@@ -229,6 +229,52 @@ test "a placeholder isn't blank in any other column" {
     "from,to",
     "officer,depot,cooperative\nAma,Abo,\n,,{name}",
   ) fails Mistake { sheet: :officers, message: "officer: can't be blank, on line 3" }
+}
+
+fn mistake_in_list(text: Str) -> Text {
+  _ = read_cooperatives(text) catch e { return e.message }
+  "none"
+}
+
+test mistake_in_list {
+  "cooperative"                        => "none"
+  "\u{feff}Cooperative\r\n\"\"\r\n,\r\nNa Nkabom\r\n" => "none"
+  ""                                   => "there's no column named cooperative"
+  "Adom\nNkabom"                       => "there's no column named cooperative"
+  "cooperative,Cooperative\nAdom,Adom" => "there's more than one column named cooperative"
+  "cooperative\nAdom, Old"             => "a row has a different number of cells than the header, on line 2"
+  "cooperative\nAdom\n\n ADOM\nnil"    => "ADOM is listed twice, on line 4"
+  "cooperative\nAdom\nnil\nAdom\nnil"  => "nil means no cooperative, on line 3"
+}
+
+test "the list can't have a blank name in a row that isn't empty" {
+  blank = each("", " ", "\"\"", "\u{a0}", "\u{feff}")
+  expect mistake_in_list("cooperative,members\nAdom,85\n{blank},40")
+    == "cooperative: can't be blank, on line 3"
+}
+
+test "the list can't have a placeholder" {
+  name = each(written_placeholders)
+  expect mistake_in_list("cooperative\n{name}") == "{name} means no cooperative, on line 2"
+}
+
+test "a list refuses the first village whose cooperative it lacks, or else changes nothing" (
+  seed: u64,
+) {
+  var rng = random.new(seed)
+  district = random_district(seed, max_villages: 20)
+  (villages, roads, officers) = sheets_of(district)
+  var names = district.cooperatives.filter(_ => rng.below(4) > 0) + ["Not In Use"]
+  rng.shuffle(edit names)
+  list = read_cooperatives("cooperative\n" + disguised_sheet(edit rng, names))
+
+  cells = district.villages.map(village => cooperative_name(district, village))
+  if cells.find_where(cell => cell != "" and not names.has(cell)) is some(at) {
+    message = "there's no cooperative named {cells[at]}, on line {at + 2}"
+    expect outcome(villages, roads, officers, list) == "{Mistake { sheet: :villages, message }}"
+  } else {
+    expect outcome(villages, roads, officers, list) == outcome(villages, roads, officers)
+  }
 }
 
 const example_villages: Str = embed "../example/villages.csv"
