@@ -82,6 +82,8 @@ check the roads and memberships there.
 - Both plans' sacks and gaps are right. The changed villages are those whose officer differs, once each.
 - Apart from the help, standard output only gets the report that's laid out from those plans and figures.
   A run only succeeds if that report was written.
+- With `--cooperatives`, every cooperative in a district that gets a report is on the list that was read
+  from that file.
 
 The proofs don't say that the search for scattered cooperatives ends, or that the program never crashes.
 
@@ -97,5 +99,7 @@ gives neither a plan nor a refusal:
   100 more, whose cooperatives overlap, it has to answer within 1,000 dead ends.
 - That its plan stays close to the growth, and which village a refusal names.
 - The order of the moves, and how rows break ties, against a slow model that makes the whole plan.
+- That placeholders give the same answer as blank cells, and that a list with every village's cooperative
+  is accepted and changes nothing. Both are compared on generated sheets.
 - Reading the CSV files, the Python module and the call to it, the report's words and layout, and the
   exit codes.

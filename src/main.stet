@@ -92,6 +92,19 @@ fn run(options: Options) {
     any read_district(_) returned district { not has_valid_plan(district) }
   }
 
+  // Rule 8.
+  claim before report(comparison) {
+    if options.cooperatives is some(file) {
+      any read_sheet(opened) returned text {
+        any sheets.read_cooperatives(given) returned list {
+          identical(opened, file)
+            and given == text
+            and sheets.are_allowed(list, comparison.district.cooperatives)
+        }
+      }
+    }
+  }
+
   district = read_district(options)
   old_plans = old_planner.run(district) catch e {
     fail Failure { cause: :old_module, message: "the old Python module failed: {e.message}" }

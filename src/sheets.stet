@@ -54,7 +54,12 @@ fn Names.add_new(edit self, name: Str) {
 // its spelling can reach the plan or the report.
 pub type CooperativeList { names: Names }
 
-pub fn CooperativeList.has(self, name: Str) -> Bool { @names.find(name) is not none }
+fn CooperativeList.has(self, name: Str) -> Bool { @names.find(name) is not none }
+
+pub spec fn are_allowed(allowed: CooperativeList?, names: [Text]) -> Bool {
+  list = allowed else return true
+  every name in names { list.names.numbers.has(name_key(name)) }
+}
 
 pub fn read_cooperatives(text: Str) -> CooperativeList {
   var names = Names {}
@@ -76,6 +81,9 @@ pub fn read_district(
   officers_csv: Str,
   allowed: CooperativeList? = none,
 ) -> District {
+  // Rule 8.
+  claim if succeeds { are_allowed(allowed, result.cooperatives) }
+
   var village_names = Names {}, cooperative_names = Names {}
   villages = read_villages(villages_csv, allowed, edit village_names, edit cooperative_names)
   roads = read_roads(roads_csv, village_names)
@@ -91,8 +99,13 @@ fn read_villages(
   edit village_names: Names,
   edit cooperative_names: Names,
 ) -> List<Village> {
+  proved require are_allowed(allowed, cooperative_names.spellings)
+  claim are_allowed(allowed, cooperative_names.spellings)
+
   var villages = List<Village>(), total_sacks = 0
   for_each_row<VillageRow>(:villages, text, row => {
+    invariant are_allowed(allowed, cooperative_names.spellings)
+
     village_names.add_new(row.village)
 
     // Once the total fits in an Int, so does every workload.
