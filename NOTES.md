@@ -13,6 +13,12 @@ None.
 7. A villages sheet with placeholders gets exactly the answer that it would with those cells blank.
 8. With a list of cooperatives, no report is given while a village names one that isn't on it.
 9. A list that's accepted changes nothing in the answer, whatever its order or its spelling.
+10. No plan that's reported or saved takes more villages from their current officers than the limit
+    allows, and a valid current plan is never refused for the limit.
+11. A saved sheet, given to `--current` with the same district, reads back as the plan that was reported.
+12. A save never overwrites, and never leaves part of a sheet. A run with no plan saves nothing.
+
+With `--current`, that sheet is the old plan in all of these, whatever the limit.
 
 ## Other rules
 - A workload is the sum of a territory's expected sacks. Roads run both ways, and have no length.
@@ -37,15 +43,24 @@ None.
   The report spells a cooperative as the villages sheet first does. Spellings are never guessed at.
 - An old plan is invalid just when it breaks rule 1, 2 or 3. The new plan keeps those rules, even if
   that takes a wider gap than an invalid old plan's.
-- Changed assignments are counted from the old module's plan for the same input, valid or not.
+- Changed assignments are counted from the old plan, valid or not. Without `--current`, that's the old
+  module's plan for the same input.
 - A long search doesn't give up. After 1,000 dead ends it names the trouble spot on standard error, and
   carries on until it has an answer or is interrupted.
 - Officers don't swap villages. The gap needn't be the narrowest possible.
-- A cluster moves only if that brings the two officers' loads closer, and the taker can reach all of
-  it. It goes to the lightest such officer. Moves go on until none is left, even those that leave the
-  overall gap as it is.
+- A cluster moves only if that brings the two officers' loads closer, the taker can reach all of it, and
+  the plan stays within any limit on changes. It goes to the lightest such officer. Moves go on until
+  none is left, even those that leave the overall gap as it is.
 - Moves are made in rounds. Each takes first the move that most lowers the heavier of its two loads.
-- When the old plan is valid, clusters are moved from both the growth and the old plan. The narrower
+- When the old module's plan is valid, clusters are moved from both it and the growth. The narrower
   gap wins, and a tie goes to the one that began from the old plan.
+- The current sheet is opened once the others have been accepted. A village that it repeats is refused
+  even with a blank officer. The order of its rows changes nothing.
+- The repair hands over the depots first, and then sees which villages still reach theirs.
+- A split cooperative's villages are counted as the current sheet has them, cut off or not. A tie goes
+  by the officers sheet. If the preferred officer can't have it, the one with the next most is tried.
+  Where two cooperatives can't both have their way, the first in the villages sheet does.
+- A district with no valid plan gets exit code 1, whatever the limit.
+- The sheet is saved once there's a plan, and before the report. It stays if the report is then lost.
 - The same sheets always give the same plan. The order of the villages, roads and officers breaks ties.
 - The speed that README.md gives is enough.
