@@ -60,6 +60,7 @@ fn read_district(options: Options) -> District {
       :roads => options.roads
       :officers => options.officers
       :cooperatives => options.cooperatives else panic("only a list that was given is read")
+      :current => panic("a plan is no part of a district")
     }
 
     fail Failure { cause: :bad_input, message: "{file}: {mistake.message}" }

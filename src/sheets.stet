@@ -1,11 +1,12 @@
-// Reads a district from its three CSV sheets, and checks it against any list of cooperatives.
+// Reads a district from its three CSV sheets, and checks it against any list of cooperatives. A
+// plan for that district has a sheet of its own.
 import csv
 import unicode
 import ./area { has_route, reachable, routes_remain }
 import ./district { District, Officer, Road, Sacks, Village }
 import ./plan { has_valid_plan, is_valid, territory_of }
 
-pub type Sheet = villages | roads | officers | cooperatives
+pub type Sheet = villages | roads | officers | cooperatives | current
 pub data Mistake { sheet: Sheet, message: Text }
 
 // Names that read the same have the same key, whatever their case, spacing and invisible
@@ -28,12 +29,19 @@ data VillageRow is csv.Csv { village: Name, sacks: Sacks, cooperative: Text }
 data RoadRow is csv.Csv { from: Name, to: Name }
 data OfficerRow is csv.Csv { officer: Name, depot: Name }
 data CooperativeRow is csv.Csv { cooperative: Name }
+data PlanRow is csv.Csv { village: Name, officer: Text }
 
 type BadHeader { message: Text }
 type BadRow { message: Text }
 
 // Numbers names from 0, in the order that they're added, whatever their case.
 type Names { numbers: Map<Text, Size> = Map(), spellings: List<Text> = [] }
+
+fn Names.of(spellings: [Text]) -> Names {
+  var names = Names {}
+  for name in spellings { _ = names.find_or_add(name) }
+  names
+}
 
 fn Names.find(self, name: Str) -> Size? { @numbers.get(name_key(name)) }
 
@@ -154,6 +162,24 @@ fn read_officers(text: Str, village_names: Names) -> List<Officer> {
   }
 
   officers
+}
+
+// Each village's officer, or none if the sheet gives it none.
+pub fn read_plan(district: District, text: Str) -> List<Size?> {
+  village_names = Names.of(district.villages.map(village => village.name))
+  officer_names = Names.of(district.officers.map(officer => officer.name))
+  var owners: List<Size?> = List.filled(district.villages.size, none)
+  var listed = Names {}
+  for_each_row<PlanRow>(:current, text, row => {
+    village = find_village(village_names, row.village)
+    listed.add_new(row.village)
+    if looks_blank(row.officer) { return }
+    officer = officer_names.find(row.officer)
+      else fail BadRow { message: "there's no officer named {row.officer}" }
+    owners[village] = officer
+  })
+
+  owners
 }
 
 fn find_village(village_names: Names, name: Str) -> Size {

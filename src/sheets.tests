@@ -350,3 +350,41 @@ expect mistake_in(officers: "Ama,Abo\nama,Beso") == "officers: ama is listed twi
 
 expect mistake_in(officers: "Ama,Abo\nYaw,Abo")
   == "officers: Abo is already the depot of Ama, on line 3"
+
+// The plan that these rows give, with a ? for no officer, or else their mistake.
+fn plan_in(rows: Str) -> Text {
+  {
+    district = read_district(
+      "village,sacks,cooperative\nAbo,1,\nBeso,2,\nCheri,3,",
+      "from,to\nAbo,Beso",
+      "officer,depot\nAma Owusu,Abo\nNil,Cheri",
+    )
+    owners = read_plan(district, "village,officer\n{rows}")
+    owners.map(owner => if owner is some(officer) { "{officer}" } else { "?" }).join("")
+  } catch e {
+    e.message
+  }
+}
+
+test plan_in {
+  "Cheri,nil\n ABO ,ama  owusu\n,\nBeso,Nil" => "011"
+  ""                                         => "???"
+  "Abo,\nBeso,\u{a0}\u{200b}\nCheri,Ama Owusu" => "??0"
+  "Abo,\nabo,Nil"                            => "abo is listed twice, on line 3"
+  "Abo,Nil\nAbo,Nil"                         => "Abo is listed twice, on line 3"
+  "Accra,"                                   => "there's no village named Accra, on line 2"
+  "Abo,N/A"                                  => "there's no officer named N/A, on line 2"
+  ",Nil"                                     => "village: can't be blank, on line 2"
+  "Abo"                                      => "a row has a different number of cells than the header, on line 2"
+}
+
+test "a plan's sheet is read like the others, in any order" (seed: u64) {
+  var rng = random.new(seed)
+  district = random_district(seed, max_villages: 20)
+  owners: List<Size?> = district.villages.map(_ => rng.below(district.officers.size))
+  var rows = List.filled_by(owners.size, at => "O{owners[at] else 0},V{at}")
+  rng.shuffle(edit rows)
+  rows.insert(0, "officer,village")
+  expect read_plan(district, disguised_sheet(edit rng, rows)) == owners
+  expect read_plan(district, cluttered(edit rng, rows.join("\n"))) == owners
+}
