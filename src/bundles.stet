@@ -22,7 +22,7 @@ pub data NoValidPlan { village: Size }
 // Returns a label for each village, which is the number of one village in its bundle. Each bundle
 // is connected by its own roads. Corridors keep within the territories of `start` where that's
 // easy.
-pub fn find_bundles(district: District, start: [Size]) -> List<Size> {
+pub fn find_bundles(district: District, start: [Size?]) -> List<Size> {
   claim if has_valid_plan(district) { succeeds }
 
   var solver = Solver()
@@ -102,7 +102,7 @@ fn corridor(district: District, solver: Solver, anchor: Size) -> Set<Size> {
 }
 
 // Adds a village to an unfinished corridor, or learns why it can't. Either way, no clash is left.
-fn extend_corridor(district: District, start: [Size], edit solver: Solver, anchor: Size) {
+fn extend_corridor(district: District, start: [Size?], edit solver: Solver, anchor: Size) {
   proved require allows_valid_plans(district, solver)
   claim if has_valid_plan(district) { succeeds }
   claim allows_valid_plans(district, solver)
@@ -236,7 +236,7 @@ type Route = through(Link) | blocked(closures: List<Fact>)
 
 // Looks for the next village on the way to a part of the cooperative that isn't yet connected. The
 // way goes round large bundles and depots if it can, to leave more freedom to even out workloads.
-fn route_onward(district: District, start: [Size], solver: Solver, anchor: Size) -> Route {
+fn route_onward(district: District, start: [Size?], solver: Solver, anchor: Size) -> Route {
   claim if result is :blocked(closures) { is_dead_end(district, closures) }
 
   labels = label_bundles(district, solver)

@@ -1,5 +1,6 @@
 import system { FakeLog }
 import ./old_planner
+import ./plan { as_partial }
 import ./samples { district_of, fork, mingled_district }
 
 fn fact(anchor: Size, village: Size, is_joined: Bool = true) -> Fact {
@@ -36,7 +37,7 @@ test "the search never goes on with two villages in a bundle that it knows to be
 ) {
   set_time_limit(120s)
   district = mingled_district(seed)
-  start: List<Size> = List.filled(district.villages.size, 0)
+  start: List<Size?> = List.filled(district.villages.size, 0)
   var solver = Solver()
   for _ in 0..400 {
     unfinished = anchors(district).first_where(
@@ -57,6 +58,6 @@ test "the search never goes on with two villages in a bundle that it knows to be
 // These seeds are fixed, since about 1 in 400 does need a long search.
 test "overlapping cooperatives are settled in few dead ends" with Log = FakeLog.new() {
   district = mingled_district(u64(each(0..100)))
-  _ = find_bundles(district, old_planner.run(district).grown) catch _ {}
+  _ = find_bundles(district, as_partial(old_planner.run(district).grown)) catch _ {}
   expect Log.lines.is_empty()
 }

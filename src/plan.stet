@@ -49,6 +49,9 @@ pub fn territory(owners: [Size], officer: Size) -> List<Bool> {
   owners.map(owner => owner == officer)
 }
 
+// A partial plan may give a village no officer.
+pub fn as_partial(owners: [Size]) -> List<Size?> { owners.map(owner => some(owner)) }
+
 // A way in which a plan breaks the rules.
 pub type Fault =
   | incomplete

@@ -1,7 +1,7 @@
 // Turns a plan that splits cooperatives into a valid one that's much like it.
 import ./bundles { find_bundles }
 import ./district { District }
-import ./plan { first_fault, has_valid_plan, is_valid }
+import ./plan { as_partial, first_fault, has_valid_plan, is_valid }
 
 // Fails if the district has no valid plan. Every village needs a route to some depot.
 pub fn repair(district: District, start: [Size]) -> List<Size> {
@@ -9,6 +9,14 @@ pub fn repair(district: District, start: [Size]) -> List<Size> {
   claim succeeds == has_valid_plan(district)
 
   if first_fault(district, start) is none { return start }
+  plan_near(district, as_partial(start))
+}
+
+// A valid plan that follows `start` where that's easy.
+pub fn plan_near(district: District, start: [Size?]) -> List<Size> {
+  claim if succeeds { is_valid(district, result) }
+  claim succeeds == has_valid_plan(district)
+
   owners = regrow(district, start, find_bundles(district, start))
   if first_fault(district, owners) is not none {
     panic("a plan that's grown from bundles is valid")
@@ -19,7 +27,7 @@ pub fn repair(district: District, start: [Size]) -> List<Size> {
 
 // Grows territories from the depots, a whole bundle at a time. An officer takes a village that was
 // someone else's in `start` only when nobody can take one of their own.
-fn regrow(district: District, start: [Size], labels: [Size]) -> List<Size> {
+fn regrow(district: District, start: [Size?], labels: [Size]) -> List<Size> {
   var bundles = List.filled(labels.size, List<Size>())
   for village, label in labels { bundles[label].push(village) }
 
@@ -47,7 +55,7 @@ fn regrow(district: District, start: [Size], labels: [Size]) -> List<Size> {
 fn bid_around(
   edit bids: Deque<(Size, Size)>,
   district: District,
-  start: [Size],
+  start: [Size?],
   officer: Size,
   bundle: [Size],
 ) {

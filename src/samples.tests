@@ -61,6 +61,25 @@ pub fn random_district(seed: u64, max_villages: Size = 8, max_officers: Size = 3
   district_of(sacks, roads, order[..officer_count], cooperatives)
 }
 
+// Territories that were grown with no regard for cooperatives. Then anything from none to most of
+// the villages are given to any officer, or to none.
+pub fn random_current(seed: u64, district: District) -> List<Size?> {
+  var rng = random.new(~seed)
+  var owners: List<Size?> = List.filled(district.villages.size, none)
+  for at, officer in district.officers { owners[officer.depot] = at }
+  while owners.has(none) {
+    Road { from, to } = district.roads[rng.below(district.roads.size)]
+    (owners[from], owners[to]) = (owners[from] else owners[to], owners[to] else owners[from])
+  }
+
+  for _ in 0..rng.below(1 + rng.below(2 * owners.size)) {
+    officer = rng.below(district.officers.size + 1)
+    owners[rng.below(owners.size)] = if officer < district.officers.size { officer } else { none }
+  }
+
+  owners
+}
+
 // The roads of a square of villages, which are numbered row by row.
 pub fn grid(side: Size) -> List<(Size, Size)> {
   var roads = List<(Size, Size)>()
