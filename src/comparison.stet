@@ -1,17 +1,23 @@
 // A district's old plan and its new one. The report is made from a Comparison alone, so the claims
 // below cover every plan that's printed.
+import ./current { repair_current }
 import ./district { District }
 import ./old_planner { OldPlans }
-import ./plan { Fault, first_fault, has_valid_plan, is_valid }
+import ./plan { Fault, as_partial, assigned, first_fault, has_valid_plan, is_same_plan, is_valid }
 import ./rebalance { is_settled, rebalance }
 import ./repair { repair }
-import ./workload { are_loads, gap, is_gap, loads }
+import ./workload {
+  are_loads, are_partial_loads, gap, is_gap, is_spread, loads, partial_loads, spread,
+}
 
 pub data Measured { owners: List<Size>, loads: List<Int>, gap: Int }
 
+// A current plan may leave a village with no officer.
+pub data OldPlan { owners: List<Size?>, loads: List<Int>, gap: Int }
+
 pub type Comparison {
   pub readonly district: District,
-  pub readonly old_plan: Measured,
+  pub readonly old_plan: OldPlan,
   pub readonly old_fault: Fault?,
   pub readonly new_plan: Measured,
 }
@@ -19,19 +25,19 @@ pub type Comparison {
   claim is_valid(@district, @new_plan.owners)
 
   // Rule 4.
-  claim if is_valid(@district, @old_plan.owners) { @new_plan.gap <= @old_plan.gap }
+  claim if is_valid(@district, assigned(@old_plan.owners)) { @new_plan.gap <= @old_plan.gap }
 
   // Rule 6.
   claim @old_plan.is_accurate(@district) and @new_plan.is_accurate(@district)
-  claim (@old_fault is none) == is_valid(@district, @old_plan.owners)
-  claim if @old_fault is some(fault) { fault.is_true(@district, @old_plan.owners) }
+  claim (@old_fault is none) == is_valid(@district, assigned(@old_plan.owners))
+  claim if @old_fault is some(fault) { fault.is_true(@district, assigned(@old_plan.owners)) }
 
   // No cluster is left whose move would bring two officers' loads closer.
   claim is_settled(@district, @new_plan.owners)
 
   // If the old plan is valid and has no such move, villages are only reassigned for a narrower gap.
-  claim if is_valid(@district, @old_plan.owners) and is_settled(@district, @old_plan.owners) {
-    @new_plan.owners == @old_plan.owners or @new_plan.gap < @old_plan.gap
+  claim if @old_fault is none and is_settled(@district, assigned(@old_plan.owners)) {
+    @new_plan.owners == assigned(@old_plan.owners) or @new_plan.gap < @old_plan.gap
   }
 
 spec fn Measured.is_accurate(self, district: District) -> Bool {
@@ -44,9 +50,21 @@ fn Measured.new(district: District, owners: [Size]) -> Measured {
   Measured { owners, loads: loads(district, owners), gap: gap(district, owners) }
 }
 
+spec fn OldPlan.is_accurate(self, district: District) -> Bool {
+  are_partial_loads(district, @owners, @loads) and is_spread(@loads, @gap)
+}
+
+fn OldPlan.new(district: District, owners: [Size?]) -> OldPlan {
+  claim result.owners == owners and result.is_accurate(district)
+  claim if not owners.has(none) { is_gap(district, assigned(owners), result.gap) }
+
+  totals = partial_loads(district, owners)
+  OldPlan { owners, gap: spread(totals), loads: totals }
+}
+
 pub fn Comparison.new(district: District, old_plans: OldPlans) -> Comparison {
   claim if succeeds {
-    identical(result.district, district) and result.old_plan.owners == old_plans.traded
+    identical(result.district, district) and is_same_plan(result.old_plan.owners, old_plans.traded)
   }
 
   claim if is_valid(district, old_plans.traded) { succeeds }
@@ -56,8 +74,8 @@ pub fn Comparison.new(district: District, old_plans: OldPlans) -> Comparison {
 
   // The new plan is what comes of the growth, and of the old plan if that's valid.
   claim if succeeds and is_valid(district, old_plans.traded) {
-    any improve_on(_, old_plan, grown) returned best {
-      old_plan.owners == old_plans.traded and grown == old_plans.grown and result.new_plan == best
+    any improve_on(_, traded, grown) returned best {
+      traded.owners == old_plans.traded and grown == old_plans.grown and result.new_plan == best
     }
   }
 
@@ -69,15 +87,31 @@ pub fn Comparison.new(district: District, old_plans: OldPlans) -> Comparison {
     }
   }
 
-  old_plan = Measured(district, old_plans.traded)
-  old_fault = first_fault(district, old_plan.owners)
+  old_plan = OldPlan(district, as_partial(old_plans.traded))
+  old_fault = first_fault(district, old_plans.traded)
   new_plan = if old_fault is none {
-    improve_on(district, old_plan, old_plans.grown)
+    improve_on(district, Measured(district, old_plans.traded), old_plans.grown)
   } else {
     Measured(district, rebalance(district, repair(district, old_plans.grown)))
   }
 
   Comparison { district, old_plan, old_fault, new_plan }
+}
+
+// Starts from the plan that's in use today, in place of the old module's.
+pub fn Comparison.from_current(district: District, current: [Size?]) -> Comparison {
+  require current.size == district.villages.size
+  claim if succeeds {
+    identical(result.district, district) and result.old_plan.owners == current
+  }
+
+  // Rule 5.
+  claim succeeds == has_valid_plan(district)
+
+  old_fault = first_fault(district, assigned(current))
+  start = if old_fault is none { assigned(current) } else { repair_current(district, current) }
+  new_plan = Measured(district, rebalance(district, start))
+  Comparison { district, old_plan: OldPlan(district, current), old_fault, new_plan }
 }
 
 // Cluster moves from the growth can get stuck at a wider gap than the old module's trades did. So
@@ -109,7 +143,7 @@ pub fn Comparison.changed_villages(self) -> List<Size> {
   claim every village: Size {
     result.has(village)
       == (village < @new_plan.owners.size
-        and @new_plan.owners.get(village) != @old_plan.owners.get(village))
+        and @new_plan.owners.get(village) != (@old_plan.owners.get(village) else none))
   }
 
   claim every at in 1..result.size { result[at - 1] < result[at] }

@@ -4,13 +4,14 @@ import ./old_planner
 import ./bundles { NoValidPlan }
 import ./district { Road, Village }
 import ./samples {
-  district_of, fork, line, mingled_district, open_to_all, planted_district, random_district,
+  district_of, fork, line, mingled_district, open_to_all, planted_district, random_current,
+  random_district,
 }
 
 test "a cluster move narrows the old plan's gap" {
   district = district_of([50, 5, 5, 5], fork, [0, 3])
   comparison = Comparison(district, OldPlans { grown: [0, 0, 0, 1], traded: [0, 0, 0, 1] })
-  expect comparison.old_plan == Measured { owners: [0, 0, 0, 1], loads: [60, 5], gap: 55 }
+  expect comparison.old_plan == OldPlan { owners: [0, 0, 0, 1], loads: [60, 5], gap: 55 }
   expect comparison.new_plan == Measured { owners: [0, 1, 1, 1], loads: [50, 15], gap: 35 }
   expect comparison.changed_villages() == [1, 2]
 }
@@ -115,4 +116,20 @@ test "two officers whose cooperatives overlap get their plan without a long sear
   district = mingled_district(each(309, 437, 1260))
   expect model.is_valid(district, Comparison(district, old_planner.run(district)).new_plan.owners)
   expect Log.lines.is_empty()
+}
+
+test "a village with no officer is in nobody's old sacks, and has changed" {
+  comparison = Comparison.from_current(district_of([5, 2, 1, 4], line, [0, 3]), [0, none, 0, 1])
+  expect comparison.old_plan == OldPlan { owners: [0, none, 0, 1], loads: [6, 4], gap: 2 }
+  expect comparison.old_fault == :incomplete
+  expect comparison.changed_villages() == [1, 2]
+}
+
+test "clusters move from a valid current plan alone" (seed: u64) {
+  district = random_district(seed)
+  for current in model.all_plans(district).filter(owners => model.is_valid(district, owners)) {
+    comparison = Comparison.from_current(district, as_partial(current))
+    expect comparison.old_fault is none and comparison.old_plan.gap == model.gap(district, current)
+    expect comparison.new_plan.owners == model.rebalanced(district, current)
+  }
 }

@@ -5,7 +5,7 @@ import system
 import ./comparison { Comparison }
 import ./district { District }
 import ./old_planner
-import ./plan { has_valid_plan }
+import ./plan { has_valid_plan, is_same_plan }
 import ./report { report }
 import ./sheets { CooperativeList }
 
@@ -77,7 +77,7 @@ fn run(options: Options) {
         and (any read_district(_) returned district { identical(comparison.district, district) })
         and any old_planner.run(district) returned plans {
           identical(comparison.district, district)
-            and comparison.old_plan.owners == plans.traded
+            and is_same_plan(comparison.old_plan.owners, plans.traded)
             and any Comparison.new(_, given) returned made {
               given == plans and identical(made, comparison)
             }

@@ -60,9 +60,14 @@ fn changes(comparison: Comparison) -> Text {
   var rows: List<List<Text>> = [["Village", "Sacks", "Old officer", "New officer"]]
   for at in changed {
     village = district.villages[at]
-    old_officer = district.officers[comparison.old_plan.owners[at]]
-    new_officer = district.officers[comparison.new_plan.owners[at]]
-    rows.push([village.name, "{village.sacks}", old_officer.name, new_officer.name])
+    old_name = if comparison.old_plan.owners[at] is some(officer) {
+      district.officers[officer].name
+    } else {
+      "(none)"
+    }
+
+    new_name = district.officers[comparison.new_plan.owners[at]].name
+    rows.push([village.name, "{village.sacks}", old_name, new_name])
   }
 
   "CHANGED ASSIGNMENTS\n" + format_table(rows, [:left, :right])

@@ -19,6 +19,29 @@ pub spec fn are_loads(district: District, owners: [Size], totals: [Int]) -> Bool
     and every officer in 0..totals.size { totals[officer] == load_of(district, owners, officer) }
 }
 
+// A village with no officer counts toward nobody's load.
+pub spec fn are_partial_loads(district: District, partial: [Size?], totals: [Int]) -> Bool {
+  totals.size == district.officers.size and every officer in 0..totals.size {
+    totals[officer]
+      == range_list(0, partial.size)
+        .sum(village => if partial.get(village) is some(some(owner)) and owner == officer {
+          sacks_of(district, village)
+        } else {
+          0
+        })
+  }
+}
+
+// Whether `sacks` is the largest difference between two of the totals.
+pub spec fn is_spread(totals: [Int], sacks: Int) -> Bool {
+  (every a in totals {
+    every b in totals { a - b <= sacks }
+  })
+    and any a in totals {
+      any b in totals { a - b == sacks }
+    }
+}
+
 // Whether `sacks` is the largest difference between two officers' loads.
 pub spec fn is_gap(district: District, owners: [Size], sacks: Int) -> Bool {
   count = district.officers.size
@@ -47,10 +70,28 @@ pub fn loads(district: District, owners: [Size]) -> List<Int> {
   totals
 }
 
+pub fn partial_loads(district: District, partial: [Size?]) -> List<Int> {
+  claim are_partial_loads(district, partial, result)
+
+  var totals = List.filled(district.officers.size, 0)
+  for village, owner in partial {
+    invariant are_partial_loads(district, partial[..village], totals)
+
+    if owner is some(officer) { totals[officer] += district.villages[village].sacks }
+  }
+
+  totals
+}
+
 pub fn gap(district: District, owners: [Size]) -> Int {
   claim is_gap(district, owners, result)
 
-  totals = loads(district, owners)
+  spread(loads(district, owners))
+}
+
+pub fn spread(totals: [Int]) -> Int {
+  claim is_spread(totals, result)
+
   (some(heaviest), some(lightest)) =
     (totals.max(), totals.min()) else panic("a district has an officer")
   heaviest - lightest
