@@ -1,7 +1,8 @@
-// cocoa-districts VILLAGES ROADS OFFICERS [--cooperatives FILE]
+// cocoa-districts VILLAGES ROADS OFFICERS [--cooperatives FILE] [--current FILE]
 import cli
 import io
 import system
+import ./bundles { NoValidPlan }
 import ./comparison { Comparison }
 import ./district { District }
 import ./old_planner
@@ -15,13 +16,15 @@ data Options {
   roads: cli.File,          // CSV with the columns from and to
   officers: cli.File,       // CSV with the columns officer and depot
   cooperatives: cli.File?,  // CSV with the column cooperative; refuse any that it doesn't list
+  current: cli.File?,       // CSV with the columns village and officer; start from this plan
 }
 
 Options is cli.Cli {
   villages as "VILLAGES",
   roads as "ROADS",
   officers as "OFFICERS",
-  cooperatives as "--cooperatives FILE"
+  cooperatives as "--cooperatives FILE",
+  current as "--current FILE"
 }
 
 table Cause     | exit_code: u8 {
@@ -67,20 +70,69 @@ fn read_district(options: Options) -> District {
   }
 }
 
+fn read_current(district: District, file: cli.File) -> List<Size?> {
+  sheets.read_plan(district, read_sheet(file)) catch sheets.Mistake(mistake) {
+    fail Failure { cause: :bad_input, message: "{file}: {mistake.message}" }
+  }
+}
+
+fn compare(options: Options, district: District) -> Comparison {
+  claim if succeeds { identical(result.district, district) }
+
+  // The old plan is the current sheet's if there is one, and otherwise the old module's.
+  claim if options.current is not none { old_planner.run never called }
+  claim if succeeds and options.current is some(file) {
+    any read_current(given, opened) returned current {
+      identical(given, district) and identical(opened, file) and result.old_plan.owners == current
+    }
+  }
+
+  claim if succeeds and options.current is none {
+    any old_planner.run(planned) returned plans {
+      identical(planned, district)
+        and is_same_plan(result.old_plan.owners, plans.traded)
+        and any Comparison.new(_, given) returned made {
+          given == plans and identical(made, result)
+        }
+    }
+  }
+
+  // Rule 5.
+  claim if fails Failure { cause: :no_valid_plan, .. } { not has_valid_plan(district) }
+
+  {
+    if options.current is some(file) {
+      Comparison.from_current(district, read_current(district, file))
+    } else {
+      Comparison(district, old_planner.run(district))
+    }
+  } catch e {
+    fail match e {
+      Failure(failure) => failure
+      old_planner.Failure(failure) => Failure {
+        cause: :old_module,
+        message: "the old Python module failed: {failure.message}",
+      }
+      NoValidPlan(refusal) => {
+        village = district.villages[refusal.village].name
+        Failure {
+          cause: :no_valid_plan,
+          message: "no plan keeps cooperatives whole and territories connected; look near {village}",
+        }
+      }
+    }
+  }
+}
+
 fn run(options: Options) {
-  // All that's printed is the report, of the district that was read and the old module's plans for
-  // it.
+  // All that's printed is the report, of the district that was read and its old plan.
   claim never uses Stdout except [io.write_stdout]
   claim before io.write_stdout(output) {
     any report(comparison) returned text {
       output == text.bytes
         and (any read_district(_) returned district { identical(comparison.district, district) })
-        and any old_planner.run(district) returned plans {
-          identical(comparison.district, district)
-            and is_same_plan(comparison.old_plan.owners, plans.traded)
-            and any Comparison.new(_, given) returned made {
-              given == plans and identical(made, comparison)
-            }
+        and any compare(given, _) returned made {
+          identical(given, options) and identical(made, comparison)
         }
     }
   }
@@ -107,18 +159,7 @@ fn run(options: Options) {
   }
 
   district = read_district(options)
-  old_plans = old_planner.run(district) catch e {
-    fail Failure { cause: :old_module, message: "the old Python module failed: {e.message}" }
-  }
-
-  comparison = Comparison(district, old_plans) catch e {
-    village = district.villages[e.village].name
-    fail Failure {
-      cause: :no_valid_plan,
-      message: "no plan keeps cooperatives whole and territories connected; look near {village}",
-    }
-  }
-
+  comparison = compare(options, district)
   io.write_stdout(report(comparison)) catch e {
     fail Failure { cause: :lost_output, message: "the output is incomplete: {e}" }
   }

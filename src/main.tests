@@ -364,3 +364,95 @@ test "a bad answer from Python gets no report" with scenarios {
       == refusal(4, "the old Python module failed: it didn't give each village one officer")
   })
 }
+
+// Each argument is a sheet's rows. The current plan's file is current.csv.
+fn write_sheets(villages: Str, roads: Str, current: Str, more_officers: Str = "") {
+  write_file("v", "village,sacks,cooperative\n{villages}\n")
+  write_file("r", "from,to\n{roads}\n")
+  write_file("o", "officer,depot\nAma Owusu,Wiawso\nKofi Mensah,Bekwai\n{more_officers}")
+  write_file("current.csv", "village,officer\n{current}\n")
+}
+
+// Ama could hand over Dwinase, or Asawinso and the two villages behind it.
+fn write_uneven_season() {
+  write_sheets(
+    "Wiawso,700,\nAsawinso,120,\nBoako,100,Nkabom\nPunikrom,80,Nkabom\nDwinase,90,\n"
+      + "Surano,110,\nBekwai,340,",
+    "Wiawso,Asawinso\nAsawinso,Boako\nBoako,Punikrom\nAsawinso,Surano\nSurano,Bekwai\n"
+      + "Wiawso,Dwinase\nDwinase,Bekwai",
+    "Bekwai,Kofi Mensah\nSURANO,kofi mensah\nWiawso,Ama Owusu\nAsawinso,Ama Owusu\n"
+      + "Boako,Ama Owusu\nPunikrom,Ama Owusu\nDwinase,Ama Owusu",
+  )
+}
+
+test "the current plan is the old plan, and the old module isn't asked" with scenarios {
+  expected = """
+    WORKLOAD GAP
+    Old plan: 640 sacks
+    New plan: 40 sacks
+
+    EXPECTED SACKS
+    Officer      Depot   Old plan  New plan
+    Ama Owusu    Wiawso      1090       790
+    Kofi Mensah  Bekwai       450       750
+
+    CHANGED ASSIGNMENTS
+    Village   Sacks  Old officer  New officer
+    Asawinso    120  Ama Owusu    Kofi Mensah
+    Boako       100  Ama Owusu    Kofi Mensah
+    Punikrom     80  Ama Owusu    Kofi Mensah
+
+    NEW TERRITORIES
+    Officer      Village   Sacks  Cooperative
+    Ama Owusu    Wiawso      700
+    Ama Owusu    Dwinase      90
+    Kofi Mensah  Asawinso    120
+    Kofi Mensah  Boako       100  Nkabom
+    Kofi Mensah  Punikrom     80  Nkabom
+    Kofi Mensah  Surano      110
+    Kofi Mensah  Bekwai      340
+
+    """
+  with_example(() => {
+    write_uneven_season()
+    expect run_command("v r o --current current.csv") == CommandResult { stdout: expected }
+  })
+
+  expect OldPlanner.plan.calls.is_empty()
+}
+
+// Yaw Boateng's depot is Juaboso, if he's an officer. `holder` has it and Bodi today.
+fn write_juaboso_season(holder: Str, more_officers: Str = "") {
+  write_sheets(
+    "Wiawso,300,\nBoako,150,\nBekwai,420,\nDwinase,160,\nJuaboso,180,\nBodi,100,",
+    "Bodi,Juaboso\nJuaboso,Dwinase\nDwinase,Wiawso\nWiawso,Boako\nBoako,Bekwai",
+    "Wiawso,Ama Owusu\nBoako,Ama Owusu\nBekwai,Kofi Mensah\nDwinase,Ama Owusu\n"
+      + "Juaboso,{holder}\nBodi,{holder}",
+    more_officers,
+  )
+}
+
+test "a current plan can't name an officer who has left" with scenarios {
+  with_example(() => {
+    write_juaboso_season("Yaw Boateng")
+    expect run_command("v r o --current current.csv")
+      == refusal(2, "current.csv: there's no officer named Yaw Boateng, on line 6")
+  })
+}
+
+test "the current plan is opened after the other sheets are accepted" with scenarios {
+  with_example(() => {
+    expect run_command("v r o --current x") == refusal(2, "x: no such file or folder")
+    expect run_command("v r o --current v") == refusal(2, "v: there's no column named officer")
+    write_sheets("Wiawso,1,\nBekwai,1,\nBodi,1,", "", "")
+    expect run_command("v r o --current x") == refusal(2, "r: no road leads to a depot from Bodi")
+  })
+}
+
+test "a current plan is refused if the district has no valid plan" with scenarios {
+  with_example(() => {
+    write_sheets("Wiawso,1,Adom\nBekwai,1,Adom", "Wiawso,Bekwai", "Bekwai,Ama Owusu")
+    expect run_command("v r o --current current.csv")
+      == refusal(1, "no plan keeps cooperatives whole and territories connected; look near Wiawso")
+  })
+}
