@@ -45,8 +45,8 @@ With `--current`, that sheet is the old plan in all of these, whatever the limit
   that takes a wider gap than an invalid old plan's.
 - Changed assignments are counted from the old plan, valid or not. Without `--current`, that's the old
   module's plan for the same input.
-- A long search doesn't give up. After 1,000 dead ends it names the trouble spot on standard error, and
-  carries on until it has an answer or is interrupted.
+- The search for a valid plan doesn't give up. After 1,000 dead ends it names the trouble spot on
+  standard error, and carries on until it has an answer or is interrupted.
 - Officers don't swap villages. The gap needn't be the narrowest possible.
 - A cluster moves only if that brings the two officers' loads closer, the taker can reach all of it, and
   the plan stays within any limit on changes. It goes to the lightest such officer. Moves go on until
@@ -60,6 +60,12 @@ With `--current`, that sheet is the old plan in all of these, whatever the limit
 - A split cooperative's villages are counted as the current sheet has them, cut off or not. A tie goes
   by the officers sheet. If the preferred officer can't have it, the one with the next most is tried.
   Where two cooperatives can't both have their way, the first in the villages sheet does.
+- An officer isn't preferred if they could only get to the cooperative through villages that another
+  officer would still reach without it.
+- A cooperative with one officer stays with them if it can, so long as they still reach some of it.
+- A village with no officer goes first to an officer whose cut-off villages it would join up again.
+- The repair drops a preference that it hasn't met after 100 dead ends, and never refuses for that. From
+  then on, another officer's cut-off villages bar the way to a cooperative too.
 - A district with no valid plan gets exit code 1, whatever the limit.
 - The sheet is saved once there's a plan, and before the report. It stays if the report is then lost.
 - The same sheets always give the same plan. The order of the villages, roads and officers breaks ties.

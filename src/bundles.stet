@@ -25,6 +25,13 @@ pub data NoValidPlan { village: Size }
 pub fn find_bundles(district: District, start: [Size?]) -> List<Size> {
   claim if has_valid_plan(district) { succeeds }
 
+  search_bundles(district, start, none) else panic("a search with no limit doesn't give up")
+}
+
+// Like `find_bundles`, but gives up with none at `max_dead_ends`.
+pub fn search_bundles(district: District, start: [Size?], max_dead_ends: Int?) -> List<Size>? {
+  claim if has_valid_plan(district) { succeeds }
+
   var solver = Solver()
   if depot_clash(district, solver) is some((depot, _)) { fail NoValidPlan { village: depot } }
 
@@ -50,6 +57,7 @@ pub fn find_bundles(district: District, start: [Size?]) -> List<Size> {
       agenda.insert(0, agenda.remove(done_count))
       done_count = 0
       dead_ends += 1
+      if dead_ends == max_dead_ends { return none }
       if dead_ends == many_dead_ends {
         place = district.villages[anchor].name
         Log.line(

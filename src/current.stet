@@ -1,24 +1,167 @@
 // Repairs the plan that's in use today. Unlike other plans, it may leave villages with no officer.
+//
+// The repair finds some valid plan, and then goes through what it would prefer, most important
+// first. A village is promised to an officer if there's a valid plan that keeps that promise along
+// with all the earlier ones.
 import graph
+import ./area { reachable }
 import ./district { District }
-import ./plan { has_valid_plan, is_valid }
-import ./repair { plan_near }
+import ./plan { first_fault, has_valid_plan, is_valid }
+import ./repair { plan_keeping, plan_near }
+
+type Repair {
+  wanted: List<Size?>,  // Guides the search, and needn't be valid.
+  owners: List<Size>,   // A valid plan that keeps the promises.
+  promises: List<Size?>,
+  is_tangled: Bool = false,  // Whether a search to keep the promises has given up.
+}
 
 // Fails if the district has no valid plan. Every village needs a route to some depot.
 pub fn repair_current(district: District, current: [Size?]) -> List<Size> {
   claim if succeeds { is_valid(district, result) }
   claim succeeds == has_valid_plan(district)
 
-  var wanted = copy current
-  for at, officer in district.officers { wanted[officer.depot] = at }
+  var held = copy current
+  for at, officer in district.officers { held[officer.depot] = at }
+  served = connected_part(district, held)
+  var repair = Repair(district, wanted_plan(district, held, served))
+  for members in district.members {
+    if claimants(held, members).size > 1 { repair.settle_split(district, held, members) }
+  }
+
+  // A cooperative with one officer isn't lost for a village that's cut off, or has only just
+  // joined.
+  for members in district.members {
+    officer = claimants(served, members).first() else continue
+    if members.any(village => served[village] is none) {
+      repair.prefer(district, members[0], officer)
+    }
+  }
+
+  repair.keep(district, served)
+  repair.keep(district, connected_part(district, repair.wanted))
+  if first_fault(district, repair.owners) is not none { panic("a repaired plan is valid") }
+  repair.owners
+}
+
+fn Repair.new(district: District, take wanted: List<Size?>) -> Repair {
+  claim if has_valid_plan(district) { succeeds }
+
+  var promises: List<Size?> = List.filled(wanted.size, none)
+  for at, officer in district.officers { give(district, edit promises, officer.depot, at) }
+
+  // Usually nothing stands in the way of the wanted plan, and one short search finds that out.
+  var hopes = copy promises
+  for village, owner in connected_part(district, wanted) {
+    if owner is some(officer) and hopes[village] is none {
+      give(district, edit hopes, village, officer)
+    }
+  }
+
+  owners = (plan_keeping(district, wanted, hopes) catch _ { none }) else plan_near(district, wanted)
+  Repair { wanted, owners, promises }
+}
+
+fn Repair.settle_split(edit self, district: District, held: [Size?], members: [Size]) {
+  // A scrambled sheet leaves few villages connected, and would send every officer across the
+  // district. So once there's a tangle, the villages that are cut off bar the way too.
+  others = without(held, members)
+  barriers = if @is_tangled { others } else { connected_part(district, others) }
+  for officer in contenders(district, held, barriers, members) {
+    @prefer(district, members[0], officer)
+  }
+}
+
+// Promises a village and its cooperative to an officer, unless earlier promises rule that out.
+fn Repair.prefer(edit self, district: District, village: Size, officer: Size) {
+  if @promises[village] is not none { return }
+  if @owners[village] != officer {
+    var promises = copy @promises
+    give(district, edit promises, village, officer)
+    found = plan_keeping(district, @wanted, promises) catch _ { return }
+    @owners = found else {
+      @is_tangled = true
+      return
+    }
+  }
+
+  give(district, edit @promises, village, officer)
+}
+
+// Prefers each of a partial plan's assignments. Those that are already met come first, so that no
+// village is won back at the cost of others.
+fn Repair.keep(edit self, district: District, partial: [Size?]) {
+  for village, owner in partial {
+    if owner == @owners[village] { @prefer(district, village, @owners[village]) }
+  }
+
+  for village, owner in partial {
+    if owner is some(officer) { @prefer(district, village, officer) }
+  }
+}
+
+fn give(district: District, edit partial: [Size?], village: Size, officer: Size) {
+  for member in district.group(village) { partial[member] = officer }
+}
+
+// The officers who have any of these villages: most first, and in a tie, as they're listed.
+fn claimants(partial: [Size?], villages: [Size]) -> List<Size> {
+  var counts = Map<Size, Int>()
+  for officer in villages.filter_map(village => partial[village]) { counts.increment(officer) }
+  counts.entry_list().sorted_by(entry => (-entry.value, entry.key)).map(entry => entry.key)
+}
+
+// The claimants who can get to a cooperative without crossing another officer's `barriers`. Taking
+// those wouldn't be for keeping it whole, and one mistyped row could cut through the district.
+fn contenders(district: District, held: [Size?], barriers: [Size?], members: [Size]) -> List<Size> {
+  claimants(held, members).filter(officer => {
+    is_open =
+      List.filled_by(district.villages.size, at => barriers[at] is none or barriers[at] == officer)
+    is_reached = reachable(district, is_open, district.officers[officer].depot)
+    members.any(village => is_reached[village])
+  })
+}
+
+fn without(partial: [Size?], villages: [Size]) -> List<Size?> {
+  var rest = copy partial
+  for village in villages { rest[village] = none }
+  rest
+}
+
+// Takes the officer from each village that doesn't reach their depot within the territory.
+fn connected_part(district: District, partial: [Size?]) -> List<Size?> {
+  reached = graph.reachable(
+    district.officers.map(officer => officer.depot),
+    from => district.neighbours[from].filter(to => partial[to] == partial[from]),
+  )
+  List.filled_by(partial.size, village => if reached.has(village) {
+    partial[village]
+  } else {
+    none
+  })
+}
+
+// Gives each cooperative to the officer whose depot is in it, or else who has most of it, of those
+// who still serve any.
+fn wanted_plan(district: District, held: [Size?], served: [Size?]) -> List<Size?> {
+  var wanted = copy held
+  for members in district.members {
+    serving = claimants(served, members)
+    officer = claimants(held, members).first_where(each => serving.has(each)) else continue
+    give(district, edit wanted, members[0], officer)
+  }
+
+  for at, officer in district.officers { give(district, edit wanted, officer.depot, at) }
   for officer in 0..district.officers.size { bridge_gaps(district, edit wanted, officer) }
-  plan_near(district, wanted)
+  wanted
 }
 
 // Gives an officer the villages with no officer that lead to their own, so that a row that's
 // missing from the sheet doesn't cost them all that lies behind it.
 fn bridge_gaps(district: District, edit owners: [Size?], officer: Size) {
   var search = graph.Search(owners.size)
+
+  // allow(slow-guard): the list has one item
   search.start([graph.Step { to: district.officers[officer].depot, cost: 0 }])
   while search.next() is some((from, gap_count)) {
     if gap_count > 0 and owners[from] == officer {

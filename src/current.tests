@@ -1,6 +1,8 @@
+import random
+import system { FakeLog }
 import ./bundles { NoValidPlan }
 import ./model
-import ./samples { district_of, fork, line, random_current, random_district }
+import ./samples { district_of, fork, grid, line, random_current, random_district }
 
 // 0 - 1 - 2 - 3 - 4 - 5
 const long_line: List<(Size, Size)> = line + [(3, 4), (4, 5)]
@@ -29,4 +31,84 @@ test "any current plan is repaired, exactly when the district has a valid plan" 
   } else {
     expect repair_current(district, current) fails NoValidPlan { .. }
   }
+}
+
+test "a split cooperative goes to the officer with most of it, or else the first listed" {
+  expect repair_current(district_of([1; 6], long_line, [0, 5], [[1, 2, 3]]), [0, 0, 1, 1, 1, 1])
+    == [0, 1, 1, 1, 1, 1]
+  expect repair_current(district_of([1; 6], long_line, [5, 0], [[2, 3]]), [1, 1, 1, 0, 0, 0])
+    == [1, 1, 0, 0, 0, 0]
+}
+
+test "a cooperative goes with its depot, whoever has most of it" {
+  district = district_of([1; 6], long_line, [0, 5], [[0, 1, 2]])
+  expect repair_current(district, [0, 1, 1, 1, 1, 1]) == [0, 0, 0, 1, 1, 1]
+}
+
+test "a cooperative goes to another officer if the one with most of it can't reach the rest" {
+  district = district_of([1; 6], long_line, [0, 4], [[2, 3, 5]])
+  expect repair_current(district, [0, 0, 0, 0, 1, 1]) == [0, 0, 1, 1, 1, 1]
+}
+
+test "a cooperative takes the villages that join it up, and those that it cuts off" {
+  district = district_of([1; 7], long_line + [(2, 6)], [0, 5], [[1, 3]])
+  expect repair_current(district, [0, 0, 1, 1, 1, 1, 1]) == [0, 0, 0, 0, 1, 1, 0]
+}
+
+test "a stray row doesn't win its officer a road through villages that could stay" {
+  district = district_of([1; 6], line + [(3, 4), (2, 5)], [0, 5], [[3, 4]])
+  expect repair_current(district, [0, 1, 1, 1, 0, 1]) == [0, 1, 1, 1, 1, 1]
+}
+
+test "villages that are cut off still count toward who has most of a cooperative" {
+  district = district_of([1; 6], fork + [(2, 4), (3, 5)], [0, 5], [[1, 2, 4]])
+  expect repair_current(district, [0, 0, 1, each(some(0), none), 1, 1]) == [0, 1, 1, 1, 1, 1]
+}
+
+test "a cooperative keeps its officer when a new village joins it" {
+  district = district_of([1; 7], long_line + [(4, 6)], [0, 5], [[1, 2, 3, 6]])
+  expect repair_current(district, [0, 0, 0, 0, 1, 1, none]) == [0, 0, 0, 0, 0, 1, 0]
+}
+
+test "a cooperative takes no short cut through a village that could stay" {
+  // V1 and V5 are joined the long way round, and also by O1's V6.
+  district = district_of([1; 8], long_line + [(1, 6), (6, 5), (6, 7)], [0, 7], [[1, 5]])
+  expect repair_current(district, [0, 0, 0, none, 0, 0, 1, 1]) == [0, 0, 0, 0, 0, 0, 1, 1]
+}
+
+test "preferences that would have to cross don't make for a long search" with Log = FakeLog.new() {
+  // Each officer has most of a cooperative that ends in the opposite corner.
+  district = district_of([1; 100], grid(10), [0, 9], [[10, 20, 99], [19, 29, 90]])
+  owners = repair_current(district, List.filled_by(100, village => some(Size(village % 10 / 5))))
+  expect model.is_valid(district, owners) and owners[10] == 0 and owners[19] == 0
+  expect Log.lines.is_empty()
+}
+
+// Split cooperatives go where they're preferred, and no more villages could then have stayed.
+fn check_against_model(district: District, current: [Size?]) {
+  plans = model.preferred_plans(district, current)
+  if plans.is_empty() { return }
+  repaired = repair_current(district, current)
+  expect plans.has(repaired)
+
+  served = model.still_served(district, current)
+  stayed = served.filter(at => current[at] == repaired[at])
+  for other in plans.filter(owners => stayed.all(at => current[at] == owners[at])) {
+    expect served.filter(at => current[at] == other[at]) == stayed
+  }
+}
+
+test "no valid plan follows the repair's rules better" (seed: u64) {
+  district = random_district(seed, max_villages: 9)
+  check_against_model(district, random_current(seed, district))
+}
+
+test "no valid plan follows the repair's rules better, among scattered cooperatives" (seed: u64) {
+  var rng = random.new(seed)
+  var places: List<Size> = List.filled_by(10, village => village)
+  rng.shuffle(edit places)
+  roads = grid(4).filter(((_, to)) => to < 10)
+  district =
+    district_of([1; 10], roads, places[..2 + rng.below(2)], [copy places[3..6], copy places[6..8]])
+  check_against_model(district, random_current(seed, district))
 }

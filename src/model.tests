@@ -147,3 +147,39 @@ pub fn rebalanced(district: District, start: [Size]) -> List<Size> {
     }
   }
 }
+
+// The valid plans that give each split cooperative, in turn, to the officer who has most of it, of
+// those who can get to it and can have it.
+pub fn preferred_plans(district: District, current: [Size?]) -> List<List<Size>> {
+  var plans = all_plans(district).filter(owners => is_valid(district, owners))
+  villages: List<Size> = List.filled_by(current.size, at => at)
+  for cooperative in 0..district.cooperatives.size {
+    members = villages.filter(at => district.villages[at].cooperative == cooperative)
+    holders = members.filter_map(at => current[at]).sorted()
+    if holders.first() == holders.last() { continue }
+    for officer in holders.sorted_by(holder => -holders.count(other => other == holder)) {
+      if not can_get_to(district, current, officer, members) { continue }
+      granted = plans.filter(owners => owners[members[0]] == officer)
+      if not granted.is_empty() { plans = granted }
+    }
+  }
+
+  plans
+}
+
+// Whether an officer has a way to one of these villages that takes none that another could serve
+// without them.
+fn can_get_to(district: District, current: [Size?], officer: Size, members: [Size]) -> Bool {
+  closed = still_served(district, current, members).filter(at => current[at] != officer)
+    + district.officers.map(each => each.depot)
+  served(district, List.filled(current.size, officer), officer, closed).has_any(Set.of(members))
+}
+
+// The villages that reach their current officer's depot, once each depot has gone to its officer.
+pub fn still_served(district: District, current: [Size?], closed: [Size] = []) -> List<Size> {
+  var owners: List<Size> = current.map(owner => owner else district.officers.size)
+  for at, officer in district.officers { owners[officer.depot] = at }
+  List
+    .filled_by(district.officers.size, at => served(district, owners, at, closed).keys())
+    .flat_map(found => found.filter(village => current[village] == owners[village]))
+}

@@ -1,7 +1,11 @@
 // Turns a plan that splits cooperatives into a valid one that's much like it.
-import ./bundles { find_bundles }
-import ./district { District }
+import ./bundles { find_bundles, search_bundles }
+import ./district { District, Village }
 import ./plan { as_partial, first_fault, has_valid_plan, is_valid }
+
+// Promises to different officers can make the search endless in a district that has an easy plan.
+// They're only preferences, so a search to keep them gives up, and no refusal rests on it.
+const max_dead_ends = 100
 
 // Fails if the district has no valid plan. Every village needs a route to some depot.
 pub fn repair(district: District, start: [Size]) -> List<Size> {
@@ -23,6 +27,27 @@ pub fn plan_near(district: District, start: [Size?]) -> List<Size> {
   }
 
   owners
+}
+
+// A valid plan that gives each promised village to its officer. The promises have to include the
+// depots, and all of a cooperative or none of it. Fails if there's no such plan, and returns none
+// if it's too hard to tell.
+pub fn plan_keeping(district: District, start: [Size?], promises: [Size?]) -> List<Size>? {
+  guide = List.filled_by(start.size, village => promises[village] else start[village])
+  labels = try search_bundles(tied_to_depots(district, promises), guide, max_dead_ends)
+  regrow(district, guide, labels)
+}
+
+// The district as it would be if all that's promised to each officer were one cooperative. Those
+// come first, so that the search meets a promise that can't be kept before it does any other work.
+fn tied_to_depots(district: District, promises: [Size?]) -> District {
+  names = district.officers.map(officer => officer.name)
+  var villages = copy district.villages
+  for at, edit village in villages {
+    village.cooperative = promises[at] else village.cooperative.map(own => Size(names.size + own))
+  }
+
+  District(villages, district.roads, district.officers, names + district.cooperatives)
 }
 
 // Grows territories from the depots, a whole bundle at a time. An officer takes a village that was
