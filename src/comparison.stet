@@ -33,10 +33,10 @@ pub type Comparison {
   claim if @old_fault is some(fault) { fault.is_true(@district, assigned(@old_plan.owners)) }
 
   // No cluster is left whose move would bring two officers' loads closer.
-  claim is_settled(@district, @new_plan.owners)
+  claim is_settled(@district, @new_plan.owners, none)
 
   // If the old plan is valid and has no such move, villages are only reassigned for a narrower gap.
-  claim if @old_fault is none and is_settled(@district, assigned(@old_plan.owners)) {
+  claim if @old_fault is none and is_settled(@district, assigned(@old_plan.owners), none) {
     @new_plan.owners == assigned(@old_plan.owners) or @new_plan.gap < @old_plan.gap
   }
 
@@ -119,8 +119,8 @@ pub fn Comparison.from_current(district: District, current: [Size?]) -> Comparis
 fn improve_on(district: District, old_plan: Measured, grown: [Size]) -> Measured {
   proved require is_valid(district, old_plan.owners) and old_plan.is_accurate(district)
   claim is_valid(district, result.owners) and result.is_accurate(district)
-  claim result.gap <= old_plan.gap and is_settled(district, result.owners)
-  claim if is_settled(district, old_plan.owners) {
+  claim result.gap <= old_plan.gap and is_settled(district, result.owners, none)
+  claim if is_settled(district, old_plan.owners, none) {
     result.owners == old_plan.owners or result.gap < old_plan.gap
   }
 

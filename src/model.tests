@@ -1,6 +1,7 @@
 // A slow, plain reading of the spec, for the tests to compare with. It reads a district's villages,
 // roads and officers, and calls none of the program's code.
 import ./district { District }
+import ./limit { Limit }
 
 // The villages that can reach an officer's depot within the territory, without using `closed`.
 pub fn served(district: District, owners: [Size], officer: Size, closed: [Size] = []) -> Set<Size> {
@@ -105,9 +106,16 @@ pub fn has_useful_move(district: District, owners: [Size]) -> Bool {
   false
 }
 
-// The plan after a village's cluster goes to the lightest officer for whom that's valid and brings
-// the two loads closer. Of officers who tie, it's the one that an earlier row leads to.
-fn moved(district: District, owners: [Size], first: Size) -> List<Size>? {
+// How many villages end with an officer other than the one that the current plan gives them.
+pub fn handovers(current: [Size?], owners: [Size]) -> Int {
+  List.filled_by(owners.size, at => at).count(at => current[at] != owners[at])
+    - current.count(owner => owner is none)
+}
+
+// The plan after a village's cluster goes to the lightest officer for whom that's valid, is within
+// any limit, and brings the two loads closer. Of officers who tie, it's the one that an earlier row
+// leads to.
+fn moved(district: District, owners: [Size], first: Size, limit: Limit?) -> List<Size>? {
   giver = owners[first]
   moving = cluster(district, owners, first).sorted()
   var takers = List<Size>()
@@ -121,6 +129,7 @@ fn moved(district: District, owners: [Size], first: Size) -> List<Size>? {
   for taker in takers.sorted_by(officer => load(district, owners, officer)) {
     var next = copy owners
     for village in moving { next[village] = taker }
+    if limit is some(given) and handovers(given.current, next) > given.max_changes { continue }
     before = load(district, owners, giver) - load(district, owners, taker)
     after = load(district, next, giver) - load(district, next, taker)
     if after.abs() < before.abs() and is_valid(district, next) { return next }
@@ -131,19 +140,19 @@ fn moved(district: District, owners: [Size], first: Size) -> List<Size>? {
 
 // Moves clusters in rounds, each of which starts with the move that most lowers the heavier of its
 // two officers' loads.
-pub fn rebalanced(district: District, start: [Size]) -> List<Size> {
+pub fn rebalanced(district: District, start: [Size], limit: Limit? = none) -> List<Size> {
   var owners = copy start
   loop {
     var reliefs = List<(Size, Int)>()
     for village, giver in owners {
-      next = moved(district, owners, village) else continue
+      next = moved(district, owners, village, limit) else continue
       heavier = max(load(district, next, giver), load(district, next, next[village]))
       reliefs.push((village, load(district, owners, giver) - heavier))
     }
 
     if reliefs.is_empty() { return owners }
     for (village, _) in reliefs.sorted_by(((_, relief)) => -relief) {
-      if moved(district, owners, village) is some(next) { owners = next }
+      if moved(district, owners, village, limit) is some(next) { owners = next }
     }
   }
 }

@@ -1,6 +1,7 @@
 // Evens out the workloads of a valid plan by moving clusters from heavier officers to lighter ones.
 import ./cluster { Cluster, handover_is_move, is_cluster_move, move_is_handover }
 import ./district { District }
+import ./limit { Limit, excess, is_allowed }
 import ./plan { is_valid }
 import ./workload { are_loads, load_of, loads }
 
@@ -33,22 +34,25 @@ spec fn is_useful_move(district: District, owners: [Size], village: Int, next: [
   after.abs() < before.abs()
 }
 
-spec fn has_useful_move(district: District, owners: [Size], village: Int) -> Bool {
-  any next: List<Size> { is_useful_move(district, owners, village, next) }
+spec fn has_useful_move(district: District, owners: [Size], village: Int, limit: Limit?) -> Bool {
+  any next: List<Size> {
+    is_useful_move(district, owners, village, next) and is_allowed(limit, next)
+  }
 }
 
-pub spec fn is_settled(district: District, owners: [Size]) -> Bool {
-  every village in 0..owners.size { not has_useful_move(district, owners, village) }
+pub spec fn is_settled(district: District, owners: [Size], limit: Limit?) -> Bool {
+  every village in 0..owners.size { not has_useful_move(district, owners, village, limit) }
 }
 
-// Makes moves until none is left.
-pub fn rebalance(district: District, start: [Size]) -> List<Size> {
+// Makes moves until none is left that the limit allows.
+pub fn rebalance(district: District, start: [Size], limit: Limit? = none) -> List<Size> {
   proved require is_valid(district, start)
   claim terminates
   claim is_valid(district, result)
   claim is_no_worse(district, start, result)
-  claim is_settled(district, result)
-  claim if is_settled(district, start) { result == start }
+  claim is_settled(district, result, limit)
+  claim if is_settled(district, start, limit) { result == start }
+  claim if is_allowed(limit, start) { is_allowed(limit, result) }
 
   var owners = copy start
   loop {
@@ -57,7 +61,7 @@ pub fn rebalance(district: District, start: [Size]) -> List<Size> {
     // The rules hold all along, and not just at the end.
     invariant is_valid(district, owners) and is_no_worse(district, start, owners)
 
-    villages = worth_moving(district, owners)
+    villages = worth_moving(district, owners, limit)
     if villages.is_empty() { return owners }
 
     // Each move changes the clusters and loads that the later ones were ranked by.
@@ -69,7 +73,7 @@ pub fn rebalance(district: District, start: [Size]) -> List<Size> {
         sum_of_squares(district, owners) < sum_of_squares(district, before)
       }
 
-      if best_move(district, owners, loads(district, owners), village) is some(move) {
+      if best_move(district, owners, loads(district, owners), village, limit) is some(move) {
         proof move_lowers_squares(district, owners, village, move.owners)
         owners = move.owners
       }
@@ -78,17 +82,17 @@ pub fn rebalance(district: District, start: [Size]) -> List<Size> {
 }
 
 // The villages whose clusters have a move, with the most relief first.
-fn worth_moving(district: District, owners: [Size]) -> List<Size> {
+fn worth_moving(district: District, owners: [Size], limit: Limit?) -> List<Size> {
   proved require is_valid(district, owners)
-  claim result.is_empty() == is_settled(district, owners)
-  claim every village in result { has_useful_move(district, owners, village) }
+  claim result.is_empty() == is_settled(district, owners, limit)
+  claim every village in result { has_useful_move(district, owners, village, limit) }
 
   totals = loads(district, owners)
   var ranked = List<(Int, Size)>()
   for village in 0..owners.size {
-    invariant every entry in ranked { has_useful_move(district, owners, entry.1) }
+    invariant every entry in ranked { has_useful_move(district, owners, entry.1, limit) }
 
-    if best_move(district, owners, totals, village) is some(move) {
+    if best_move(district, owners, totals, village, limit) is some(move) {
       ranked.push((-move.relief, village))
     }
   }
@@ -96,17 +100,24 @@ fn worth_moving(district: District, owners: [Size]) -> List<Size> {
   ranked.sorted().map(((_, village)) => village)
 }
 
-// Moves a village's cluster to the lightest officer who can take it, if that brings the two
-// officers' loads closer.
-fn best_move(district: District, owners: [Size], totals: [Int], village: Size) -> Move? {
+// Moves a village's cluster to the lightest officer who can take it within the limit, if that
+// brings the two officers' loads closer.
+fn best_move(
+  district: District,
+  owners: [Size],
+  totals: [Int],
+  village: Size,
+  limit: Limit?,
+) -> Move? {
   proved require is_valid(district, owners) and are_loads(district, owners, totals)
   claim if result is some(move) {
     is_valid(district, move.owners) and is_no_worse(district, owners, move.owners)
   }
 
   claim if result is some(move) { is_useful_move(district, owners, village, move.owners) }
+  claim if result is some(move) { is_allowed(limit, move.owners) }
   claim every next: List<Size> {
-    if is_useful_move(district, owners, village, next) {
+    if is_useful_move(district, owners, village, next) and is_allowed(limit, next) {
       result is some(move) and totals[move.owners[village]] <= totals[next[village]]
     }
   }
@@ -126,12 +137,17 @@ fn best_move(district: District, owners: [Size], totals: [Int], village: Size) -
 
   for at, taker in takers {
     invariant every next: List<Size> {
-      if is_useful_move(district, owners, village, next) { takers[at..].has(next[village]) }
+      if is_useful_move(district, owners, village, next) and is_allowed(limit, next) {
+        takers[at..].has(next[village])
+      }
     }
 
     difference = totals[cluster.giver] - totals[taker]
     if not 0 < cluster.sacks < difference { return none }
     next = cluster.handed_to(district, owners, taker) else continue
+
+    // A heavier officer may still take it, if that gives them back their own villages.
+    if excess(limit, next) is not none { continue }
     proof handover_is_move(district, owners, village, cluster, taker, next)
     return Move { owners: next, relief: min(cluster.sacks, difference - cluster.sacks) }
   }

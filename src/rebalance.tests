@@ -1,5 +1,5 @@
 import ./model
-import ./samples { district_of, fork, line, open_to_all, random_district }
+import ./samples { district_of, fork, line, open_to_all, random_current, random_district }
 
 test "a cluster moves where no single village could" {
   expect rebalance(district_of([50, 5, 5, 5], fork, [0, 3]), [0, 0, 0, 1]) == [0, 1, 1, 1]
@@ -22,7 +22,7 @@ test "the move that gives the most relief comes first" {
 test "a move that overshoots gives less relief, and the earlier village wins a tie" {
   // The loads are 20 apart, so the reliefs are 2, 6, 7 and 6.
   district = district_of([0, 9, 2, 14, 7, 6], open_to_all(2, 6), [0, 1])
-  expect worth_moving(district, [0, 1, 0, 0, 0, 0]) == [4, 3, 5, 2]
+  expect worth_moving(district, [0, 1, 0, 0, 0, 0], none) == [4, 3, 5, 2]
 }
 
 test "a cluster goes to the lightest officer, or in a tie, along the earlier road" {
@@ -46,5 +46,44 @@ test "from any valid plan, it ends with a valid one that no move improves" (seed
     expect model.gap(district, owners) <= model.gap(district, start)
     expect not model.has_useful_move(district, owners)
     expect owners == model.rebalanced(district, start)
+  }
+}
+
+test "a small cluster moves where the limit stops a large one" {
+  district = district_of([20, 0, 5, 5, 1], open_to_all(2, 5), [0, 1], [[2, 3]])
+  outcomes: List<List<Size>> = [[0, 1, 0, 0, 0], [0, 1, 0, 0, 1], [0, 1, 1, 1, 0], [0, 1, 1, 1, 1]]
+  limit = Limit { current: [0, 1, 0, 0, 0], max_changes: each(0..4) }
+  expect rebalance(district, [0, 1, 0, 0, 0], limit) == outcomes[limit.max_changes]
+}
+
+test "a village moves for free if it had no officer, or has already left them" {
+  district = district_of([9, 2, 1, 5], open_to_all(3, 4), [0, 1, 2])
+  limit = each(
+    Limit { current: [0, 1, 2, none], max_changes: 0 },
+    Limit { current: [0, 1, 2, 1], max_changes: 1 },
+  )
+  expect rebalance(district, [0, 1, 2, 0], limit) == [0, 1, 2, 2]
+}
+
+test "a village that goes back makes room for another" {
+  district = district_of([20, 0, 1, 5], open_to_all(2, 4), [0, 1])
+  limit = Limit { current: [0, 1, 1, 0], max_changes: 1 }
+  expect rebalance(district, [0, 1, 0, 0], limit) == [0, 1, 1, 1]
+}
+
+test "a cluster goes to a heavier officer if the limit only allows that" {
+  district = district_of([20, 0, 1, 2, 2], open_to_all(3, 5), [0, 1, 2], [[3, 4]])
+  limit = Limit { current: [0, 1, 2, 0, 2], max_changes: 1 }
+  expect rebalance(district, [0, 1, 2, 0, 0], limit) == [0, 1, 2, 2, 2]
+}
+
+test "under a limit, the moves are the model's" (seed: u64, room: u8) {
+  district = random_district(seed)
+  current = random_current(seed, district)
+  for start in model.all_plans(district).filter(owners => model.is_valid(district, owners)) {
+    limit = Limit { current, max_changes: model.handovers(current, start) + room % 3 }
+    owners = rebalance(district, start, limit)
+    expect model.handovers(current, owners) <= limit.max_changes
+    expect owners == model.rebalanced(district, start, limit)
   }
 }
