@@ -1,7 +1,9 @@
 // A district's old plan and its new one. The report is made from a Comparison alone, so the claims
 // below cover every plan that's printed.
+import ./bundles { NoValidPlan }
 import ./current { repair_current }
 import ./district { District }
+import ./limit { Count, Limit, TooManyChanges, changes_of, excess, is_allowed }
 import ./old_planner { OldPlans }
 import ./plan { Fault, as_partial, assigned, first_fault, has_valid_plan, is_same_plan, is_valid }
 import ./rebalance { is_settled, rebalance }
@@ -20,6 +22,7 @@ pub type Comparison {
   pub readonly old_plan: OldPlan,
   pub readonly old_fault: Fault?,
   pub readonly new_plan: Measured,
+  pub readonly limit: Limit?,
 }
   // Rules 1 to 3.
   claim is_valid(@district, @new_plan.owners)
@@ -32,11 +35,14 @@ pub type Comparison {
   claim (@old_fault is none) == is_valid(@district, assigned(@old_plan.owners))
   claim if @old_fault is some(fault) { fault.is_true(@district, assigned(@old_plan.owners)) }
 
-  // No cluster is left whose move would bring two officers' loads closer.
-  claim is_settled(@district, @new_plan.owners, none)
+  // Rule 10.
+  claim is_allowed(@limit, @new_plan.owners)
+
+  // No cluster is left whose move would bring two officers' loads closer, within the limit.
+  claim is_settled(@district, @new_plan.owners, @limit)
 
   // If the old plan is valid and has no such move, villages are only reassigned for a narrower gap.
-  claim if @old_fault is none and is_settled(@district, assigned(@old_plan.owners), none) {
+  claim if @old_fault is none and is_settled(@district, assigned(@old_plan.owners), @limit) {
     @new_plan.owners == assigned(@old_plan.owners) or @new_plan.gap < @old_plan.gap
   }
 
@@ -95,23 +101,49 @@ pub fn Comparison.new(district: District, old_plans: OldPlans) -> Comparison {
     Measured(district, rebalance(district, repair(district, old_plans.grown)))
   }
 
-  Comparison { district, old_plan, old_fault, new_plan }
+  Comparison { district, old_plan, old_fault, new_plan, limit: none }
 }
 
 // Starts from the plan that's in use today, in place of the old module's.
-pub fn Comparison.from_current(district: District, current: [Size?]) -> Comparison {
+pub fn Comparison.from_current(
+  district: District,
+  current: [Size?],
+  max_changes: Count? = none,
+) -> Comparison {
   require current.size == district.villages.size
   claim if succeeds {
     identical(result.district, district) and result.old_plan.owners == current
   }
 
   // Rule 5.
-  claim succeeds == has_valid_plan(district)
+  claim (fails NoValidPlan) == not has_valid_plan(district)
+
+  // Rule 10.
+  claim if succeeds and max_changes is some(most) {
+    changes_of(current, result.new_plan.owners) <= most
+  }
+
+  claim if is_valid(district, assigned(current)) { succeeds }
+
+  // Only the limit that was given holds back a move.
+  claim if succeeds and result.limit is some(limit) {
+    limit.current == current and max_changes == limit.max_changes
+  }
+
+  // A refusal for the limit gives the repair's true count, which passes it.
+  claim if fails TooManyChanges { count, max_changes: most } {
+    max_changes == most and count > most and any repair_current(_, given) returned repaired {
+      given == current and count == changes_of(current, repaired)
+    }
+  }
 
   old_fault = first_fault(district, assigned(current))
   start = if old_fault is none { assigned(current) } else { repair_current(district, current) }
-  new_plan = Measured(district, rebalance(district, start))
-  Comparison { district, old_plan: OldPlan(district, current), old_fault, new_plan }
+  limit = max_changes.map(most => Limit { current, max_changes: most })
+  if excess(limit, start) is some(refusal) { fail refusal }
+
+  new_plan = Measured(district, rebalance(district, start, limit))
+  Comparison { district, old_plan: OldPlan(district, current), old_fault, new_plan, limit }
 }
 
 // Cluster moves from the growth can get stuck at a wider gap than the old module's trades did. So

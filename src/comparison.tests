@@ -133,3 +133,22 @@ test "clusters move from a valid current plan alone" (seed: u64) {
     expect comparison.new_plan.owners == model.rebalanced(district, current)
   }
 }
+
+test "only a repair can be refused for the limit, and it doesn't depend on the limit" (seed: u64) {
+  district = random_district(seed, max_villages: 24, max_officers: 5)
+  current = random_current(seed, district)
+  repaired = repair_current(district, current) catch _ {
+    expect Comparison.from_current(district, current, 0) fails NoValidPlan { .. }
+    return
+  }
+
+  count = model.handovers(current, repaired)
+  for max_changes in 0..count + 3 {
+    if max_changes < count {
+      expect Comparison.from_current(district, current, max_changes) fails TooManyChanges { .. }
+    } else {
+      expect Comparison.from_current(district, current, max_changes).new_plan.owners
+        == model.rebalanced(district, repaired, Limit { current, max_changes })
+    }
+  }
+}

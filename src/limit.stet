@@ -3,6 +3,13 @@
 pub type Count = Int where it >= 0
 pub data Limit { current: List<Size?>, max_changes: Count }
 
+// Any whole number will do. One that's too large for an Int allows no more than the largest does.
+pub fn parse_count(text: Str) -> Count? {
+  if text.to_int() is some(number) { return Count.of(number) }
+  if text.is_empty() or not text.bytes.all(byte => byte.is_digit()) { return none }
+  Int.max_value()
+}
+
 // Only where a village ends counts, and one that had no officer is taken from nobody.
 pub spec fn changes_of(current: [Size?], owners: [Size]) -> Int {
   range_list(0, current.size).count(

@@ -1,14 +1,17 @@
-// cocoa-districts VILLAGES ROADS OFFICERS [--cooperatives FILE] [--current FILE]
+// cocoa-districts VILLAGES ROADS OFFICERS [--cooperatives FILE] [--current FILE [--max-changes N]]
 import cli
 import io
 import system
 import ./bundles { NoValidPlan }
 import ./comparison { Comparison }
 import ./district { District }
+import ./limit { Count, TooManyChanges, changes_of, parse_count }
 import ./old_planner
-import ./plan { has_valid_plan, is_same_plan }
+import ./plan { assigned, has_valid_plan, is_same_plan, is_valid }
 import ./report { report }
 import ./sheets { CooperativeList }
+
+type CountText = Text where parse_count(it) is not none, "must be a whole number, 0 or more"
 
 // Evens out buying officers' territories, keeping each connected by road and cooperatives whole.
 data Options {
@@ -17,14 +20,16 @@ data Options {
   officers: cli.File,       // CSV with the columns officer and depot
   cooperatives: cli.File?,  // CSV with the column cooperative; refuse any that it doesn't list
   current: cli.File?,       // CSV with the columns village and officer; start from this plan
-}
+  max_changes: CountText?,  // take at most N villages from their current officers
+} where max_changes is none or current is not none, "--max-changes needs --current"
 
 Options is cli.Cli {
   villages as "VILLAGES",
   roads as "ROADS",
   officers as "OFFICERS",
   cooperatives as "--cooperatives FILE",
-  current as "--current FILE"
+  current as "--current FILE",
+  max_changes as "--max-changes N"
 }
 
 table Cause     | exit_code: u8 {
@@ -32,6 +37,7 @@ table Cause     | exit_code: u8 {
   bad_input     | 2
   lost_output   | 3
   old_module    | 4
+  over_limit    | 5
 }
 
 type Failure { cause: Cause, message: Text }
@@ -100,9 +106,19 @@ fn compare(options: Options, district: District) -> Comparison {
   // Rule 5.
   claim if fails Failure { cause: :no_valid_plan, .. } { not has_valid_plan(district) }
 
+  // Rule 10.
+  claim if succeeds and options.max_changes is some(text) and parse_count(text) is some(most) {
+    changes_of(result.old_plan.owners, result.new_plan.owners) <= most
+  }
+
+  claim if fails Failure { cause: :over_limit, .. } {
+    any read_current(_, _) returned current { not is_valid(district, assigned(current)) }
+  }
+
   {
     if options.current is some(file) {
-      Comparison.from_current(district, read_current(district, file))
+      max_changes: Count? = if options.max_changes is some(text) { parse_count(text) } else { none }
+      Comparison.from_current(district, read_current(district, file), max_changes)
     } else {
       Comparison(district, old_planner.run(district))
     }
@@ -112,6 +128,13 @@ fn compare(options: Options, district: District) -> Comparison {
       old_planner.Failure(failure) => Failure {
         cause: :old_module,
         message: "the old Python module failed: {failure.message}",
+      }
+      TooManyChanges(refusal) => {
+        villages = refusal.count.with_noun("village", "villages")
+        Failure {
+          cause: :over_limit,
+          message: "repairing the current plan changes {villages}, and the limit is {refusal.max_changes}",
+        }
       }
       NoValidPlan(refusal) => {
         village = district.villages[refusal.village].name

@@ -415,7 +415,8 @@ test "the current plan is the old plan, and the old module isn't asked" with sce
     """
   with_example(() => {
     write_uneven_season()
-    expect run_command("v r o --current current.csv") == CommandResult { stdout: expected }
+    limit = each("", " --max-changes 3", " --max-changes 99999999999999999999")
+    expect run_command("v r o --current current.csv{limit}") == CommandResult { stdout: expected }
   })
 
   expect OldPlanner.plan.calls.is_empty()
@@ -454,5 +455,129 @@ test "a current plan is refused if the district has no valid plan" with scenario
     write_sheets("Wiawso,1,Adom\nBekwai,1,Adom", "Wiawso,Bekwai", "Bekwai,Ama Owusu")
     expect run_command("v r o --current current.csv")
       == refusal(1, "no plan keeps cooperatives whole and territories connected; look near Wiawso")
+  })
+}
+
+test "with a limit of 2, one village moves in place of three" with scenarios {
+  expected = """
+    WORKLOAD GAP
+    Old plan: 640 sacks
+    New plan: 460 sacks
+
+    EXPECTED SACKS
+    Officer      Depot   Old plan  New plan
+    Ama Owusu    Wiawso      1090      1000
+    Kofi Mensah  Bekwai       450       540
+
+    CHANGED ASSIGNMENTS
+    Village  Sacks  Old officer  New officer
+    Dwinase     90  Ama Owusu    Kofi Mensah
+
+    NEW TERRITORIES
+    Officer      Village   Sacks  Cooperative
+    Ama Owusu    Wiawso      700
+    Ama Owusu    Asawinso    120
+    Ama Owusu    Boako       100  Nkabom
+    Ama Owusu    Punikrom     80  Nkabom
+    Kofi Mensah  Dwinase      90
+    Kofi Mensah  Surano      110
+    Kofi Mensah  Bekwai      340
+
+    """
+  with_example(() => {
+    write_uneven_season()
+    expect run_command("v r o --current current.csv --max-changes 2")
+      == CommandResult { stdout: expected }
+  })
+}
+
+test "a split cooperative is repaired by its one odd village" with scenarios {
+  expected = """
+    WORKLOAD GAP
+    Old plan: 110 sacks (not valid: it splits the cooperative of Boako and Punikrom)
+    New plan: 410 sacks
+
+    EXPECTED SACKS
+    Officer      Depot   Old plan  New plan
+    Ama Owusu    Wiawso       350       200
+    Kofi Mensah  Bekwai       460       610
+
+    CHANGED ASSIGNMENTS
+    Village  Sacks  Old officer  New officer
+    Boako      150  Ama Owusu    Kofi Mensah
+
+    NEW TERRITORIES
+    Officer      Village   Sacks  Cooperative
+    Ama Owusu    Wiawso      200
+    Kofi Mensah  Boako       150  Kuapa Adom
+    Kofi Mensah  Punikrom     90  Kuapa Adom
+    Kofi Mensah  Surano       50  Kuapa Adom
+    Kofi Mensah  Bekwai      320
+
+    """
+  with_example(() => {
+    write_sheets(
+      "Wiawso,200,\nBoako,150,Kuapa Adom\nPunikrom,90,Kuapa Adom\nSurano,50,Kuapa Adom\n"
+        + "Bekwai,320,",
+      "Wiawso,Boako\nBoako,Punikrom\nPunikrom,Surano\nSurano,Bekwai",
+      "Wiawso,Ama Owusu\nBoako,Ama Owusu\nPunikrom,Kofi Mensah\nSurano,Kofi Mensah\n"
+        + "Bekwai,Kofi Mensah",
+    )
+    expect run_command("v r o --current current.csv --max-changes 1")
+      == CommandResult { stdout: expected }
+    expect run_command("v r o --current current.csv --max-changes 0")
+      == refusal(5, "repairing the current plan changes 1 village, and the limit is 0")
+  })
+}
+
+test "giving a new officer their depot counts toward the limit" with scenarios {
+  expected = """
+    WORKLOAD GAP
+    Old plan: 890 sacks (not valid: Yaw Boateng loses their depot)
+    New plan: 30 sacks
+
+    EXPECTED SACKS
+    Officer      Depot    Old plan  New plan
+    Ama Owusu    Wiawso        890       450
+    Kofi Mensah  Bekwai        420       420
+    Yaw Boateng  Juaboso         0       440
+
+    CHANGED ASSIGNMENTS
+    Village  Sacks  Old officer  New officer
+    Dwinase    160  Ama Owusu    Yaw Boateng
+    Juaboso    180  Ama Owusu    Yaw Boateng
+    Bodi       100  Ama Owusu    Yaw Boateng
+
+    NEW TERRITORIES
+    Officer      Village  Sacks  Cooperative
+    Ama Owusu    Wiawso     300
+    Ama Owusu    Boako      150
+    Kofi Mensah  Bekwai     420
+    Yaw Boateng  Dwinase    160
+    Yaw Boateng  Juaboso    180
+    Yaw Boateng  Bodi       100
+
+    """
+  with_example(() => {
+    write_juaboso_season("Ama Owusu", more_officers: "Yaw Boateng,Juaboso")
+    expect run_command("v r o --current current.csv --max-changes 3")
+      == CommandResult { stdout: expected }
+    expect run_command("v r o --current current.csv --max-changes 1")
+      == refusal(5, "repairing the current plan changes 2 villages, and the limit is 1")
+  })
+}
+
+test "a limit has to be a whole number, and needs a current plan" with scenarios {
+  with_example(() => {
+    write_uneven_season()
+    for value in ["-1", "1.5", "two", "", "1e3", "-99999999999999999999"] {
+      answer = run_command("v r o --current current.csv --max-changes={value}")
+      expect answer.exit_code == 2 and answer.stdout == ""
+      expect answer.stderr.contains("must be a whole number, 0 or more")
+    }
+
+    alone = run_command("v r o --max-changes 0")
+    expect alone.exit_code == 2 and alone.stdout == ""
+    expect alone.stderr.contains("--max-changes needs --current")
   })
 }
