@@ -1,4 +1,5 @@
 // cocoa-districts VILLAGES ROADS OFFICERS [--cooperatives FILE] [--current FILE [--max-changes N]]
+//     [--save FILE]
 import cli
 import io
 import system
@@ -21,6 +22,7 @@ data Options {
   cooperatives: cli.File?,  // CSV with the column cooperative; refuse any that it doesn't list
   current: cli.File?,       // CSV with the columns village and officer; start from this plan
   max_changes: CountText?,  // take at most N villages from their current officers
+  save: cli.File?,          // also write the new plan here, for --current; never overwrites
 } where max_changes is none or current is not none, "--max-changes needs --current"
 
 Options is cli.Cli {
@@ -29,7 +31,8 @@ Options is cli.Cli {
   officers as "OFFICERS",
   cooperatives as "--cooperatives FILE",
   current as "--current FILE",
-  max_changes as "--max-changes N"
+  max_changes as "--max-changes N",
+  save as "--save FILE"
 }
 
 table Cause     | exit_code: u8 {
@@ -44,6 +47,9 @@ type Failure { cause: Cause, message: Text }
 
 // The command line library prints the help.
 claim never uses Stdout except [run, cli.read, cli.report]
+
+// Rule 12: `io.save_new` writes all of a file or none, and only under a name that's free.
+claim never uses files except [files.read, io.save_new]
 
 fn read_sheet(file: cli.File) -> Text {
   io.read_text(file.path()) catch e {
@@ -160,6 +166,18 @@ fn run(options: Options) {
     }
   }
 
+  // Rules 11 and 12: all that's saved is the new plan, and there's no report until it has been.
+  claim compare.calls.size <= 1
+  claim before io.save_new(_, saved) {
+    any sheets.plan_sheet(district, owners) returned text {
+      saved == text.bytes and any compare(_, _) returned made {
+        identical(district, made.district) and owners == made.new_plan.owners
+      }
+    }
+  }
+
+  claim before io.write_stdout(_) { options.save is none or io.save_new returned _ }
+
   // It only succeeds once the report has been written.
   claim if succeeds { io.write_stdout returned _ }
 
@@ -183,6 +201,12 @@ fn run(options: Options) {
 
   district = read_district(options)
   comparison = compare(options, district)
+  if options.save is some(file) {
+    io.save_new(file.path(), sheets.plan_sheet(district, comparison.new_plan.owners)) catch e {
+      fail Failure { cause: :lost_output, message: "{e.unquoted()}" }
+    }
+  }
+
   io.write_stdout(report(comparison)) catch e {
     fail Failure { cause: :lost_output, message: "the output is incomplete: {e}" }
   }

@@ -1,5 +1,8 @@
 // These tests run the real main, with the real Python module, on a simulated machine.
-import server/scenarios { CommandResult, run_command, write_file }
+import server/scenarios {
+  CommandResult, check_all_or_nothing, check_concurrent, main_host, read_file, run_command,
+  write_file,
+}
 import ./old_planner { OldPlanner }
 
 const example_villages: [u8] = embed "../example/villages.csv"
@@ -579,5 +582,139 @@ test "a limit has to be a whole number, and needs a current plan" with scenarios
     alone = run_command("v r o --max-changes 0")
     expect alone.exit_code == 2 and alone.stdout == ""
     expect alone.stderr.contains("--max-changes needs --current")
+  })
+}
+
+test "new villages cost no changes, and the saved sheet starts the next season" with scenarios {
+  first = """
+    WORKLOAD GAP
+    Old plan: 460 sacks (not valid: a village has no officer)
+    New plan: 480 sacks
+
+    EXPECTED SACKS
+    Officer      Depot   Old plan  New plan
+    Ama Owusu    Wiawso       660       720
+    Kofi Mensah  Bekwai       200       240
+
+    CHANGED ASSIGNMENTS
+    Village  Sacks  Old officer  New officer
+    Asafo       60  (none)       Ama Owusu
+    Bodi        40  (none)       Kofi Mensah
+
+    NEW TERRITORIES
+    Officer      Village  Sacks  Cooperative
+    Ama Owusu    Wiawso     400
+    Ama Owusu    Boako      150
+    Ama Owusu    Surano     110
+    Ama Owusu    Asafo       60
+    Kofi Mensah  Bekwai     200
+    Kofi Mensah  Bodi        40
+
+    """
+  second = """
+    WORKLOAD GAP
+    Old plan: 480 sacks
+    New plan: 40 sacks
+
+    EXPECTED SACKS
+    Officer      Depot   Old plan  New plan
+    Ama Owusu    Wiawso       720       460
+    Kofi Mensah  Bekwai       240       500
+
+    CHANGED ASSIGNMENTS
+    Village  Sacks  Old officer  New officer
+    Boako      150  Ama Owusu    Kofi Mensah
+    Surano     110  Ama Owusu    Kofi Mensah
+
+    NEW TERRITORIES
+    Officer      Village  Sacks  Cooperative
+    Ama Owusu    Wiawso     400
+    Ama Owusu    Asafo       60
+    Kofi Mensah  Boako      150
+    Kofi Mensah  Surano     110
+    Kofi Mensah  Bekwai     200
+    Kofi Mensah  Bodi        40
+
+    """
+  with_example(() => {
+    write_sheets(
+      "Wiawso,400,\nBoako,150,\nSurano,110,\nBekwai,200,\nAsafo,60,\nBodi,40,",
+      "Asafo,Wiawso\nWiawso,Boako\nBoako,Surano\nSurano,Bekwai\nBekwai,Bodi",
+      "Wiawso,Ama Owusu\nBoako,Ama Owusu\nSurano,Ama Owusu\nBekwai,Kofi Mensah\nBodi,",
+    )
+    expect run_command("v r o --current current.csv --max-changes 0 --save next.csv")
+      == CommandResult { stdout: first }
+    expect run_command("v r o --current next.csv") == CommandResult { stdout: second }
+  })
+}
+
+test "the saved sheet has the district's order and spelling, and not the current plan's"
+    with scenarios {
+  expected = """
+    village,officer
+    Wiawso,Ama Owusu
+    Asawinso,Kofi Mensah
+    Boako,Kofi Mensah
+    Punikrom,Kofi Mensah
+    Dwinase,Ama Owusu
+    Surano,Kofi Mensah
+    Bekwai,Kofi Mensah
+
+    """
+  with_example(() => {
+    write_uneven_season()
+    expect run_command("v r o --current current.csv --save next.csv")
+      == run_command("v r o --current current.csv")
+    expect read_file("next.csv") == expected
+  })
+}
+
+test "a save never overwrites, even the current plan" with scenarios {
+  with_example(() => {
+    write_uneven_season()
+    write_file("empty", "")
+    file = each("current.csv", "v", "empty")
+    before = read_file(file)
+    expect run_command("v r o --current current.csv --save {file}")
+      == refusal(3, "{file}: it already exists")
+    expect read_file(file) == before
+  })
+}
+
+test "a save that fails leaves no sheet, and gives no report" with scenarios {
+  with_example(() => {
+    expect run_command("v r o --save x/next.csv")
+      == refusal(3, "x/next.csv: no such file or folder")
+    main_host().edit_disk(disk => { disk.free_bytes = 20 })
+    expect run_command("v r o --save next.csv") == refusal(3, "next.csv: the disk is full")
+    expect read_file("next.csv") is none
+  })
+}
+
+test "a run that ends with no plan saves nothing" with scenarios {
+  command = "v r o --current current.csv --max-changes 1 --save next.csv"
+  with_example(() => {
+    write_juaboso_season("Ama Owusu", more_officers: "Yaw Boateng,Juaboso")
+    expect run_command(command).exit_code == 5
+    write_juaboso_season("Yaw Boateng")
+    expect run_command(command).exit_code == 2
+    write_sheets("Wiawso,1,Adom\nBekwai,1,Adom", "Wiawso,Bekwai", "")
+    expect run_command(command).exit_code == 1
+    expect read_file("next.csv") is none
+  })
+}
+
+test "a kill, a power cut or a failing disk leaves the whole sheet or none" with scenarios {
+  with_example(() => {
+    write_uneven_season()
+    check_all_or_nothing("v r o --current current.csv --save next.csv")
+  })
+}
+
+test "of two runs that save to one name at once, only one succeeds" with scenarios {
+  command = "v r o --current current.csv --save next.csv"
+  with_example(() => {
+    write_uneven_season()
+    check_concurrent(command, "{command} --max-changes 2")
   })
 }

@@ -182,6 +182,17 @@ pub fn read_plan(district: District, text: Str) -> List<Size?> {
   owners
 }
 
+// The sheet that `read_plan` reads. A writer for people would alter some names.
+pub fn plan_sheet(district: District, owners: [Size]) -> Text {
+  var writer = csv.Writer.for_programs(',', line_ending: :lf)
+  writer.write_header<PlanRow>()
+  for at, village in district.villages {
+    writer.write_row([village.name, district.officers[owners[at]].name])
+  }
+
+  writer.take_text()
+}
+
 fn find_village(village_names: Names, name: Str) -> Size {
   village_names.find(name) else fail BadRow { message: "there's no village named {name}" }
 }

@@ -1,5 +1,6 @@
 import random
 import ./model
+import ./plan { as_partial }
 import ./samples { random_district }
 
 // Each argument is a sheet's rows, without its header.
@@ -387,4 +388,29 @@ test "a plan's sheet is read like the others, in any order" (seed: u64) {
   rows.insert(0, "officer,village")
   expect read_plan(district, disguised_sheet(edit rng, rows)) == owners
   expect read_plan(district, cluttered(edit rng, rows.join("\n"))) == owners
+}
+
+// A quoted cell with `core` somewhere in it, among things that a CSV file or a spreadsheet minds.
+fn awkward_cell(edit rng: random.Rng, core: Str) -> Text {
+  marks = spaces + invisibles + [",", "\"\"", "\r", "\r\n", "=", "'", "-", "#", "\\", "\u{0}", "ɔ"]
+  around = List.filled_by(4, _ => pick(edit rng, marks))
+  "\"{around[..rng.below(3)].join("")}{core}{around[2 + rng.below(3)..].join("")}\""
+}
+
+test "a saved sheet reads back as the same plan, whatever the names" (seed: u64) {
+  var rng = random.new(seed)
+  cores: List<Text> = ["village", "officer", "N/A", "(none)", "007", "1e5", "Abo Krom"]
+  names = cores.map(core => awkward_cell(edit rng, core))
+  officers = List.filled_by(cores.size, at => "\n{awkward_cell(edit rng, cores[at])},{names[at]}")
+  district = read_district(
+    "village,sacks,cooperative" + names.map(name => "\n{name},1,").join(""),
+    "from,to",
+    "officer,depot" + officers.join(""),
+  )
+  owners: List<Size> = names.map(_ => rng.below(cores.size))
+  sheet = plan_sheet(district, owners)
+  expect read_plan(district, sheet) == as_partial(owners)
+  for at, row in csv.rows(sheet, ',')[1..] {
+    expect row == [district.villages[at].name, district.officers[owners[at]].name]
+  }
 }
