@@ -2,7 +2,10 @@ import random
 import system { FakeLog }
 import ./bundles { NoValidPlan }
 import ./model
-import ./samples { district_of, fork, grid, line, random_current, random_district }
+import ./plan { as_partial }
+import ./samples {
+  district_of, fork, grid, line, planted_district, random_current, random_district,
+}
 
 // 0 - 1 - 2 - 3 - 4 - 5
 const long_line: List<(Size, Size)> = line + [(3, 4), (4, 5)]
@@ -111,4 +114,21 @@ test "no valid plan follows the repair's rules better, among scattered cooperati
   district =
     district_of([1; 10], roads, places[..2 + rng.below(2)], [copy places[3..6], copy places[6..8]])
   check_against_model(district, random_current(seed, district))
+}
+
+// These seeds are fixed, since the search for a valid plan has no time limit.
+test "in a large district, rows that are missing cost no village that's still served" {
+  seed = u64(each(0..60))
+  (district, planted) = planted_district(seed, side: 11)
+  var rng = random.new(seed), current = as_partial(planted)
+  for _ in 0..12 { current[rng.below(current.size)] = none }
+  repaired = repair_current(district, current)
+  expect model.is_valid(district, repaired)
+  expect model.still_served(district, current).all(at => repaired[at] == planted[at])
+}
+
+test "a large district's plan is repaired, however scrambled it is" {
+  seed = u64(each(0..20))
+  (district, _) = planted_district(seed, side: 10)
+  expect model.is_valid(district, repair_current(district, random_current(seed, district)))
 }
