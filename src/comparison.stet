@@ -65,6 +65,7 @@ fn OldPlan.new(district: District, owners: [Size?]) -> OldPlan {
   claim if not owners.has(none) { is_gap(district, assigned(owners), result.gap) }
 
   totals = partial_loads(district, owners)
+  prove if not owners.has(none) { are_loads(district, assigned(owners), totals) }
   OldPlan { owners, gap: spread(totals), loads: totals }
 }
 
@@ -73,6 +74,7 @@ pub fn Comparison.new(district: District, old_plans: OldPlans) -> Comparison {
     identical(result.district, district) and is_same_plan(result.old_plan.owners, old_plans.traded)
   }
 
+  claim if succeeds { result.limit is none }
   claim if is_valid(district, old_plans.traded) { succeeds }
 
   // Rule 5.

@@ -117,6 +117,10 @@ fn compare(options: Options, district: District) -> Comparison {
     changes_of(result.old_plan.owners, result.new_plan.owners) <= most
   }
 
+  claim if succeeds and result.limit is some(limit) {
+    options.max_changes is some(text) and parse_count(text) == limit.max_changes
+  }
+
   claim if fails Failure { cause: :over_limit, .. } {
     any read_current(_, _) returned current { not is_valid(district, assigned(current)) }
   }
