@@ -7,6 +7,7 @@ import re
 import subprocess
 import sys
 from collections import Counter
+from dataclasses import replace
 from pathlib import Path
 
 sys.dont_write_bytecode = True
@@ -45,7 +46,7 @@ def make_district(side, officer_count, scatter):
     return territories.District(sacks, neighbours, cooperatives, depots), roads
 
 
-def run_program(district, roads):
+def run_program(district, roads, *options):
     """Returns the report's sections, each as rows of cells."""
     names = ["" if cooperative is None else cooperative for cooperative in district.cooperatives]
     sheets = {
@@ -55,7 +56,7 @@ def run_program(district, roads):
     }
     for name, rows in sheets.items():
         Path(name).write_text("".join(",".join(map(str, row)) + "\n" for row in rows))
-    report = subprocess.check_output([os.environ["PROGRAM"], *sheets], text=True)
+    report = subprocess.check_output([os.environ["PROGRAM"], *sheets, *options], text=True)
     return [[re.split("  +", line) for line in part.splitlines()[1:]] for part in report.split("\n\n")]
 
 
@@ -82,9 +83,34 @@ def loads(district, owners):
     return [totals[officer] for officer in range(len(district.depots))]
 
 
+def read_plan(name):
+    return [int(line.split(",")[1]) for line in Path(name).read_text().splitlines()[1:]]
+
+
+def check_next_season(district, roads, current, limit):
+    """Alters the sacks by up to 30%, and checks that the report lists just the real handovers."""
+    rng = random.Random(2)
+    district = replace(district, sacks=[round(sacks * rng.uniform(0.7, 1.3)) for sacks in district.sacks])
+    rows = [f"{village},{owner}\n" for village, owner in enumerate(current) if owner is not None]
+    Path("current.csv").write_text("village,officer\n" + "".join(rows))
+    Path("next.csv").unlink(missing_ok=True)
+    options = ["--current", "current.csv", "--max-changes", str(limit), "--save", "next.csv"]
+    _, _, (_, *change_rows), _ = run_program(district, roads, *options)
+
+    new = read_plan("next.csv")
+    assert is_valid(district, new)
+    changed = [village for village, owner in enumerate(current) if owner != new[village]]
+    assert [(int(row[0]), int(row[3])) for row in change_rows] == [(village, new[village]) for village in changed]
+    assert 0 < sum(current[village] is not None for village in changed) <= limit
+    if None not in current and is_valid(district, current):
+        old_loads, new_loads = loads(district, current), loads(district, new)
+        assert max(new_loads) - min(new_loads) <= max(old_loads) - min(old_loads)
+
+
 def check(side, officer_count, scatter, is_old_valid):
     district, roads = make_district(side, officer_count, scatter)
-    ([old_line], [new_line]), (_, *load_rows), (_, *change_rows), (_, *village_rows) = run_program(district, roads)
+    sections = run_program(district, roads, "--save", f"plan{side}.csv")
+    ([old_line], [new_line]), (_, *load_rows), (_, *change_rows), (_, *village_rows) = sections
 
     listed = sorted((int(village), int(sacks), int(officer)) for officer, village, sacks, *_ in village_rows)
     assert [row[:2] for row in listed] == list(enumerate(district.sacks))
@@ -105,6 +131,13 @@ def check(side, officer_count, scatter, is_old_valid):
     assert old_line.startswith(f"Old plan: {old_gap:,} sacks") and new_line == f"New plan: {new_gap:,} sacks"
     assert new_gap < old_gap or not is_old_valid
     print(f"{len(new)} villages: the gap went from {old_gap} to {new_gap}")
+
+    assert read_plan(f"plan{side}.csv") == new
+    check_next_season(district, roads, new, limit=25)
+
+    # One officer's rows are missing, and every 20th village is listed under a neighbour's officer.
+    damaged = [new[village if village % 20 else district.neighbours[village][0]] for village in range(len(new))]
+    check_next_season(district, roads, [None if owner == 0 else owner for owner in damaged], limit=len(new) // 20)
 
 
 check(side=100, officer_count=100, scatter=1, is_old_valid=True)
