@@ -1,7 +1,9 @@
 # Notes
 
 ## Open questions
-None.
+- Should the officer with most of a split cooperative get it even if they can only get there through
+  another officer's connected villages? For now they don't, since one mistyped row could then cost a
+  whole road of handovers.
 
 ## Rules that must always hold
 1. Every village has exactly one officer, and no officer loses their depot.

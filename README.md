@@ -19,6 +19,7 @@ Building needs Python 3.11 or later and a C compiler. Keep `main.foreign` beside
 | roads | `from,to` | Two villages. A road runs both ways. |
 | officers | `officer,depot` | The depot is a village. List one that stands alone as a village with 0 sacks. |
 | `--cooperatives FILE` | `cooperative` | Optional. Every cooperative, once each, and no placeholders. |
+| `--current FILE` | `village,officer` | Optional. Today's territories. A village that's left out, or whose officer is blank, has none yet. |
 
 The placeholders are `N/A`, `#N/A`, `NA`, `none`, `nil` and `-`, in capitals or not. One has to be the whole
 cell, so `Na Nkabom` is a cooperative.
@@ -47,12 +48,37 @@ In the example, the old module can't hand over Asawinso, since two more villages
     Punikrom     90  Ama Owusu    Kofi Mensah
 
 The gap is the heaviest workload less the lightest. The new one needn't be the narrowest possible.
-The exit code is 0 for a report, 1 if no valid plan exists, 2 for bad input, 3 if the report couldn't
-be written, and 4 if the Python module failed. It's also 2 if Python can't start, as when `main.foreign`
-is missing.
+The exit code is 0 for a report, 1 if no valid plan exists, 2 for bad input, 3 if the report or the
+saved sheet couldn't be written, 4 if the Python module failed, and 5 if repairing the current plan passes
+`--max-changes`. It's also 2 if Python can't start, as when `main.foreign` is missing.
 
 A thousand villages usually take under a second, and 10,000 take 3 to 40 seconds. One cooperative of
-3,000 villages, scattered among those, can make that five minutes.
+3,000 villages, scattered among those, can make that five minutes. Repairing a current plan usually
+adds seconds, but took two minutes for 10,000 villages whose officers were drawn at random.
+
+## From one season to the next
+Save this season's plan, and start from it when next season's sacks are known:
+
+    tmp/main example/villages.csv example/roads.csv example/officers.csv --save first.csv
+    tmp/main example/villages-next.csv example/roads.csv example/officers.csv \
+        --current first.csv --max-changes 3 --save second.csv
+
+In the second report the old plan is `first.csv`, so the changed assignments are the handovers to
+arrange. Three villages go back to Ama Owusu, and the gap falls from 620 sacks to 220. With a limit of 2
+nothing changes, since those three can only move together.
+
+- `--current FILE` takes the place of the old module's plan and growth.
+- `--max-changes N` needs `--current`. At most N villages end with an officer other than that sheet's. A
+  village that had no officer is listed as changed from `(none)`, but doesn't count.
+- `--save FILE` never overwrites, so give each season a new name. If it can't save, there's no report.
+
+A current plan that's no longer valid is marked so, and repaired before any cluster moves. Each depot
+goes to its officer. A village that still reaches its depot stays, unless keeping a cooperative whole
+takes it or cuts it off. For a split cooperative, the officer who has most of it is preferred, and in a
+tie the first in the officers sheet. The remaining villages join neighbouring territories.
+
+**The repair needn't be the smallest possible.** It counts toward the limit but doesn't depend on it, so
+exit code 5 doesn't mean that no plan is within the limit. The message says what limit would be enough.
 
 ## Scattered cooperatives
 The old module may split a cooperative whose villages don't adjoin. The report then marks the old
@@ -66,7 +92,7 @@ search that meets many dead ends names the trouble spot on standard error, so th
 check the roads and memberships there.
 
 ## What's proved, checked and tested
-**Proved,** for the district that was read and whatever plans Python returns:
+**Proved,** for the district, current plan and limit that were read, and whatever plans Python returns:
 - In the new plan every village has exactly one officer, and can reach that officer's depot by roads
   within the territory. Officers keep their depots, and no cooperative is split.
 - A district of any size that has such a plan is never refused as impossible, or for a village with no
@@ -76,9 +102,14 @@ check the roads and memberships there.
 - A cluster is a village and just those that have to leave with it. Every village that its officer
   could give up has one.
 - The move that's chosen for a cluster brings two officers' loads closer, and goes to the lightest
-  officer for whom it does. The moves come to an end, and the new plan has no such move left.
-- Of the results from the growth and from a valid old plan, the narrower gap wins, and a tie goes to
-  the old plan's. So a valid old plan with no move left is only changed for a narrower gap.
+  officer for whom it does so within any limit. The moves come to an end, and the new plan has no such
+  move left.
+- Without `--current`, of the results from the growth and from a valid old plan, the narrower gap wins,
+  and a tie goes to the old plan's. A valid old plan with no move left is only changed for a narrower gap.
+- The new plan takes no more villages from their current officers than the limit allows, and a valid
+  current plan is never refused for the limit.
+- The only file that's written is a new one, with the sheet that's laid out from the reported plan. With
+  `--save`, there's no report until it has been saved.
 - Both plans' sacks and gaps are right. The changed villages are those whose officer differs, once each.
 - Apart from the help, standard output only gets the report that's laid out from those plans and figures.
   A run only succeeds if that report was written.
@@ -87,9 +118,9 @@ check the roads and memberships there.
 
 The proofs don't say that the search for scattered cooperatives ends, or that the program never crashes.
 
-**Checked on every call** of that search. If a check fails, the program crashes with exit code 101, and
-gives neither a plan nor a refusal:
-- The plan that it finds keeps the rules.
+**Checked on every call** of that search, which a repair uses too. If a check fails, the program crashes
+with exit code 101, and gives neither a plan nor a refusal:
+- The plan that it finds, or the repaired plan, keeps the rules.
 - Each dead end is real: a chain of corridors does join two villages that have to be apart, or a
   corridor is shut in.
 
@@ -98,8 +129,14 @@ gives neither a plan nor a refusal:
   and run on 190 districts of 100 to 225 villages and eight officers, built to have a plan or none. On
   100 more, whose cooperatives overlap, it has to answer within 1,000 dead ends.
 - That its plan stays close to the growth, and which village a refusal names.
-- The order of the moves, and how rows break ties, against a slow model that makes the whole plan.
+- The order of the moves, with a limit or without, and how rows break ties, against a slow model that
+  makes the whole plan.
+- Which villages a repair keeps, and who gets a split cooperative. That's compared with every valid plan
+  of districts of up to 10 villages.
+- That a saved sheet reads back as the same plan, on generated names with commas, quotes and line breaks.
+- That a save never overwrites or leaves part of a sheet, with a simulated full disk, kill, power cut
+  and second run.
 - That placeholders give the same answer as blank cells, and that a list with every village's cooperative
   is accepted and changes nothing. Both are compared on generated sheets.
-- Reading the CSV files, the Python module and the call to it, the report's words and layout, and the
-  exit codes.
+- Reading the CSV files and the limit, the Python module and the call to it, the report's words and
+  layout, and the exit codes.
