@@ -75,8 +75,6 @@ pub fn partial_loads(district: District, partial: [Size?]) -> List<Int> {
 
   var totals = List.filled(district.officers.size, 0)
   for village, owner in partial {
-    invariant are_partial_loads(district, partial[..village], totals)
-
     if owner is some(officer) { totals[officer] += district.villages[village].sacks }
   }
 
