@@ -50,6 +50,7 @@ claim never uses Stdout except [run, cli.read, cli.report]
 
 // Rule 12: `io.save_new` writes all of a file or none, and only under a name that's free.
 claim never uses files except [files.read, io.save_new]
+claim never uses files except [run]
 
 fn read_sheet(file: cli.File) -> Text {
   io.read_text(file.path()) catch e {
