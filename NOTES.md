@@ -1,9 +1,11 @@
 # Notes
 
 ## Open questions
-- Should the officer with most of a split cooperative get it even if they can only get there through
-  another officer's connected villages? For now they don't, since one mistyped row could then cost a
-  whole road of handovers.
+- Should a run be refused when no valid plan keeps all of its holds, as when a held village is now
+  another officer's depot? For now rules 1 to 3 and 5 come first: there's a plan, the exit code is 0, and
+  standard error names each held village that's handed over.
+- Should a held village stay even if its officer can only get to it through another officer's connected
+  villages? For now it does, with its cooperative, and the villages on the way are handed over.
 
 ## Rules that must always hold
 1. Every village has exactly one officer, and no officer loses their depot.
@@ -19,6 +21,9 @@
     allows, and a valid current plan is never refused for the limit.
 11. A saved sheet, given to `--current` with the same district, reads back as the plan that was reported.
 12. A save never overwrites, and never leaves part of a sheet. A run with no plan saves nothing.
+13. Evening out the workloads never takes a held village from its officer.
+14. The order in which villages are held changes nothing in the plan.
+15. If some valid plan leaves every held village with its current officer, the new plan does.
 
 With `--current`, that sheet is the old plan in all of these, whatever the limit.
 
@@ -50,9 +55,9 @@ With `--current`, that sheet is the old plan in all of these, whatever the limit
 - The search for a valid plan doesn't give up. After 1,000 dead ends it names the trouble spot on
   standard error, and carries on until it has an answer or is interrupted.
 - Officers don't swap villages. The gap needn't be the narrowest possible.
-- A cluster moves only if that brings the two officers' loads closer, the taker can reach all of it, and
-  the plan stays within any limit on changes. It goes to the lightest such officer. Moves go on until
-  none is left, even those that leave the overall gap as it is.
+- A cluster moves only if that brings the two officers' loads closer, the taker can reach all of it, it
+  has no held village, and the plan stays within any limit on changes. It goes to the lightest such
+  officer. Moves go on until none is left, even those that leave the overall gap as it is.
 - Moves are made in rounds. Each takes first the move that most lowers the heavier of its two loads.
 - When the old module's plan is valid, clusters are moved from both it and the growth. The narrower
   gap wins, and a tie goes to the one that began from the old plan.
@@ -68,6 +73,14 @@ With `--current`, that sheet is the old plan in all of these, whatever the limit
 - A village with no officer goes first to an officer whose cut-off villages it would join up again.
 - The repair drops a preference that it hasn't met after 100 dead ends, and never refuses for that. From
   then on, another officer's cut-off villages bar the way to a cooperative too.
+- Held names are checked before any plan is looked for. An unknown one is shown as it was given, and a
+  village with no officer as the villages sheet spells it.
+- In a repair, holds come before every preference, even for the officer with most of a cooperative, and
+  the search to keep one doesn't give up. Holds that the repair would keep anyway don't alter it.
+- Of holds that can't all be kept, those that the repair would keep anyway come first, and then the order
+  of the villages sheet decides. A held village that the repair hands over isn't moved again.
+- A hold is never dropped to meet the limit. If the repair that keeps it passes the limit, that's exit
+  code 5.
 - A district with no valid plan gets exit code 1, whatever the limit.
 - The sheet is saved once there's a plan, and before the report. It stays if the report is then lost.
 - The same sheets always give the same plan. The order of the villages, roads and officers breaks ties.
