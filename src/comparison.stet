@@ -39,10 +39,10 @@ pub type Comparison {
   claim is_allowed(@limit, @new_plan.owners)
 
   // No cluster is left whose move would bring two officers' loads closer, within the limit.
-  claim is_settled(@district, @new_plan.owners, @limit)
+  claim is_settled(@district, @new_plan.owners, @limit, [])
 
   // If the old plan is valid and has no such move, villages are only reassigned for a narrower gap.
-  claim if @old_fault is none and is_settled(@district, assigned(@old_plan.owners), @limit) {
+  claim if @old_fault is none and is_settled(@district, assigned(@old_plan.owners), @limit, []) {
     @new_plan.owners == assigned(@old_plan.owners) or @new_plan.gap < @old_plan.gap
   }
 
@@ -153,8 +153,8 @@ pub fn Comparison.from_current(
 fn improve_on(district: District, old_plan: Measured, grown: [Size]) -> Measured {
   proved require is_valid(district, old_plan.owners) and old_plan.is_accurate(district)
   claim is_valid(district, result.owners) and result.is_accurate(district)
-  claim result.gap <= old_plan.gap and is_settled(district, result.owners, none)
-  claim if is_settled(district, old_plan.owners, none) {
+  claim result.gap <= old_plan.gap and is_settled(district, result.owners, none, [])
+  claim if is_settled(district, old_plan.owners, none, []) {
     result.owners == old_plan.owners or result.gap < old_plan.gap
   }
 

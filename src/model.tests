@@ -114,10 +114,17 @@ pub fn handovers(current: [Size?], owners: [Size]) -> Int {
 
 // The plan after a village's cluster goes to the lightest officer for whom that's valid, is within
 // any limit, and brings the two loads closer. Of officers who tie, it's the one that an earlier row
-// leads to.
-fn moved(district: District, owners: [Size], first: Size, limit: Limit?) -> List<Size>? {
+// leads to. A cluster with a held village in it has no move.
+fn moved(
+  district: District,
+  owners: [Size],
+  first: Size,
+  limit: Limit?,
+  held: [Size],
+) -> List<Size>? {
   giver = owners[first]
   moving = cluster(district, owners, first).sorted()
+  if moving.any(village => held.has(village)) { return none }
   var takers = List<Size>()
   for village in moving {
     for road in district.roads {
@@ -140,19 +147,24 @@ fn moved(district: District, owners: [Size], first: Size, limit: Limit?) -> List
 
 // Moves clusters in rounds, each of which starts with the move that most lowers the heavier of its
 // two officers' loads.
-pub fn rebalanced(district: District, start: [Size], limit: Limit? = none) -> List<Size> {
+pub fn rebalanced(
+  district: District,
+  start: [Size],
+  limit: Limit? = none,
+  held: [Size] = [],
+) -> List<Size> {
   var owners = copy start
   loop {
     var reliefs = List<(Size, Int)>()
     for village, giver in owners {
-      next = moved(district, owners, village, limit) else continue
+      next = moved(district, owners, village, limit, held) else continue
       heavier = max(load(district, next, giver), load(district, next, next[village]))
       reliefs.push((village, load(district, owners, giver) - heavier))
     }
 
     if reliefs.is_empty() { return owners }
     for (village, _) in reliefs.sorted_by(((_, relief)) => -relief) {
-      if moved(district, owners, village, limit) is some(next) { owners = next }
+      if moved(district, owners, village, limit, held) is some(next) { owners = next }
     }
   }
 }

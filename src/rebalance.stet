@@ -1,6 +1,7 @@
 // Evens out the workloads of a valid plan by moving clusters from heavier officers to lighter ones.
 import ./cluster { Cluster, handover_is_move, is_cluster_move, move_is_handover }
 import ./district { District }
+import ./hold { moves_none_of }
 import ./limit { Limit, excess, is_allowed }
 import ./plan { is_valid }
 import ./workload { are_loads, load_of, loads }
@@ -34,25 +35,43 @@ spec fn is_useful_move(district: District, owners: [Size], village: Int, next: [
   after.abs() < before.abs()
 }
 
-spec fn has_useful_move(district: District, owners: [Size], village: Int, limit: Limit?) -> Bool {
+spec fn is_available(owners: [Size], next: [Size], limit: Limit?, held: [Size]) -> Bool {
+  is_allowed(limit, next) and moves_none_of(held, owners, next)
+}
+
+spec fn has_useful_move(
+  district: District,
+  owners: [Size],
+  village: Int,
+  limit: Limit?,
+  held: [Size],
+) -> Bool {
   any next: List<Size> {
-    is_useful_move(district, owners, village, next) and is_allowed(limit, next)
+    is_useful_move(district, owners, village, next) and is_available(owners, next, limit, held)
   }
 }
 
-pub spec fn is_settled(district: District, owners: [Size], limit: Limit?) -> Bool {
-  every village in 0..owners.size { not has_useful_move(district, owners, village, limit) }
+pub spec fn is_settled(district: District, owners: [Size], limit: Limit?, held: [Size]) -> Bool {
+  every village in 0..owners.size { not has_useful_move(district, owners, village, limit, held) }
 }
 
-// Makes moves until none is left that the limit allows.
-pub fn rebalance(district: District, start: [Size], limit: Limit? = none) -> List<Size> {
+// Makes moves until none is left that the limit and the holds allow.
+pub fn rebalance(
+  district: District,
+  start: [Size],
+  limit: Limit? = none,
+  held: [Size] = [],
+) -> List<Size> {
   proved require is_valid(district, start)
   claim terminates
   claim is_valid(district, result)
   claim is_no_worse(district, start, result)
-  claim is_settled(district, result, limit)
-  claim if is_settled(district, start, limit) { result == start }
+  claim is_settled(district, result, limit, held)
+  claim if is_settled(district, start, limit, held) { result == start }
   claim if is_allowed(limit, start) { is_allowed(limit, result) }
+
+  // Rule 13.
+  claim moves_none_of(held, start, result)
 
   var owners = copy start
   loop {
@@ -61,7 +80,7 @@ pub fn rebalance(district: District, start: [Size], limit: Limit? = none) -> Lis
     // The rules hold all along, and not just at the end.
     invariant is_valid(district, owners) and is_no_worse(district, start, owners)
 
-    villages = worth_moving(district, owners, limit)
+    villages = worth_moving(district, owners, limit, held)
     if villages.is_empty() { return owners }
 
     // Each move changes the clusters and loads that the later ones were ranked by.
@@ -73,7 +92,7 @@ pub fn rebalance(district: District, start: [Size], limit: Limit? = none) -> Lis
         sum_of_squares(district, owners) < sum_of_squares(district, before)
       }
 
-      if best_move(district, owners, loads(district, owners), village, limit) is some(move) {
+      if best_move(district, owners, loads(district, owners), village, limit, held) is some(move) {
         proof move_lowers_squares(district, owners, village, move.owners)
         owners = move.owners
       }
@@ -82,17 +101,17 @@ pub fn rebalance(district: District, start: [Size], limit: Limit? = none) -> Lis
 }
 
 // The villages whose clusters have a move, with the most relief first.
-fn worth_moving(district: District, owners: [Size], limit: Limit?) -> List<Size> {
+fn worth_moving(district: District, owners: [Size], limit: Limit?, held: [Size]) -> List<Size> {
   proved require is_valid(district, owners)
-  claim result.is_empty() == is_settled(district, owners, limit)
-  claim every village in result { has_useful_move(district, owners, village, limit) }
+  claim result.is_empty() == is_settled(district, owners, limit, held)
+  claim every village in result { has_useful_move(district, owners, village, limit, held) }
 
   totals = loads(district, owners)
   var ranked = List<(Int, Size)>()
   for village in 0..owners.size {
-    invariant every entry in ranked { has_useful_move(district, owners, entry.1, limit) }
+    invariant every entry in ranked { has_useful_move(district, owners, entry.1, limit, held) }
 
-    if best_move(district, owners, totals, village, limit) is some(move) {
+    if best_move(district, owners, totals, village, limit, held) is some(move) {
       ranked.push((-move.relief, village))
     }
   }
@@ -101,13 +120,14 @@ fn worth_moving(district: District, owners: [Size], limit: Limit?) -> List<Size>
 }
 
 // Moves a village's cluster to the lightest officer who can take it within the limit, if that
-// brings the two officers' loads closer.
+// brings the two officers' loads closer and none of its villages is held.
 fn best_move(
   district: District,
   owners: [Size],
   totals: [Int],
   village: Size,
   limit: Limit?,
+  held: [Size],
 ) -> Move? {
   proved require is_valid(district, owners) and are_loads(district, owners, totals)
   claim if result is some(move) {
@@ -115,9 +135,9 @@ fn best_move(
   }
 
   claim if result is some(move) { is_useful_move(district, owners, village, move.owners) }
-  claim if result is some(move) { is_allowed(limit, move.owners) }
+  claim if result is some(move) { is_available(owners, move.owners, limit, held) }
   claim every next: List<Size> {
-    if is_useful_move(district, owners, village, next) and is_allowed(limit, next) {
+    if is_useful_move(district, owners, village, next) and is_available(owners, next, limit, held) {
       result is some(move) and totals[move.owners[village]] <= totals[next[village]]
     }
   }
@@ -137,7 +157,8 @@ fn best_move(
 
   for at, taker in takers {
     invariant every next: List<Size> {
-      if is_useful_move(district, owners, village, next) and is_allowed(limit, next) {
+      if is_useful_move(district, owners, village, next)
+          and is_available(owners, next, limit, held) {
         takers[at..].has(next[village])
       }
     }
@@ -145,6 +166,7 @@ fn best_move(
     difference = totals[cluster.giver] - totals[taker]
     if not 0 < cluster.sacks < difference { return none }
     next = cluster.handed_to(district, owners, taker) else continue
+    if held.any(each => next[each] != owners[each]) { return none }
 
     // A heavier officer may still take it, if that gives them back their own villages.
     if excess(limit, next) is not none { continue }

@@ -1,5 +1,7 @@
 import ./model
-import ./samples { district_of, fork, line, open_to_all, random_current, random_district }
+import ./samples {
+  district_of, fork, line, open_to_all, random_current, random_district, random_held,
+}
 
 test "a cluster moves where no single village could" {
   expect rebalance(district_of([50, 5, 5, 5], fork, [0, 3]), [0, 0, 0, 1]) == [0, 1, 1, 1]
@@ -22,7 +24,7 @@ test "the move that gives the most relief comes first" {
 test "a move that overshoots gives less relief, and the earlier village wins a tie" {
   // The loads are 20 apart, so the reliefs are 2, 6, 7 and 6.
   district = district_of([0, 9, 2, 14, 7, 6], open_to_all(2, 6), [0, 1])
-  expect worth_moving(district, [0, 1, 0, 0, 0, 0], none) == [4, 3, 5, 2]
+  expect worth_moving(district, [0, 1, 0, 0, 0, 0], none, []) == [4, 3, 5, 2]
 }
 
 test "a cluster goes to the lightest officer, or in a tie, along the earlier road" {
@@ -85,5 +87,33 @@ test "under a limit, the moves are the model's" (seed: u64, room: u8) {
     owners = rebalance(district, start, limit)
     expect model.handovers(current, owners) <= limit.max_changes
     expect owners == model.rebalanced(district, start, limit)
+  }
+}
+
+test "a cluster stays if any village in it is held" {
+  // V2 lies behind V1, or else is in its cooperative.
+  district = each(
+    district_of([50, 5, 5, 5], fork, [0, 3]),
+    district_of([50, 5, 5, 5], line, [0, 3], [[1, 2]]),
+  )
+  expect rebalance(district, [0, 0, 0, 1], held: [each(1, 2)]) == [0, 0, 0, 1]
+  expect rebalance(district, [0, 0, 0, 1], held: [0, 3]) == [0, 1, 1, 1]
+}
+
+test "a held village's sacks still count, so others move in its place" {
+  district = district_of([0, 3, 6, 2, 2], open_to_all(2, 5), [0, 1])
+  expect rebalance(district, [0, 1, 0, 0, 0], held: [2]) == [0, 1, 0, 1, 1]
+}
+
+test "with holds, the moves are the model's, under a limit or not" (seed: u64, room: u8?) {
+  district = random_district(seed)
+  current = random_current(seed, district)
+  held = random_held(seed, current)
+  for start in model.all_plans(district).filter(owners => model.is_valid(district, owners)) {
+    used = model.handovers(current, start)
+    limit = room.map(spare => Limit { current, max_changes: used + spare % 3 })
+    owners = rebalance(district, start, limit, held)
+    expect held.all(village => owners[village] == start[village])
+    expect owners == model.rebalanced(district, start, limit, held)
   }
 }

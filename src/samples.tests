@@ -80,6 +80,17 @@ pub fn random_current(seed: u64, district: District) -> List<Size?> {
   owners
 }
 
+// Anything from none to all of the villages that have an officer, in order.
+pub fn random_held(seed: u64, current: [Size?]) -> List<Size> {
+  var rng = random.new(seed +% 1), held = List<Size>()
+  odds = 1 + rng.below(5)
+  for village, owner in current {
+    if owner is not none and rng.below(odds) == 0 { held.push(village) }
+  }
+
+  held
+}
+
 // The roads of a square of villages, which are numbered row by row.
 pub fn grid(side: Size) -> List<(Size, Size)> {
   var roads = List<(Size, Size)>()
