@@ -21,34 +21,24 @@ pub fn repair_current(district: District, current: [Size?]) -> List<Size> {
   claim if succeeds { is_valid(district, result) }
   claim succeeds == has_valid_plan(district)
 
-  var held = copy current
-  for at, officer in district.officers { held[officer.depot] = at }
-  served = connected_part(district, held)
-  var repair = Repair(district, wanted_plan(district, held, served))
-  for members in district.members {
-    if claimants(held, members).size > 1 { repair.settle_split(district, held, members) }
-  }
-
-  // A cooperative with one officer isn't lost for a village that's cut off, or has only just
-  // joined.
-  for members in district.members {
-    officer = claimants(served, members).first() else continue
-    if members.any(village => served[village] is none) {
-      repair.prefer(district, members[0], officer)
-    }
-  }
-
-  repair.keep(district, served)
-  repair.keep(district, connected_part(district, repair.wanted))
+  var seated = copy current  // With each officer at their own depot.
+  for at, officer in district.officers { seated[officer.depot] = at }
+  served = connected_part(district, seated)
+  promises = depot_promises(district)
+  var repair = Repair(district, wanted_plan(district, seated, served, promises), promises)
+  repair.follow_preferences(district, seated, served)
   if first_fault(district, repair.owners) is not none { panic("a repaired plan is valid") }
   repair.owners
 }
 
-fn Repair.new(district: District, take wanted: List<Size?>) -> Repair {
-  claim if has_valid_plan(district) { succeeds }
-
-  var promises: List<Size?> = List.filled(wanted.size, none)
+fn depot_promises(district: District) -> List<Size?> {
+  var promises: List<Size?> = List.filled(district.villages.size, none)
   for at, officer in district.officers { give(district, edit promises, officer.depot, at) }
+  promises
+}
+
+fn Repair.new(district: District, take wanted: List<Size?>, take promises: List<Size?>) -> Repair {
+  claim if has_valid_plan(district) { succeeds }
 
   // Usually nothing stands in the way of the wanted plan, and one short search finds that out.
   var hopes = copy promises
@@ -62,12 +52,28 @@ fn Repair.new(district: District, take wanted: List<Size?>) -> Repair {
   Repair { wanted, owners, promises }
 }
 
-fn Repair.settle_split(edit self, district: District, held: [Size?], members: [Size]) {
+fn Repair.follow_preferences(edit self, district: District, seated: [Size?], served: [Size?]) {
+  for members in district.members {
+    if claimants(seated, members).size > 1 { @settle_split(district, seated, members) }
+  }
+
+  // A cooperative with one officer isn't lost for a village that's cut off, or has only just
+  // joined.
+  for members in district.members {
+    officer = claimants(served, members).first() else continue
+    if members.any(village => served[village] is none) { @prefer(district, members[0], officer) }
+  }
+
+  @keep(district, served)
+  @keep(district, connected_part(district, @wanted))
+}
+
+fn Repair.settle_split(edit self, district: District, seated: [Size?], members: [Size]) {
   // A scrambled sheet leaves few villages connected, and would send every officer across the
   // district. So once there's a tangle, the villages that are cut off bar the way too.
-  others = without(held, members)
+  others = without(seated, members)
   barriers = if @is_tangled { others } else { connected_part(district, others) }
-  for officer in contenders(district, held, barriers, members) {
+  for officer in contenders(district, seated, barriers, members) {
     @prefer(district, members[0], officer)
   }
 }
@@ -113,8 +119,13 @@ fn claimants(partial: [Size?], villages: [Size]) -> List<Size> {
 
 // The claimants who can get to a cooperative without crossing another officer's `barriers`. Taking
 // those wouldn't be for keeping it whole, and one mistyped row could cut through the district.
-fn contenders(district: District, held: [Size?], barriers: [Size?], members: [Size]) -> List<Size> {
-  claimants(held, members).filter(officer => {
+fn contenders(
+  district: District,
+  seated: [Size?],
+  barriers: [Size?],
+  members: [Size],
+) -> List<Size> {
+  claimants(seated, members).filter(officer => {
     is_open =
       List.filled_by(district.villages.size, at => barriers[at] is none or barriers[at] == officer)
     is_reached = reachable(district, is_open, district.officers[officer].depot)
@@ -141,17 +152,22 @@ fn connected_part(district: District, partial: [Size?]) -> List<Size?> {
   })
 }
 
-// Gives each cooperative to the officer whose depot is in it, or else who has most of it, of those
+// Gives each cooperative to the officer who is promised it, or else who has most of it, of those
 // who still serve any.
-fn wanted_plan(district: District, held: [Size?], served: [Size?]) -> List<Size?> {
-  var wanted = copy held
+fn wanted_plan(
+  district: District,
+  seated: [Size?],
+  served: [Size?],
+  promises: [Size?],
+) -> List<Size?> {
+  var wanted = copy seated
   for members in district.members {
     serving = claimants(served, members)
-    officer = claimants(held, members).first_where(each => serving.has(each)) else continue
+    officer = claimants(seated, members).first_where(each => serving.has(each)) else continue
     give(district, edit wanted, members[0], officer)
   }
 
-  for at, officer in district.officers { give(district, edit wanted, officer.depot, at) }
+  for village, promise in promises { wanted[village] = promise else wanted[village] }
   for officer in 0..district.officers.size { bridge_gaps(district, edit wanted, officer) }
   wanted
 }
