@@ -2,12 +2,17 @@
 //
 // The repair finds some valid plan, and then goes through what it would prefer, most important
 // first. A village is promised to an officer if there's a valid plan that keeps that promise along
-// with all the earlier ones.
+// with all the earlier ones. If that would hand over a held village, it starts again with the
+// holds.
 import graph
 import ./area { reachable }
 import ./district { District }
 import ./plan { first_fault, has_valid_plan, is_valid }
 import ./repair { plan_keeping, plan_near }
+
+// Promises to different officers can make the search endless in a district that has an easy plan.
+// So a search for what's only preferred gives up, and no refusal rests on it.
+const preference_dead_ends = 100
 
 type Repair {
   wanted: List<Size?>,  // Guides the search, and needn't be valid.
@@ -16,8 +21,9 @@ type Repair {
   is_tangled: Bool = false,  // Whether a search to keep the promises has given up.
 }
 
-// Fails if the district has no valid plan. Every village needs a route to some depot.
-pub fn repair_current(district: District, current: [Size?]) -> List<Size> {
+// Fails if the district has no valid plan. Every village needs a route to some depot, and each held
+// one an officer.
+pub fn repair_current(district: District, current: [Size?], held: [Size] = []) -> List<Size> {
   claim if succeeds { is_valid(district, result) }
   claim succeeds == has_valid_plan(district)
 
@@ -27,6 +33,13 @@ pub fn repair_current(district: District, current: [Size?]) -> List<Size> {
   promises = depot_promises(district)
   var repair = Repair(district, wanted_plan(district, seated, served, promises), promises)
   repair.follow_preferences(district, seated, served)
+  if held.any(village => current[village] != repair.owners[village]) {
+    repair = Repair { wanted: repair.wanted, owners: repair.owners, promises }
+    repair.hold(district, current, held)
+    repair.wanted = wanted_plan(district, seated, served, repair.promises)
+    repair.follow_preferences(district, seated, served)
+  }
+
   if first_fault(district, repair.owners) is not none { panic("a repaired plan is valid") }
   repair.owners
 }
@@ -48,8 +61,18 @@ fn Repair.new(district: District, take wanted: List<Size?>, take promises: List<
     }
   }
 
-  owners = (plan_keeping(district, wanted, hopes) catch _ { none }) else plan_near(district, wanted)
+  owners = (plan_keeping(district, wanted, hopes, preference_dead_ends) catch _ { none })
+    else plan_near(district, wanted)
   Repair { wanted, owners, promises }
+}
+
+// Promises each held village that can stay. Those that already do come first, so that where holds
+// clash, the usual preferences decide.
+fn Repair.hold(edit self, district: District, current: [Size?], held: [Size]) {
+  for village in held.sorted_by(each => current[each] != @owners[each]) {
+    officer = current[village] else panic("a held village has an officer")
+    @prefer(district, village, officer, max_dead_ends: none)
+  }
 }
 
 fn Repair.follow_preferences(edit self, district: District, seated: [Size?], served: [Size?]) {
@@ -79,12 +102,18 @@ fn Repair.settle_split(edit self, district: District, seated: [Size?], members: 
 }
 
 // Promises a village and its cooperative to an officer, unless earlier promises rule that out.
-fn Repair.prefer(edit self, district: District, village: Size, officer: Size) {
+fn Repair.prefer(
+  edit self,
+  district: District,
+  village: Size,
+  officer: Size,
+  max_dead_ends: Int? = preference_dead_ends,
+) {
   if @promises[village] is not none { return }
   if @owners[village] != officer {
     var promises = copy @promises
     give(district, edit promises, village, officer)
-    found = plan_keeping(district, @wanted, promises) catch _ { return }
+    found = plan_keeping(district, @wanted, promises, max_dead_ends) catch _ { return }
     @owners = found else {
       @is_tangled = true
       return

@@ -4,7 +4,8 @@ import ./bundles { NoValidPlan }
 import ./model
 import ./plan { as_partial }
 import ./samples {
-  district_of, fork, grid, line, planted_district, random_current, random_district,
+  district_of, fork, grid, line, open_to_all, planted_district, random_current, random_district,
+  random_held,
 }
 
 // 0 - 1 - 2 - 3 - 4 - 5
@@ -87,11 +88,22 @@ test "preferences that would have to cross don't make for a long search" with Lo
   expect Log.lines.is_empty()
 }
 
-// Split cooperatives go where they're preferred, and no more villages could then have stayed.
-fn check_against_model(district: District, current: [Size?]) {
-  plans = model.preferred_plans(district, current)
-  if plans.is_empty() { return }
-  repaired = repair_current(district, current)
+// No more holds could have been kept. Split cooperatives then go where they're preferred, and no
+// more villages could then have stayed.
+fn check_against_model(district: District, current: [Size?], held: [Size] = []) {
+  repaired = repair_current(district, current, held) catch _ {
+    expect model.preferred_plans(district, current).is_empty()
+    return
+  }
+
+  kept = held.filter(at => current[at] == repaired[at])
+  if kept != held {
+    for other in model.plans_keeping(district, current, kept) {
+      expect held.filter(at => current[at] == other[at]) == kept
+    }
+  }
+
+  plans = model.preferred_plans(district, current, kept)
   expect plans.has(repaired)
 
   served = model.still_served(district, current)
@@ -103,7 +115,9 @@ fn check_against_model(district: District, current: [Size?]) {
 
 test "no valid plan follows the repair's rules better" (seed: u64) {
   district = random_district(seed, max_villages: 9)
-  check_against_model(district, random_current(seed, district))
+  current = random_current(seed, district)
+  check_against_model(district, current)
+  check_against_model(district, current, random_held(seed, current))
 }
 
 test "no valid plan follows the repair's rules better, among scattered cooperatives" (seed: u64) {
@@ -113,7 +127,9 @@ test "no valid plan follows the repair's rules better, among scattered cooperati
   roads = grid(4).filter(((_, to)) => to < 10)
   district =
     district_of([1; 10], roads, places[..2 + rng.below(2)], [copy places[3..6], copy places[6..8]])
-  check_against_model(district, random_current(seed, district))
+  current = random_current(seed, district)
+  check_against_model(district, current)
+  check_against_model(district, current, random_held(seed, current))
 }
 
 // These seeds are fixed, since the search for a valid plan has no time limit.
@@ -131,4 +147,76 @@ test "a large district's plan is repaired, however scrambled it is" {
   seed = u64(each(0..20))
   (district, _) = planted_district(seed, side: 10)
   expect model.is_valid(district, repair_current(district, random_current(seed, district)))
+}
+
+test "a held village brings its cooperative with it, whoever has most of that" {
+  district = district_of([1; 6], long_line, [0, 5], [[1, 2, 3]])
+  expect repair_current(district, [0, 0, 1, 1, 1, 1], held: [1]) == [0, 0, 0, 0, 1, 1]
+}
+
+test "a held village keeps the cooperative that it lies behind" {
+  district = district_of([1; 7], long_line + [(1, 6)], [0, 5], [[1, 2, 3]])
+  expect repair_current(district, [0, 0, 1, 1, 1, 1, 0], held: [6]) == [0, 0, 0, 0, 1, 1, 0]
+}
+
+test "a held village isn't taken to join up another officer's cooperative" {
+  district = district_of([1; 7], long_line + [(2, 6)], [0, 5], [[1, 3]])
+  expect repair_current(district, [0, 0, 1, 1, 1, 1, 1], held: [2]) == [0, 1, 1, 1, 1, 1, 1]
+}
+
+test "a held village that's cut off gets a road back to its depot" {
+  district = district_of([1; 6], long_line, [0, 5])
+  expect repair_current(district, [0, 1, 1, 0, 1, 1], held: [3]) == [0, 0, 0, 0, 1, 1]
+}
+
+test "a village with no officer joins up those that lie beyond a held village's cooperative" {
+  district = district_of([1; 8], long_line + [(3, 6), (6, 7), (5, 6)], [0, 5], [[1, 2, 3]])
+  expect repair_current(district, [0, 0, 1, 1, 1, 1, none, 0], held: [1])
+    == [0, 0, 0, 0, 1, 1, 0, 0]
+}
+
+test "another officer's depot can't be held, nor what lies behind it, but other holds stand" {
+  district = district_of([1; 6], long_line, [4, 0], [[2, 3]])
+  current: List<Size?> = [1, 1, 1, 0, 1, 1]
+  expect repair_current(district, current, held: [4, 5]) == [1, 1, 0, 0, 0, 0]
+  expect repair_current(district, current, held: [2, 4, 5]) == [1, 1, 1, 1, 0, 0]
+}
+
+test "a cooperative that's held on both sides goes to the officer with most of it" {
+  district = district_of([1; 6], long_line, [0, 5], [[1, 2, 3]])
+  expect repair_current(district, [0, 0, 1, 1, 1, 1], held: [1, 2]) == [0, 1, 1, 1, 1, 1]
+}
+
+test "of two held villages that are cut off by each other, the one that would anyway stays" {
+  district = district_of([1; 4], line, [0, 3])
+  expect repair_current(district, [0, 1, 0, 1]) == [0, 0, 0, 1]
+  expect repair_current(district, [0, 1, 0, 1], held: [1, 2]) == [0, 0, 0, 1]
+}
+
+test "of two held villages that need a third officer's junction, the first stays" {
+  district = district_of([1; 6], open_to_all(3, 4) + [(3, 4), (3, 5)], [0, 1, 2])
+  expect repair_current(district, [0, 1, 2, 2, 1, 0], held: [4, 5]) == [0, 1, 2, 1, 1, 1]
+}
+
+test "a hold that the repair keeps anyway doesn't alter it, and isn't lost to another" (seed: u64) {
+  district = random_district(seed, max_villages: 24, max_officers: 5)
+  current = random_current(seed, district)
+  usual = repair_current(district, current) catch _ { return }
+  held = random_held(seed, current)
+  kept = held.filter(at => current[at] == usual[at])
+  expect repair_current(district, current, kept) == usual
+
+  repaired = repair_current(district, current, held)
+  expect kept.all(at => current[at] == repaired[at])
+}
+
+// These seeds are fixed, since the search to keep a hold has no time limit.
+test "in a large district, a scrambled sheet loses no holds that one valid plan keeps" {
+  seed = u64(each(0..20))
+  (district, planted) = planted_district(seed, side: 10)
+  var current = random_current(seed, district)
+  held = random_held(seed, current)
+  for village in held { current[village] = planted[village] }
+  repaired = repair_current(district, current, held)
+  expect model.is_valid(district, repaired) and held.all(at => repaired[at] == planted[at])
 }

@@ -169,10 +169,20 @@ pub fn rebalanced(
   }
 }
 
+// The valid plans in which these villages end with the officers that the current plan gives them.
+pub fn plans_keeping(district: District, current: [Size?], kept: [Size]) -> List<List<Size>> {
+  all_plans(district)
+    .filter(owners => kept.all(at => current[at] == owners[at]) and is_valid(district, owners))
+}
+
 // The valid plans that give each split cooperative, in turn, to the officer who has most of it, of
-// those who can get to it and can have it.
-pub fn preferred_plans(district: District, current: [Size?]) -> List<List<Size>> {
-  var plans = all_plans(district).filter(owners => is_valid(district, owners))
+// those who can get to it and can have it while the villages in `kept` stay where they are.
+pub fn preferred_plans(
+  district: District,
+  current: [Size?],
+  kept: [Size] = [],
+) -> List<List<Size>> {
+  var plans = plans_keeping(district, current, kept)
   villages: List<Size> = List.filled_by(current.size, at => at)
   for cooperative in 0..district.cooperatives.size {
     members = villages.filter(at => district.villages[at].cooperative == cooperative)

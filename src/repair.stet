@@ -3,10 +3,6 @@ import ./bundles { find_bundles, search_bundles }
 import ./district { District, Village }
 import ./plan { as_partial, first_fault, has_valid_plan, is_valid }
 
-// Promises to different officers can make the search endless in a district that has an easy plan.
-// They're only preferences, so a search to keep them gives up, and no refusal rests on it.
-const max_dead_ends = 100
-
 // Fails if the district has no valid plan. Every village needs a route to some depot.
 pub fn repair(district: District, start: [Size]) -> List<Size> {
   claim if succeeds { is_valid(district, result) }
@@ -31,8 +27,13 @@ pub fn plan_near(district: District, start: [Size?]) -> List<Size> {
 
 // A valid plan that gives each promised village to its officer. The promises have to include the
 // depots, and all of a cooperative or none of it. Fails if there's no such plan, and returns none
-// if it's too hard to tell.
-pub fn plan_keeping(district: District, start: [Size?], promises: [Size?]) -> List<Size>? {
+// if it can't tell within `max_dead_ends`.
+pub fn plan_keeping(
+  district: District,
+  start: [Size?],
+  promises: [Size?],
+  max_dead_ends: Int?,
+) -> List<Size>? {
   guide = List.filled_by(start.size, village => promises[village] else start[village])
   labels = try search_bundles(tied_to_depots(district, promises), guide, max_dead_ends)
   regrow(district, guide, labels)
