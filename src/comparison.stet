@@ -23,6 +23,7 @@ pub type Comparison {
   pub readonly old_fault: Fault?,
   pub readonly new_plan: Measured,
   pub readonly limit: Limit?,
+  pub readonly held: List<Size>,
 }
   // Rules 1 to 3.
   claim is_valid(@district, @new_plan.owners)
@@ -38,11 +39,12 @@ pub type Comparison {
   // Rule 10.
   claim is_allowed(@limit, @new_plan.owners)
 
-  // No cluster is left whose move would bring two officers' loads closer, within the limit.
-  claim is_settled(@district, @new_plan.owners, @limit, [])
+  // No cluster is left whose move would bring two officers' loads closer, within the limit and
+  // holds.
+  claim is_settled(@district, @new_plan.owners, @limit, @held)
 
   // If the old plan is valid and has no such move, villages are only reassigned for a narrower gap.
-  claim if @old_fault is none and is_settled(@district, assigned(@old_plan.owners), @limit, []) {
+  claim if @old_fault is none and is_settled(@district, assigned(@old_plan.owners), @limit, @held) {
     @new_plan.owners == assigned(@old_plan.owners) or @new_plan.gap < @old_plan.gap
   }
 
@@ -74,7 +76,7 @@ pub fn Comparison.new(district: District, old_plans: OldPlans) -> Comparison {
     identical(result.district, district) and is_same_plan(result.old_plan.owners, old_plans.traded)
   }
 
-  claim if succeeds { result.limit is none }
+  claim if succeeds { result.limit is none and result.held.is_empty() }
   claim if is_valid(district, old_plans.traded) { succeeds }
 
   // Rule 5.
@@ -103,7 +105,7 @@ pub fn Comparison.new(district: District, old_plans: OldPlans) -> Comparison {
     Measured(district, rebalance(district, repair(district, old_plans.grown)))
   }
 
-  Comparison { district, old_plan, old_fault, new_plan, limit: none }
+  Comparison { district, old_plan, old_fault, new_plan, limit: none, held: [] }
 }
 
 // Starts from the plan that's in use today, in place of the old module's.
@@ -111,6 +113,7 @@ pub fn Comparison.from_current(
   district: District,
   current: [Size?],
   max_changes: Count? = none,
+  held: [Size] = [],
 ) -> Comparison {
   require current.size == district.villages.size
   claim if succeeds {
@@ -127,7 +130,8 @@ pub fn Comparison.from_current(
 
   claim if is_valid(district, assigned(current)) { succeeds }
 
-  // Only the limit that was given holds back a move.
+  // Only the limit and the holds that were given hold back a move.
+  claim if succeeds { result.held == held }
   claim if succeeds and result.limit is some(limit) {
     limit.current == current and max_changes == limit.max_changes
   }
@@ -140,12 +144,17 @@ pub fn Comparison.from_current(
   }
 
   old_fault = first_fault(district, assigned(current))
-  start = if old_fault is none { assigned(current) } else { repair_current(district, current) }
+  start = if old_fault is none {
+    assigned(current)
+  } else {
+    repair_current(district, current, held)
+  }
+
   limit = max_changes.map(most => Limit { current, max_changes: most })
   if excess(limit, start) is some(refusal) { fail refusal }
 
-  new_plan = Measured(district, rebalance(district, start, limit))
-  Comparison { district, old_plan: OldPlan(district, current), old_fault, new_plan, limit }
+  new_plan = Measured(district, rebalance(district, start, limit, held))
+  Comparison { district, old_plan: OldPlan(district, current), old_fault, new_plan, limit, held }
 }
 
 // Cluster moves from the growth can get stuck at a wider gap than the old module's trades did. So

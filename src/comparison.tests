@@ -5,7 +5,7 @@ import ./bundles { NoValidPlan }
 import ./district { Road, Village }
 import ./samples {
   district_of, fork, line, mingled_district, open_to_all, planted_district, random_current,
-  random_district,
+  random_district, random_held,
 }
 
 test "a cluster move narrows the old plan's gap" {
@@ -151,4 +151,14 @@ test "only a repair can be refused for the limit, and it doesn't depend on the l
         == model.rebalanced(district, repaired, Limit { current, max_changes })
     }
   }
+}
+
+test "every held village ends with its officer, if any valid plan has that" (seed: u64) {
+  district = random_district(seed, max_villages: 9)
+  current = random_current(seed, district)
+  held = random_held(seed, current)
+  if model.plans_keeping(district, current, held).is_empty() { return }
+
+  owners = Comparison.from_current(district, current, none, held).new_plan.owners
+  expect model.is_valid(district, owners) and held.all(at => current[at] == owners[at])
 }

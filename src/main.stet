@@ -1,5 +1,5 @@
-// cocoa-districts VILLAGES ROADS OFFICERS [--cooperatives FILE] [--current FILE [--max-changes N]]
-//     [--save FILE]
+// cocoa-districts VILLAGES ROADS OFFICERS [--cooperatives FILE]
+//     [--current FILE [--max-changes N] [--hold VILLAGE]...] [--save FILE]
 import cli
 import io
 import system
@@ -22,8 +22,11 @@ data Options {
   cooperatives: cli.File?,  // CSV with the column cooperative; refuse any that it doesn't list
   current: cli.File?,       // CSV with the columns village and officer; start from this plan
   max_changes: CountText?,  // take at most N villages from their current officers
+  hold: List<Text>,         // keep this village with its current officer; may be repeated
   save: cli.File?,          // also write the new plan here, for --current; never overwrites
-} where max_changes is none or current is not none, "--max-changes needs --current"
+}
+  where max_changes is none or current is not none, "--max-changes needs --current",
+    hold.is_empty() or current is not none, "--hold needs --current"
 
 Options is cli.Cli {
   villages as "VILLAGES",
@@ -32,6 +35,7 @@ Options is cli.Cli {
   cooperatives as "--cooperatives FILE",
   current as "--current FILE",
   max_changes as "--max-changes N",
+  hold as "--hold VILLAGE",
   save as "--save FILE"
 }
 
@@ -129,13 +133,16 @@ fn compare(options: Options, district: District) -> Comparison {
   {
     if options.current is some(file) {
       max_changes: Count? = if options.max_changes is some(text) { parse_count(text) } else { none }
-      Comparison.from_current(district, read_current(district, file), max_changes)
+      current = read_current(district, file)
+      held = sheets.find_held(district, current, options.hold)
+      Comparison.from_current(district, current, max_changes, held)
     } else {
       Comparison(district, old_planner.run(district))
     }
   } catch e {
     fail match e {
       Failure(failure) => failure
+      sheets.BadHold(mistake) => Failure { cause: :bad_input, message: "--hold: {mistake.message}" }
       old_planner.Failure(failure) => Failure {
         cause: :old_module,
         message: "the old Python module failed: {failure.message}",

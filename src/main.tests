@@ -388,38 +388,66 @@ fn write_uneven_season() {
   )
 }
 
+const asawinso_report: Str = """
+  WORKLOAD GAP
+  Old plan: 640 sacks
+  New plan: 40 sacks
+
+  EXPECTED SACKS
+  Officer      Depot   Old plan  New plan
+  Ama Owusu    Wiawso      1090       790
+  Kofi Mensah  Bekwai       450       750
+
+  CHANGED ASSIGNMENTS
+  Village   Sacks  Old officer  New officer
+  Asawinso    120  Ama Owusu    Kofi Mensah
+  Boako       100  Ama Owusu    Kofi Mensah
+  Punikrom     80  Ama Owusu    Kofi Mensah
+
+  NEW TERRITORIES
+  Officer      Village   Sacks  Cooperative
+  Ama Owusu    Wiawso      700
+  Ama Owusu    Dwinase      90
+  Kofi Mensah  Asawinso    120
+  Kofi Mensah  Boako       100  Nkabom
+  Kofi Mensah  Punikrom     80  Nkabom
+  Kofi Mensah  Surano      110
+  Kofi Mensah  Bekwai      340
+
+  """
+
+const dwinase_report: Str = """
+  WORKLOAD GAP
+  Old plan: 640 sacks
+  New plan: 460 sacks
+
+  EXPECTED SACKS
+  Officer      Depot   Old plan  New plan
+  Ama Owusu    Wiawso      1090      1000
+  Kofi Mensah  Bekwai       450       540
+
+  CHANGED ASSIGNMENTS
+  Village  Sacks  Old officer  New officer
+  Dwinase     90  Ama Owusu    Kofi Mensah
+
+  NEW TERRITORIES
+  Officer      Village   Sacks  Cooperative
+  Ama Owusu    Wiawso      700
+  Ama Owusu    Asawinso    120
+  Ama Owusu    Boako       100  Nkabom
+  Ama Owusu    Punikrom     80  Nkabom
+  Kofi Mensah  Dwinase      90
+  Kofi Mensah  Surano      110
+  Kofi Mensah  Bekwai      340
+
+  """
+
 test "the current plan is the old plan, and the old module isn't asked" with scenarios {
-  expected = """
-    WORKLOAD GAP
-    Old plan: 640 sacks
-    New plan: 40 sacks
-
-    EXPECTED SACKS
-    Officer      Depot   Old plan  New plan
-    Ama Owusu    Wiawso      1090       790
-    Kofi Mensah  Bekwai       450       750
-
-    CHANGED ASSIGNMENTS
-    Village   Sacks  Old officer  New officer
-    Asawinso    120  Ama Owusu    Kofi Mensah
-    Boako       100  Ama Owusu    Kofi Mensah
-    Punikrom     80  Ama Owusu    Kofi Mensah
-
-    NEW TERRITORIES
-    Officer      Village   Sacks  Cooperative
-    Ama Owusu    Wiawso      700
-    Ama Owusu    Dwinase      90
-    Kofi Mensah  Asawinso    120
-    Kofi Mensah  Boako       100  Nkabom
-    Kofi Mensah  Punikrom     80  Nkabom
-    Kofi Mensah  Surano      110
-    Kofi Mensah  Bekwai      340
-
-    """
   with_example(() => {
     write_uneven_season()
     limit = each("", " --max-changes 3", " --max-changes 99999999999999999999")
-    expect run_command("v r o --current current.csv{limit}") == CommandResult { stdout: expected }
+    expect run_command("v r o --current current.csv{limit}")
+      == CommandResult { stdout: asawinso_report }
   })
 
   expect OldPlanner.plan.calls.is_empty()
@@ -462,36 +490,22 @@ test "a current plan is refused if the district has no valid plan" with scenario
 }
 
 test "with a limit of 2, one village moves in place of three" with scenarios {
-  expected = """
-    WORKLOAD GAP
-    Old plan: 640 sacks
-    New plan: 460 sacks
-
-    EXPECTED SACKS
-    Officer      Depot   Old plan  New plan
-    Ama Owusu    Wiawso      1090      1000
-    Kofi Mensah  Bekwai       450       540
-
-    CHANGED ASSIGNMENTS
-    Village  Sacks  Old officer  New officer
-    Dwinase     90  Ama Owusu    Kofi Mensah
-
-    NEW TERRITORIES
-    Officer      Village   Sacks  Cooperative
-    Ama Owusu    Wiawso      700
-    Ama Owusu    Asawinso    120
-    Ama Owusu    Boako       100  Nkabom
-    Ama Owusu    Punikrom     80  Nkabom
-    Kofi Mensah  Dwinase      90
-    Kofi Mensah  Surano      110
-    Kofi Mensah  Bekwai      340
-
-    """
   with_example(() => {
     write_uneven_season()
     expect run_command("v r o --current current.csv --max-changes 2")
-      == CommandResult { stdout: expected }
+      == CommandResult { stdout: dwinase_report }
   })
+}
+
+// Ama has Boako, and Kofi the rest of its cooperative.
+fn write_split_season() {
+  write_sheets(
+    "Wiawso,200,\nBoako,150,Kuapa Adom\nPunikrom,90,Kuapa Adom\nSurano,50,Kuapa Adom\n"
+      + "Bekwai,320,",
+    "Wiawso,Boako\nBoako,Punikrom\nPunikrom,Surano\nSurano,Bekwai",
+    "Wiawso,Ama Owusu\nBoako,Ama Owusu\nPunikrom,Kofi Mensah\nSurano,Kofi Mensah\n"
+      + "Bekwai,Kofi Mensah",
+  )
 }
 
 test "a split cooperative is repaired by its one odd village" with scenarios {
@@ -519,13 +533,7 @@ test "a split cooperative is repaired by its one odd village" with scenarios {
 
     """
   with_example(() => {
-    write_sheets(
-      "Wiawso,200,\nBoako,150,Kuapa Adom\nPunikrom,90,Kuapa Adom\nSurano,50,Kuapa Adom\n"
-        + "Bekwai,320,",
-      "Wiawso,Boako\nBoako,Punikrom\nPunikrom,Surano\nSurano,Bekwai",
-      "Wiawso,Ama Owusu\nBoako,Ama Owusu\nPunikrom,Kofi Mensah\nSurano,Kofi Mensah\n"
-        + "Bekwai,Kofi Mensah",
-    )
+    write_split_season()
     expect run_command("v r o --current current.csv --max-changes 1")
       == CommandResult { stdout: expected }
     expect run_command("v r o --current current.csv --max-changes 0")
@@ -716,5 +724,123 @@ test "of two runs that save to one name at once, only one succeeds" with scenari
   with_example(() => {
     write_uneven_season()
     check_concurrent(command, "{command} --max-changes 2")
+  })
+}
+
+fn run_from_current(options: Str) -> CommandResult {
+  run_command("v r o --current current.csv {options}")
+}
+
+test "a hold anywhere in a cluster keeps it, and another moves in its place" with scenarios {
+  with_example(() => {
+    write_uneven_season()
+    expect run_from_current("--hold Asawinso") == CommandResult { stdout: dwinase_report }
+    expect run_from_current("--hold ' punikrom '") == CommandResult { stdout: dwinase_report }
+  })
+}
+
+test "holding a village that wouldn't move changes nothing" with scenarios {
+  with_example(() => {
+    write_uneven_season()
+    expect run_from_current("--hold Dwinase") == CommandResult { stdout: asawinso_report }
+    expect run_from_current("--hold Wiawso --save held.csv") == run_from_current("--save free.csv")
+    expect read_file("held.csv") == read_file("free.csv")
+  })
+}
+
+test "holds, with a limit or without, may leave no move" with scenarios {
+  expected = """
+    WORKLOAD GAP
+    Old plan: 640 sacks
+    New plan: 640 sacks
+
+    EXPECTED SACKS
+    Officer      Depot   Old plan  New plan
+    Ama Owusu    Wiawso      1090      1090
+    Kofi Mensah  Bekwai       450       450
+
+    CHANGED ASSIGNMENTS
+    None
+
+    NEW TERRITORIES
+    Officer      Village   Sacks  Cooperative
+    Ama Owusu    Wiawso      700
+    Ama Owusu    Asawinso    120
+    Ama Owusu    Boako       100  Nkabom
+    Ama Owusu    Punikrom     80  Nkabom
+    Ama Owusu    Dwinase      90
+    Kofi Mensah  Surano      110
+    Kofi Mensah  Bekwai      340
+
+    """
+  with_example(() => {
+    write_uneven_season()
+    options = each("--hold Boako --hold Dwinase --hold BOAKO", "--hold Dwinase --max-changes 2")
+    expect run_from_current(options) == CommandResult { stdout: expected }
+  })
+}
+
+test "a hold needs a current plan" with scenarios {
+  with_example(() => {
+    alone = run_command("v r o --hold Boako")
+    expect alone.exit_code == 2 and alone.stdout == ""
+    expect alone.stderr.contains("--hold needs --current")
+  })
+}
+
+test "held names are checked in the order given, once the current sheet is accepted"
+    with scenarios {
+  unknown = refusal(2, "--hold: there's no village named Asafo")
+  unassigned = refusal(2, "--hold: Dwinase has no current officer")
+  with_example(() => {
+    write_uneven_season()
+    expect run_from_current("--hold Boako --hold Asafo") == unknown
+
+    sheet = read_file("current.csv") else panic("it was just written")
+    write_file("current.csv", sheet.replace("Dwinase,Ama Owusu", each("Dwinase,", "")))
+    expect run_from_current("--hold Dwinase") == unassigned
+    expect run_from_current("--hold dwinase --hold Asafo") == unassigned
+    expect run_from_current("--hold ' Asafo ' --hold Dwinase") == unknown
+
+    write_file("current.csv", "village,officer\nBoako,Yaw")
+    expect run_from_current("--hold Asafo")
+      == refusal(2, "current.csv: there's no officer named Yaw, on line 2")
+  })
+}
+
+test "a bad hold is named even if the district has no valid plan" with scenarios {
+  with_example(() => {
+    write_sheets("Wiawso,1,Adom\nBekwai,1,Adom", "Wiawso,Bekwai", "Bekwai,Ama Owusu")
+    expect run_from_current("--hold Wiawso") == refusal(2, "--hold: Wiawso has no current officer")
+    expect run_from_current("--hold Bekwai").exit_code == 1
+  })
+}
+
+test "a hold isn't dropped to bring a repair within the limit" with scenarios {
+  with_example(() => {
+    write_split_season()
+    expect run_from_current("--hold Boako --max-changes 1")
+      == refusal(5, "repairing the current plan changes 2 villages, and the limit is 1")
+
+    answer = run_from_current("--hold Boako --max-changes 2 --save next.csv")
+    expect answer.exit_code == 0 and answer.stderr == ""
+    expect read_file("next.csv")
+      == "village,officer\nWiawso,Ama Owusu\nBoako,Ama Owusu\nPunikrom,Ama Owusu\n"
+        + "Surano,Ama Owusu\nBekwai,Kofi Mensah\n"
+  })
+}
+
+test "the order of the holds changes nothing, even if only one can be kept" with scenarios {
+  with_example(() => {
+    // Ama's Bodi and Kofi's Asafo both lie beyond Yaw's Boako.
+    write_sheets(
+      "Wiawso,1,\nBekwai,1,\nJuaboso,1,\nBoako,1,\nBodi,1,\nAsafo,1,",
+      "Boako,Wiawso\nBoako,Bekwai\nBoako,Juaboso\nBoako,Bodi\nBoako,Asafo",
+      "Boako,Yaw Boateng\nBodi,Ama Owusu\nAsafo,Kofi Mensah",
+      more_officers: "Yaw Boateng,Juaboso",
+    )
+    answer = run_from_current("--hold Asafo --hold Bodi")
+    expect answer.stdout.contains("\nAma Owusu    Bodi ")
+    expect answer == run_from_current("--hold Bodi --hold Asafo --hold asafo")
   })
 }

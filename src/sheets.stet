@@ -182,6 +182,27 @@ pub fn read_plan(district: District, text: Str) -> List<Size?> {
   owners
 }
 
+pub data BadHold { message: Text }
+
+// The villages with these names, once each and in the district's order. Each has a current officer.
+pub fn find_held(district: District, current: [Size?], names: [Text]) -> List<Size> {
+  village_names = Names.of(district.villages.map(village => village.name))
+  var held = Set<Size>()
+  for name in names {
+    village = find_village(village_names, unicode.trim(name)) catch e {
+      fail BadHold { message: e.message }
+    }
+
+    if current[village] is none {
+      fail BadHold { message: "{district.villages[village].name} has no current officer" }
+    }
+
+    held.add(village)
+  }
+
+  held.keys().sorted()
+}
+
 // The sheet that `read_plan` reads. A writer for people would alter some names.
 pub fn plan_sheet(district: District, owners: [Size]) -> Text {
   var writer = csv.Writer.for_programs(',', line_ending: :lf)

@@ -390,6 +390,18 @@ test "a plan's sheet is read like the others, in any order" (seed: u64) {
   expect read_plan(district, cluttered(edit rng, rows.join("\n"))) == owners
 }
 
+test "a held name matches as it would in the sheets" {
+  district = read_district(
+    "village,sacks,cooperative\nNa,1,\n\"Beso, Old\",2,\nNkɔsoɔ,3,",
+    "from,to\nNa,Nkɔsoɔ\nNa,\"Beso, Old\"",
+    "officer,depot\nAma,Na",
+  )
+  current: List<Size?> = [0, 0, 0]
+  expect find_held(district, current, ["NKƆSOƆ\u{200b}", "na", " Na"]) == [0, 2]
+  expect find_held(district, current, ["beso,\u{a0} old"]) == [1]
+  expect find_held(district, current, [each("", " ", "Beso")]) fails BadHold { .. }
+}
+
 // A quoted cell with `core` somewhere in it, among things that a CSV file or a spreadsheet minds.
 fn awkward_cell(edit rng: random.Rng, core: Str) -> Text {
   marks = spaces + invisibles + [",", "\"\"", "\r", "\r\n", "=", "'", "-", "#", "\\", "\u{0}", "ɔ"]
