@@ -198,3 +198,8 @@ pub fn Comparison.changed_villages(self) -> List<Size> {
 
   changed
 }
+
+// The held villages that the repair had to hand over.
+pub fn Comparison.lost_holds(self) -> List<Size> {
+  @held.filter(village => @old_plan.owners[village] != @new_plan.owners[village])
+}

@@ -9,7 +9,7 @@ import ./district { District }
 import ./limit { Count, TooManyChanges, changes_of, parse_count }
 import ./old_planner
 import ./plan { assigned, has_valid_plan, is_same_plan, is_valid }
-import ./report { report }
+import ./report { lost_hold_warning, report }
 import ./sheets { CooperativeList }
 
 type CountText = Text where parse_count(it) is not none, "must be a whole number, 0 or more"
@@ -213,6 +213,10 @@ fn run(options: Options) {
 
   district = read_district(options)
   comparison = compare(options, district)
+  for village in comparison.lost_holds() {
+    Log.line("cocoa-districts: {system.unquoted_line(lost_hold_warning(comparison, village))}")
+  }
+
   if options.save is some(file) {
     io.save_new(file.path(), sheets.plan_sheet(district, comparison.new_plan.owners)) catch e {
       fail Failure { cause: :lost_output, message: "{e.unquoted()}" }

@@ -841,6 +841,23 @@ test "the order of the holds changes nothing, even if only one can be kept" with
     )
     answer = run_from_current("--hold Asafo --hold Bodi")
     expect answer.stdout.contains("\nAma Owusu    Bodi ")
+    expect answer.stderr
+      == "cocoa-districts: --hold: Asafo can't stay with Kofi Mensah, and goes to Ama Owusu\n"
     expect answer == run_from_current("--hold Bodi --hold Asafo --hold asafo")
+  })
+}
+
+test "holds that no valid plan keeps are named, and there's still a report" with scenarios {
+  warnings = """
+    cocoa-districts: --hold: Juaboso can't stay with Ama Owusu, and goes to Yaw Boateng
+    cocoa-districts: --hold: Bodi can't stay with Ama Owusu, and goes to Yaw Boateng
+
+    """
+  with_example(() => {
+    write_juaboso_season("Ama Owusu", more_officers: "Yaw Boateng,Juaboso")
+    possible = run_from_current("--hold Dwinase")
+    expect possible.stdout.contains("\nAma Owusu    Dwinase ") and possible.stderr == ""
+    expect run_from_current("--hold Bodi --hold Dwinase --hold Juaboso --hold bodi")
+      == CommandResult { stdout: possible.stdout, stderr: warnings }
   })
 }

@@ -86,3 +86,12 @@ fn territories(comparison: Comparison) -> Text {
 
   "NEW TERRITORIES\n" + format_table(rows, [:left, :left, :right])
 }
+
+// The report doesn't mark held villages, so this goes to standard error.
+pub fn lost_hold_warning(comparison: Comparison, village: Size) -> Text {
+  district = comparison.district
+  holder = comparison.old_plan.owners[village] else panic("a held village has an officer")
+  old_name = district.officers[holder].name
+  new_name = district.officers[comparison.new_plan.owners[village]].name
+  "--hold: {district.villages[village].name} can't stay with {old_name}, and goes to {new_name}"
+}
