@@ -16,6 +16,12 @@ part proofs/bundles
 // A search that meets this many dead ends tells the user why it's slow, and carries on.
 const many_dead_ends = 1000
 
+// Promises to different officers can make the search endless in a district that has an easy plan.
+// So a search for what's only preferred gives up, and no refusal rests on it.
+const preference_dead_ends = 100
+
+pub type Goal = valid_plan | hold(village: Size) | preference
+
 // `village` is in the cooperative at which the search met its last dead end.
 pub data NoValidPlan { village: Size }
 
@@ -25,11 +31,11 @@ pub data NoValidPlan { village: Size }
 pub fn find_bundles(district: District, start: [Size?]) -> List<Size> {
   claim if has_valid_plan(district) { succeeds }
 
-  search_bundles(district, start, none) else panic("a search with no limit doesn't give up")
+  search_bundles(district, start, :valid_plan) else panic("only a preference is given up")
 }
 
-// Like `find_bundles`, but gives up with none at `max_dead_ends`.
-pub fn search_bundles(district: District, start: [Size?], max_dead_ends: Int?) -> List<Size>? {
+// Like `find_bundles`, but gives up with none on a preference that's too hard.
+pub fn search_bundles(district: District, start: [Size?], goal: Goal) -> List<Size>? {
   claim if has_valid_plan(district) { succeeds }
 
   var solver = Solver()
@@ -57,13 +63,8 @@ pub fn search_bundles(district: District, start: [Size?], max_dead_ends: Int?) -
       agenda.insert(0, agenda.remove(done_count))
       done_count = 0
       dead_ends += 1
-      if dead_ends == max_dead_ends { return none }
-      if dead_ends == many_dead_ends {
-        place = district.villages[anchor].name
-        Log.line(
-          "this search may take very long: the cooperatives near {place} are hard to join up"
-        )
-      }
+      if goal is :preference and dead_ends == preference_dead_ends { return none }
+      if dead_ends == many_dead_ends { warn_of_long_search(district, goal, anchor) }
     }
   }
 
@@ -73,6 +74,16 @@ pub fn search_bundles(district: District, start: [Size?], max_dead_ends: Int?) -
   }
 
   bundles.labels(district.villages.size)
+}
+
+fn warn_of_long_search(district: District, goal: Goal, anchor: Size) {
+  if goal is :hold(village) {
+    place = district.villages[village].name
+    Log.line("this search may take very long: the hold on {place} is hard to keep")
+  } else {
+    place = district.villages[anchor].name
+    Log.line("this search may take very long: the cooperatives near {place} are hard to join up")
+  }
 }
 
 // The first village of each cooperative, which stands for it.

@@ -6,13 +6,10 @@
 // holds.
 import graph
 import ./area { reachable }
+import ./bundles { Goal }
 import ./district { District }
 import ./plan { first_fault, has_valid_plan, is_valid }
 import ./repair { plan_keeping, plan_near }
-
-// Promises to different officers can make the search endless in a district that has an easy plan.
-// So a search for what's only preferred gives up, and no refusal rests on it.
-const preference_dead_ends = 100
 
 type Repair {
   wanted: List<Size?>,  // Guides the search, and needn't be valid.
@@ -61,7 +58,7 @@ fn Repair.new(district: District, take wanted: List<Size?>, take promises: List<
     }
   }
 
-  owners = (plan_keeping(district, wanted, hopes, preference_dead_ends) catch _ { none })
+  owners = (plan_keeping(district, wanted, hopes, :preference) catch _ { none })
     else plan_near(district, wanted)
   Repair { wanted, owners, promises }
 }
@@ -71,7 +68,7 @@ fn Repair.new(district: District, take wanted: List<Size?>, take promises: List<
 fn Repair.hold(edit self, district: District, current: [Size?], held: [Size]) {
   for village in held.sorted_by(each => current[each] != @owners[each]) {
     officer = current[village] else panic("a held village has an officer")
-    @prefer(district, village, officer, max_dead_ends: none)
+    @prefer(district, village, officer, :hold(village))
   }
 }
 
@@ -107,13 +104,13 @@ fn Repair.prefer(
   district: District,
   village: Size,
   officer: Size,
-  max_dead_ends: Int? = preference_dead_ends,
+  goal: Goal = :preference,
 ) {
   if @promises[village] is not none { return }
   if @owners[village] != officer {
     var promises = copy @promises
     give(district, edit promises, village, officer)
-    found = plan_keeping(district, @wanted, promises, max_dead_ends) catch _ { return }
+    found = plan_keeping(district, @wanted, promises, goal) catch _ { return }
     @owners = found else {
       @is_tangled = true
       return

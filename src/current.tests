@@ -220,3 +220,15 @@ test "in a large district, a scrambled sheet loses no holds that one valid plan 
   repaired = repair_current(district, current, held)
   expect model.is_valid(district, repaired) and held.all(at => repaired[at] == planted[at])
 }
+
+test "a long search to keep a hold names it, and still finishes" with Log = FakeLog.new() {
+  set_time_limit(120s)
+
+  // Each officer's held village is in the opposite corner.
+  district = district_of([1; 36], grid(6), [0, 5])
+  var current = List.filled_by(36, village => some(Size(village % 6 / 3)))
+  current.swap(30, 35)
+  owners = repair_current(district, current, held: [30, 35])
+  expect model.is_valid(district, owners) and owners[30] == 1
+  expect Log.lines == ["this search may take very long: the hold on V35 is hard to keep"]
+}

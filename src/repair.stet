@@ -1,5 +1,5 @@
 // Turns a plan that splits cooperatives into a valid one that's much like it.
-import ./bundles { find_bundles, search_bundles }
+import ./bundles { Goal, find_bundles, search_bundles }
 import ./district { District, Village }
 import ./plan { as_partial, first_fault, has_valid_plan, is_valid }
 
@@ -27,15 +27,15 @@ pub fn plan_near(district: District, start: [Size?]) -> List<Size> {
 
 // A valid plan that gives each promised village to its officer. The promises have to include the
 // depots, and all of a cooperative or none of it. Fails if there's no such plan, and returns none
-// if it can't tell within `max_dead_ends`.
+// if that's too hard to tell for a preference.
 pub fn plan_keeping(
   district: District,
   start: [Size?],
   promises: [Size?],
-  max_dead_ends: Int?,
+  goal: Goal,
 ) -> List<Size>? {
   guide = List.filled_by(start.size, village => promises[village] else start[village])
-  labels = try search_bundles(tied_to_depots(district, promises), guide, max_dead_ends)
+  labels = try search_bundles(tied_to_depots(district, promises), guide, goal)
   regrow(district, guide, labels)
 }
 
