@@ -198,6 +198,41 @@ proof fn stays_within(district: District, area: [Bool], whole: [Bool], start: In
   if steps >= 0 { stays_within(district, area, whole, start, steps - 1) }
 }
 
+// Of a district, only the roads decide what's connected.
+pub proof fn same_roads_connect(district: District, other: District, area: [Bool], start: Int) {
+  require other.roads == district.roads, is_connected(district, area, start)
+  claim is_connected(other, area, start)
+
+  prove every steps: Steps {
+    every village in 0..area.size {
+      if is_within(district, area, start, village, steps.count) {
+        is_within(other, area, start, village, steps.count)
+      }
+    }
+  } by {
+    same_roads_lead(district, other, area, start, steps.count)
+  }
+}
+
+proof fn same_roads_lead(
+  district: District,
+  other: District,
+  area: [Bool],
+  start: Int,
+  steps: Int,
+) {
+  require other.roads == district.roads
+  claim every village in 0..area.size {
+    if is_within(district, area, start, village, steps) {
+      is_within(other, area, start, village, steps)
+    }
+  }
+
+  decreases max(steps + 1, 0)
+
+  if steps >= 0 { same_roads_lead(district, other, area, start, steps - 1) }
+}
+
 // A route that starts in `inner` and ends outside it has a road out of it.
 pub proof fn route_crosses(district: District, area: [Bool], inner: [Bool], start: Int, end: Int) {
   require inner.size == area.size, 0 <= start < area.size, 0 <= end < area.size

@@ -37,6 +37,7 @@ pub fn find_bundles(district: District, start: [Size?]) -> List<Size> {
 // Like `find_bundles`, but gives up with none on a preference that's too hard.
 pub fn search_bundles(district: District, start: [Size?], goal: Goal) -> List<Size>? {
   claim if has_valid_plan(district) { succeeds }
+  claim if succeeds and result is none { goal is :preference }
 
   var solver = Solver()
   if depot_clash(district, solver) is some((depot, _)) { fail NoValidPlan { village: depot } }

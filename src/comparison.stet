@@ -3,6 +3,7 @@
 import ./bundles { NoValidPlan }
 import ./current { repair_current }
 import ./district { District }
+import ./hold { can_keep_holds, keeps_holds, moves_none_of }
 import ./limit { Count, Limit, TooManyChanges, changes_of, excess, is_allowed }
 import ./old_planner { OldPlans }
 import ./plan { Fault, as_partial, assigned, first_fault, has_valid_plan, is_same_plan, is_valid }
@@ -38,6 +39,11 @@ pub type Comparison {
 
   // Rule 10.
   claim is_allowed(@limit, @new_plan.owners)
+
+  // Rule 15.
+  claim if can_keep_holds(@district, @old_plan.owners, @held) {
+    keeps_holds(@old_plan.owners, @held, @new_plan.owners)
+  }
 
   // No cluster is left whose move would bring two officers' loads closer, within the limit and
   // holds.
@@ -129,6 +135,17 @@ pub fn Comparison.from_current(
   }
 
   claim if is_valid(district, assigned(current)) { succeeds }
+
+  // Rule 13, even where some holds can't be kept.
+  claim if succeeds {
+    if is_valid(district, assigned(current)) {
+      moves_none_of(held, assigned(current), result.new_plan.owners)
+    } else {
+      any repair_current(_, _) returned repaired {
+        moves_none_of(held, repaired, result.new_plan.owners)
+      }
+    }
+  }
 
   // Only the limit and the holds that were given hold back a move.
   claim if succeeds { result.held == held }

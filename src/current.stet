@@ -8,8 +8,9 @@ import graph
 import ./area { reachable }
 import ./bundles { Goal }
 import ./district { District }
+import ./hold { can_keep_holds, keeps_holds }
 import ./plan { first_fault, has_valid_plan, is_valid }
-import ./repair { plan_keeping, plan_near }
+import ./repair { fulfils, plan_keeping, plan_near }
 
 type Repair {
   wanted: List<Size?>,  // Guides the search, and needn't be valid.
@@ -24,6 +25,11 @@ pub fn repair_current(district: District, current: [Size?], held: [Size] = []) -
   claim if succeeds { is_valid(district, result) }
   claim succeeds == has_valid_plan(district)
 
+  // Rule 15.
+  claim if succeeds and can_keep_holds(district, current, held) {
+    keeps_holds(current, held, result)
+  }
+
   var seated = copy current  // With each officer at their own depot.
   for at, officer in district.officers { seated[officer.depot] = at }
   served = connected_part(district, seated)
@@ -32,9 +38,12 @@ pub fn repair_current(district: District, current: [Size?], held: [Size] = []) -
   repair.follow_preferences(district, seated, served)
   if held.any(village => current[village] != repair.owners[village]) {
     repair = Repair { wanted: repair.wanted, owners: repair.owners, promises }
-    repair.hold(district, current, held)
+    promised = repair.hold(district, current, held)
     repair.wanted = wanted_plan(district, seated, served, repair.promises)
     repair.follow_preferences(district, seated, served)
+    if promised.any(village => current[village] != repair.owners[village]) {
+      panic("a repair keeps its promises")
+    }
   }
 
   if first_fault(district, repair.owners) is not none { panic("a repaired plan is valid") }
@@ -42,6 +51,10 @@ pub fn repair_current(district: District, current: [Size?], held: [Size] = []) -
 }
 
 fn depot_promises(district: District) -> List<Size?> {
+  claim every owners: List<Size> {
+    if is_valid(district, owners) { fulfils(district, result, owners) }
+  }
+
   var promises: List<Size?> = List.filled(district.villages.size, none)
   for at, officer in district.officers { give(district, edit promises, officer.depot, at) }
   promises
@@ -63,13 +76,29 @@ fn Repair.new(district: District, take wanted: List<Size?>, take promises: List<
   Repair { wanted, owners, promises }
 }
 
-// Promises each held village that can stay. Those that already do come first, so that where holds
-// clash, the usual preferences decide.
-fn Repair.hold(edit self, district: District, current: [Size?], held: [Size]) {
-  for village in held.sorted_by(each => current[each] != @owners[each]) {
+// Promises each held village that can stay, and returns those. The ones that already do come first,
+// so that where holds clash, the usual preferences decide.
+fn Repair.hold(edit self, district: District, current: [Size?], held: [Size]) -> List<Size> {
+  claim every owners: List<Size> {
+    if fulfils(district, old @promises, owners) and keeps_holds(current, held, owners) {
+      every village in held { result.has(village) }
+    }
+  }
+
+  queue = held.sorted_by(village => current[village] != @owners[village])
+  for at, village in queue {
+    invariant every owners: List<Size> {
+      if fulfils(district, old @promises, owners) and keeps_holds(current, held, owners) {
+        fulfils(district, @promises, owners)
+          and every earlier in queue[..at] { @promises.get(earlier) is some(some(_)) }
+      }
+    }
+
     officer = current[village] else panic("a held village has an officer")
     @prefer(district, village, officer, :hold(village))
   }
+
+  held.filter(village => @promises[village] == current[village])
 }
 
 fn Repair.follow_preferences(edit self, district: District, seated: [Size?], served: [Size?]) {
@@ -106,10 +135,29 @@ fn Repair.prefer(
   officer: Size,
   goal: Goal = :preference,
 ) {
+  // A hold is granted if any plan keeps it along with the earlier promises.
+  claim every owners: List<Size> {
+    if goal is :hold(_)
+        and fulfils(district, old @promises, owners)
+        and owners.get(village) == officer {
+      fulfils(district, @promises, owners)
+        and @promises[village] is not none
+        and every other in 0..owners.size {
+          if (old @promises)[other] is not none { @promises[other] is not none }
+        }
+    }
+  }
+
   if @promises[village] is not none { return }
   if @owners[village] != officer {
     var promises = copy @promises
     give(district, edit promises, village, officer)
+    prove every owners: List<Size> {
+      if fulfils(district, @promises, owners) and owners.get(village) == officer {
+        fulfils(district, promises, owners)
+      }
+    }
+
     found = plan_keeping(district, @wanted, promises, goal) catch _ { return }
     @owners = found else {
       @is_tangled = true

@@ -130,6 +130,13 @@ fn compare(options: Options, district: District) -> Comparison {
     any read_current(_, _) returned current { not is_valid(district, assigned(current)) }
   }
 
+  // Rules 13 to 15 are about the villages that were named.
+  claim if succeeds and options.current is not none {
+    any sheets.find_held(given, _, names) returned held {
+      identical(given, district) and names == options.hold and result.held == held
+    }
+  }
+
   {
     if options.current is some(file) {
       max_changes: Count? = if options.max_changes is some(text) { parse_count(text) } else { none }

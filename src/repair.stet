@@ -1,7 +1,8 @@
 // Turns a plan that splits cooperatives into a valid one that's much like it.
+import ./area { is_connected, same_roads_connect }
 import ./bundles { Goal, find_bundles, search_bundles }
 import ./district { District, Village }
-import ./plan { as_partial, first_fault, has_valid_plan, is_valid }
+import ./plan { as_partial, first_fault, has_valid_plan, is_valid, territory_of }
 
 // Fails if the district has no valid plan. Every village needs a route to some depot.
 pub fn repair(district: District, start: [Size]) -> List<Size> {
@@ -25,6 +26,13 @@ pub fn plan_near(district: District, start: [Size?]) -> List<Size> {
   owners
 }
 
+// Whether a plan is valid, and gives each promised village to its officer.
+pub spec fn fulfils(district: District, promises: [Size?], owners: [Size]) -> Bool {
+  is_valid(district, owners) and promises.size == owners.size and every village in 0..owners.size {
+    promises[village] is none or promises[village] == owners[village]
+  }
+}
+
 // A valid plan that gives each promised village to its officer. The promises have to include the
 // depots, and all of a cooperative or none of it. Fails if there's no such plan, and returns none
 // if that's too hard to tell for a preference.
@@ -34,6 +42,12 @@ pub fn plan_keeping(
   promises: [Size?],
   goal: Goal,
 ) -> List<Size>? {
+  claim every owners: List<Size> {
+    if fulfils(district, promises, owners) { succeeds }
+  }
+
+  claim if succeeds and result is none { goal is :preference }
+
   guide = List.filled_by(start.size, village => promises[village] else start[village])
   labels = try search_bundles(tied_to_depots(district, promises), guide, goal)
   regrow(district, guide, labels)
@@ -42,13 +56,28 @@ pub fn plan_keeping(
 // The district as it would be if all that's promised to each officer were one cooperative. Those
 // come first, so that the search meets a promise that can't be kept before it does any other work.
 fn tied_to_depots(district: District, promises: [Size?]) -> District {
+  claim every owners: List<Size> {
+    if fulfils(district, promises, owners) { is_valid(result, owners) }
+  }
+
   names = district.officers.map(officer => officer.name)
   var villages = copy district.villages
   for at, edit village in villages {
     village.cooperative = promises[at] else village.cooperative.map(own => Size(names.size + own))
   }
 
-  District(villages, district.roads, district.officers, names + district.cooperatives)
+  tied = District(villages, district.roads, district.officers, names + district.cooperatives)
+  prove every owners: List<Size> {
+    every at in 0..district.officers.size {
+      if is_valid(district, owners) {
+        is_connected(tied, territory_of(owners, at), district.officers[at].depot)
+      }
+    }
+  } by {
+    same_roads_connect(district, tied, territory_of(owners, at), district.officers[at].depot)
+  }
+
+  tied
 }
 
 // Grows territories from the depots, a whole bundle at a time. An officer takes a village that was
