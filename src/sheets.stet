@@ -164,9 +164,13 @@ fn read_officers(text: Str, village_names: Names) -> List<Officer> {
   officers
 }
 
+fn village_names_of(district: District) -> Names {
+  Names.of(district.villages.map(village => village.name))
+}
+
 // Each village's officer, or none if the sheet gives it none.
 pub fn read_plan(district: District, text: Str) -> List<Size?> {
-  village_names = Names.of(district.villages.map(village => village.name))
+  village_names = village_names_of(district)
   officer_names = Names.of(district.officers.map(officer => officer.name))
   var owners: List<Size?> = List.filled(district.villages.size, none)
   var listed = Names {}
@@ -186,9 +190,27 @@ pub data BadHold { message: Text }
 
 // The villages with these names, once each and in the district's order. Each has a current officer.
 pub fn find_held(district: District, current: [Size?], names: [Text]) -> List<Size> {
-  village_names = Names.of(district.villages.map(village => village.name))
+  claim succeeds == every name in names {
+    village_names_of(district).find(unicode.trim(name)) is some(village)
+      and current.get(village) is some(some(_))
+  }
+
+  claim if succeeds {
+    result.strictly_sorted((a, b) => a < b) and every village: Size {
+      result.has(village) == any name in names {
+        village_names_of(district).find(unicode.trim(name)) == village
+      }
+    }
+  }
+
+  village_names = village_names_of(district)
   var held = Set<Size>()
-  for name in names {
+  for at, name in names {
+    invariant every each: Size {
+      held.has(each)
+        == any earlier in names[..at] { village_names.find(unicode.trim(earlier)) == each }
+    }
+
     village = find_village(village_names, unicode.trim(name)) catch e {
       fail BadHold { message: e.message }
     }
@@ -201,6 +223,20 @@ pub fn find_held(district: District, current: [Size?], names: [Text]) -> List<Si
   }
 
   held.keys().sorted()
+}
+
+// Rule 14. The plan only sees the names through `find_held`.
+pub proof fn order_of_holds_is_ignored(district: District, current: [Size?], a: [Text], b: [Text]) {
+  require every name in a { b.has(name) }
+  require every name in b { a.has(name) }
+  claim if find_held(district, current, a) returns first {
+    if find_held(district, current, b) returns second { first == second }
+  } by {
+    if find_held(district, current, a) returns one
+        and find_held(district, current, b) returns other {
+      same_members_sorted(one, other, (x, y) => x < y)
+    }
+  }
 }
 
 // The sheet that `read_plan` reads. A writer for people would alter some names.
