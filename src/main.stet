@@ -22,7 +22,7 @@ data Options {
   cooperatives: cli.File?,  // CSV with the column cooperative; refuse any that it doesn't list
   current: cli.File?,       // CSV with the columns village and officer; start from this plan
   max_changes: CountText?,  // take at most N villages from their current officers
-  hold: List<Text>,         // keep this village with its current officer; may be repeated
+  hold: List<Text>,         // keep this village with its current officer
   save: cli.File?,          // also write the new plan here, for --current; never overwrites
 }
   where max_changes is none or current is not none, "--max-changes needs --current",
