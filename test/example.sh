@@ -27,6 +27,9 @@ grep -qx 'New plan: 220 sacks' report
 test "$(diff first.csv second.csv | grep -c '^>.*,Ama Owusu$')" = 3
 "$PROGRAM" "$@" --current first.csv --max-changes 2 --save same.csv > report
 cmp first.csv same.csv
+"$PROGRAM" "$@" --current first.csv --hold Boako --hold Surano > report
+grep -qx 'New plan: 620 sacks' report
+grep -qx 'None' report
 
 code=0
 "$PROGRAM" "$@" --current first.csv --save first.csv > report 2> error || code=$?

@@ -87,24 +87,26 @@ def read_plan(name):
     return [int(line.split(",")[1]) for line in Path(name).read_text().splitlines()[1:]]
 
 
-def check_next_season(district, roads, current, limit):
-    """Alters the sacks by up to 30%, and checks that the report lists just the real handovers."""
+def check_next_season(district, roads, current, limit, held=()):
+    """Alters the sacks by up to 30%, and checks that the report lists just the real handovers. Returns those."""
     rng = random.Random(2)
     district = replace(district, sacks=[round(sacks * rng.uniform(0.7, 1.3)) for sacks in district.sacks])
     rows = [f"{village},{owner}\n" for village, owner in enumerate(current) if owner is not None]
     Path("current.csv").write_text("village,officer\n" + "".join(rows))
     Path("next.csv").unlink(missing_ok=True)
     options = ["--current", "current.csv", "--max-changes", str(limit), "--save", "next.csv"]
-    _, _, (_, *change_rows), _ = run_program(district, roads, *options)
+    _, _, (_, *change_rows), _ = run_program(district, roads, *options, *(f"--hold={village}" for village in held))
 
     new = read_plan("next.csv")
     assert is_valid(district, new)
     changed = [village for village, owner in enumerate(current) if owner != new[village]]
     assert [(int(row[0]), int(row[3])) for row in change_rows] == [(village, new[village]) for village in changed]
+    assert set(held).isdisjoint(changed)
     assert 0 < sum(current[village] is not None for village in changed) <= limit
     if None not in current and is_valid(district, current):
         old_loads, new_loads = loads(district, current), loads(district, new)
         assert max(new_loads) - min(new_loads) <= max(old_loads) - min(old_loads)
+    return changed
 
 
 def check(side, officer_count, scatter, is_old_valid):
@@ -133,11 +135,17 @@ def check(side, officer_count, scatter, is_old_valid):
     print(f"{len(new)} villages: the gap went from {old_gap} to {new_gap}")
 
     assert read_plan(f"plan{side}.csv") == new
-    check_next_season(district, roads, new, limit=25)
+    moved = check_next_season(district, roads, new, limit=25)
+    check_next_season(district, roads, new, limit=25, held=[*moved, *range(0, len(new), 3)])
 
     # One officer's rows are missing, and every 20th village is listed under a neighbour's officer.
     damaged = [new[village if village % 20 else district.neighbours[village][0]] for village in range(len(new))]
-    check_next_season(district, roads, [None if owner == 0 else owner for owner in damaged], limit=len(new) // 20)
+    damaged = [None if owner == 0 else owner for owner in damaged]
+    moved = check_next_season(district, roads, damaged, limit=len(new) // 20)
+
+    # The undamaged plan shows that all of these can be kept.
+    held = [village for village in moved if damaged[village] == new[village]]
+    check_next_season(district, roads, damaged, limit=len(new) // 20, held=held)
 
 
 check(side=100, officer_count=100, scatter=1, is_old_valid=True)
