@@ -54,7 +54,8 @@ saved sheet couldn't be written, 4 if the Python module failed, and 5 if repairi
 
 A thousand villages usually take under a second, and 10,000 take 3 to 40 seconds. One cooperative of
 3,000 villages, scattered among those, can make that five minutes. Repairing a current plan usually
-adds seconds, but took two minutes for 10,000 villages whose officers were drawn at random.
+adds seconds, but took two minutes for 10,000 villages whose officers were drawn at random, and
+almost one minute with a third of 10,000 held.
 
 ## From one season to the next
 Save this season's plan, and start from it when next season's sacks are known:
@@ -80,6 +81,31 @@ tie the first in the officers sheet. The remaining villages join neighbouring te
 **The repair needn't be the smallest possible.** It counts toward the limit but doesn't depend on it, so
 exit code 5 doesn't mean that no plan is within the limit. The message says what limit would be enough.
 
+## Holding a village
+If an officer has advanced fertiliser to a village on credit, `--hold` keeps it with them:
+
+    tmp/main example/villages-next.csv example/roads.csv example/officers.csv \
+        --current first.csv --hold Boako --hold Surano
+
+Both stay with Kofi Mensah, who has them in `first.csv`. A cluster with a held village in it doesn't move,
+so he keeps Asawinso and Punikrom too, and the gap stays at 620 sacks where it would have fallen to 220.
+A held village's sacks still count, and neither the report nor the saved sheet marks it, so name it on
+each run. Names match as they do in the sheets. `--hold` needs `--current`, and a village that's unknown,
+or has no officer in that sheet, is bad input.
+
+A repair puts holds first. A held village's officer gets its whole cooperative, whoever has most of it,
+and if it's cut off, the villages on a road to it. Those handovers count toward the limit.
+
+**A hold can be impossible, if the current plan isn't valid.** The village may now be another officer's
+depot, or in one cooperative with a village that's held for someone else. There's still a valid plan, and
+the exit code is 0, but standard error names each held village that's handed over:
+
+    cocoa-districts: --hold: Juaboso can't stay with Ama Owusu, and goes to Yaw Boateng
+
+The search for a road to a held village is the one that's described next, and has no time limit. With up
+to five held villages listed under a random officer, 3 of 200 generated districts had no answer after 10
+seconds. A long search names the hold, so that you can stop it and check that row of the current sheet.
+
 ## Scattered cooperatives
 The old module may split a cooperative whose villages don't adjoin. The report then marks the old
 plan as not valid, and the command searches for villages that join each cooperative up. The new gap
@@ -92,7 +118,7 @@ search that meets many dead ends names the trouble spot on standard error, so th
 check the roads and memberships there.
 
 ## What's proved, checked and tested
-**Proved,** for the district, current plan and limit that were read, and whatever plans Python returns:
+**Proved,** for the district, current plan, limit and holds that were read, and whatever plans Python returns:
 - In the new plan every village has exactly one officer, and can reach that officer's depot by roads
   within the territory. Officers keep their depots, and no cooperative is split.
 - A district of any size that has such a plan is never refused as impossible, or for a village with no
@@ -103,12 +129,16 @@ check the roads and memberships there.
   could give up has one.
 - The move that's chosen for a cluster brings two officers' loads closer, and goes to the lightest
   officer for whom it does so within any limit. The moves come to an end, and the new plan has no such
-  move left.
+  move left, except for clusters with a held village.
 - Without `--current`, of the results from the growth and from a valid old plan, the narrower gap wins,
   and a tie goes to the old plan's. A valid old plan with no move left is only changed for a narrower gap.
 - The new plan takes no more villages from their current officers than the limit allows, and a valid
   current plan is never refused for the limit.
-- The only file that's written is a new one, with the sheet that's laid out from the reported plan. With
+- Evening out the workloads never moves a held village. If some valid plan leaves every held village with
+  its current officer, as a valid current plan does, then so does the new plan.
+- The villages that are held are just those that the names match. Neither the order of the names nor a
+  repeat changes the list that the plan is made from.
+ is a new one, with the sheet that's laid out from the reported plan. With
   `--save`, there's no report until it has been saved.
 - Both plans' sacks and gaps are right. The changed villages are those whose officer differs, once each.
 - Apart from the help, standard output only gets the report that's laid out from those plans and figures.
@@ -121,6 +151,7 @@ The proofs don't say that the search for scattered cooperatives ends, or that th
 **Checked on every call** of that search, which a repair uses too. If a check fails, the program crashes
 with exit code 101, and gives neither a plan nor a refusal:
 - The plan that it finds, or the repaired plan, keeps the rules.
+- The repaired plan keeps each hold that the search found a way to keep.
 - Each dead end is real: a chain of corridors does join two villages that have to be apart, or a
   corridor is shut in.
 
@@ -129,10 +160,12 @@ with exit code 101, and gives neither a plan nor a refusal:
   and run on 190 districts of 100 to 225 villages and eight officers, built to have a plan or none. On
   100 more, whose cooperatives overlap, it has to answer within 1,000 dead ends.
 - That its plan stays close to the growth, and which village a refusal names.
-- The order of the moves, with a limit or without, and how rows break ties, against a slow model that
-  makes the whole plan.
-- Which villages a repair keeps, and who gets a split cooperative. That's compared with every valid plan
-  of districts of up to 10 villages.
+- The order of the moves, with a limit and holds or without, and how rows break ties, against a slow
+  model that makes the whole plan.
+- Which villages a repair keeps, who gets a split cooperative, and that where holds clash, no more of them
+  could have been added to those that are kept. That's compared with every valid plan of districts of up
+  to 10 villages.
+- How held names match, and the warning for a held village that's handed over.
 - That a saved sheet reads back as the same plan, on generated names with commas, quotes and line breaks.
 - That a save never overwrites or leaves part of a sheet, with a simulated full disk, kill, power cut
   and second run.
