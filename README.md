@@ -118,42 +118,42 @@ search that meets many dead ends names the trouble spot on standard error, so th
 check the roads and memberships there.
 
 ## What's proved, checked and tested
-**Proved,** for the district, current plan, limit and holds that were read, and whatever plans Python returns:
-- In the new plan every village has exactly one officer, and can reach that officer's depot by roads
+**Proved,** whatever plans Python returns:
+- The new plan is valid. Every village has exactly one officer, and can reach that officer's depot by roads
   within the territory. Officers keep their depots, and no cooperative is split.
-- A district of any size that has such a plan is never refused as impossible, or for a village with no
+- A district of any size that has a valid plan is never refused as impossible, or for a village with no
   road to a depot.
 - The old plan is called valid exactly when it keeps those same rules, and then the new gap is no
   wider than the old. Otherwise it does have the fault that was found.
 - A cluster is a village and just those that have to leave with it. Every village that its officer
   could give up has one.
-- The move that's chosen for a cluster brings two officers' loads closer, and goes to the lightest
-  officer for whom it does so within any limit. The moves come to an end, and the new plan has no such
-  move left, except for clusters with a held village.
-- Without `--current`, of the results from the growth and from a valid old plan, the narrower gap wins,
-  and a tie goes to the old plan's. A valid old plan with no move left is only changed for a narrower gap.
+- A cluster only moves if that brings two officers' loads closer, and goes to the lightest such officer
+  that the limit allows. The moves come to an end, and leave no such move that the limit and holds allow.
+- Without `--current`, if the old module's plan is valid, clusters are moved from both it and the growth.
+  The narrower gap wins, and a tie goes to the one that began from the old plan.
+- A valid old plan with no move left is only changed for a narrower gap.
 - The new plan takes no more villages from their current officers than the limit allows, and a valid
   current plan is never refused for the limit.
-- Evening out the workloads never moves a held village. If some valid plan leaves every held village with
-  its current officer, as a valid current plan does, then so does the new plan.
-- The villages that are held are just those that the names match. Neither the order of the names nor a
-  repeat changes the list that the plan is made from.
- is a new one, with the sheet that's laid out from the reported plan. With
-  `--save`, there's no report until it has been saved.
+- Just the villages that you name are held, whatever their order and however often you name them.
+- Evening out the workloads never moves a held village.
+- If some valid plan keeps all of the holds, as a valid current plan does, then so does the new plan. If
+  even one hold is impossible, which of the others the repair keeps is only tested.
 - Both plans' sacks and gaps are right. The changed villages are those whose officer differs, once each.
-- Apart from the help, standard output only gets the report that's laid out from those plans and figures.
-  A run only succeeds if that report was written.
-- With `--cooperatives`, every cooperative in a district that gets a report is on the list that was read
-  from that file.
+- Apart from the help, standard output only gets the report. A run only succeeds if that was written.
+- The only file that's written is a new one, made from the plan that's reported. With `--save`, there's no
+  report until it has been saved.
+- With `--cooperatives`, there's only a report if every cooperative that was read is on the list.
 
-The proofs don't say that the search for scattered cooperatives ends, or that the program never crashes.
+The proofs begin with the sheets and options as they were read, and end with the plans and their figures.
+Reading them, matching names, and putting the answer into the report and the saved sheet are only tested.
+Nor is it proved that the program never crashes, or that the search ends, whether it's joining up
+cooperatives, repairing a current plan or keeping a hold.
 
-**Checked on every call** of that search, which a repair uses too. If a check fails, the program crashes
-with exit code 101, and gives neither a plan nor a refusal:
-- The plan that it finds, or the repaired plan, keeps the rules.
+**Checked on every run** that needs that search. The rules above rely on these checks. If one fails, the
+program crashes with exit code 101, and gives neither a plan nor a refusal:
+- The plan that the search finds, or the repaired plan, is valid.
 - The repaired plan keeps each hold that the search found a way to keep.
-- Each dead end is real: a chain of corridors does join two villages that have to be apart, or a
-  corridor is shut in.
+- Each dead end that the search meets is real, so it rules out no valid plan.
 
 **Only tested:**
 - That the search gets to its answer. It's compared with every plan of districts of up to 12 villages,
@@ -162,9 +162,8 @@ with exit code 101, and gives neither a plan nor a refusal:
 - That its plan stays close to the growth, and which village a refusal names.
 - The order of the moves, with a limit and holds or without, and how rows break ties, against a slow
   model that makes the whole plan.
-- Which villages a repair keeps, who gets a split cooperative, and that where holds clash, no more of them
-  could have been added to those that are kept. That's compared with every valid plan of districts of up
-  to 10 villages.
+- Which villages a repair keeps, who gets a split cooperative, and that a hold is only lost if it can't be
+  kept along with those that are. That's compared with every valid plan of districts of up to 10 villages.
 - How held names match, and the warning for a held village that's handed over.
 - That a saved sheet reads back as the same plan, on generated names with commas, quotes and line breaks.
 - That a save never overwrites or leaves part of a sheet, with a simulated full disk, kill, power cut
