@@ -861,3 +861,194 @@ test "holds that no valid plan keeps are named, and there's still a report" with
       == CommandResult { stdout: possible.stdout, stderr: warnings }
   })
 }
+
+test "a washed-out road costs a cooperative, and not the neighbour's junction" with scenarios {
+  expected = """
+    WORKLOAD GAP
+    Old plan: 60 sacks (not valid: Punikrom is cut off from its depot)
+    New plan: 540 sacks
+
+    EXPECTED SACKS
+    Officer      Depot   Old plan  New plan
+    Ama Owusu    Wiawso       540       300
+    Kofi Mensah  Bekwai       600       840
+
+    CHANGED ASSIGNMENTS
+    Village   Sacks  Old officer  New officer
+    Boako       150  Ama Owusu    Kofi Mensah
+    Punikrom     90  Ama Owusu    Kofi Mensah
+
+    NEW TERRITORIES
+    Officer      Village   Sacks  Cooperative
+    Ama Owusu    Wiawso      300
+    Kofi Mensah  Boako       150  Nkabom
+    Kofi Mensah  Punikrom     90  Nkabom
+    Kofi Mensah  Surano      110
+    Kofi Mensah  Dwinase      60
+    Kofi Mensah  Bodi         50
+    Kofi Mensah  Asafo        40
+    Kofi Mensah  Bekwai      340
+
+    """
+  with_example(() => {
+    write_sheets(
+      "Wiawso,300,\nBoako,150,Nkabom\nPunikrom,90,Nkabom\nSurano,110,\nDwinase,60,\n"
+        + "Bodi,50,\nAsafo,40,\nBekwai,340,",
+      "Wiawso,Boako\nBoako,Surano\nPunikrom,Surano\nSurano,Bekwai\nSurano,Dwinase\n"
+        + "Dwinase,Bodi\nBodi,Asafo",
+      "Wiawso,Ama Owusu\nBoako,Ama Owusu\nPunikrom,Ama Owusu\nSurano,Kofi Mensah\n"
+        + "Dwinase,Kofi Mensah\nBodi,Kofi Mensah\nAsafo,Kofi Mensah\nBekwai,Kofi Mensah",
+    )
+    expect run_from_current("--max-changes 2") == CommandResult { stdout: expected }
+  })
+}
+
+fn list_kofi_first() {
+  write_file("o", "officer,depot\nKofi Mensah,Bekwai\nAma Owusu,Wiawso\n")
+}
+
+test "a split cooperative goes where that hands over fewer, unless a hold is in the way"
+    with scenarios {
+  free = """
+    WORKLOAD GAP
+    Old plan: 170 sacks (not valid: it splits the cooperative of Boako and Punikrom)
+    New plan: 330 sacks
+
+    EXPECTED SACKS
+    Officer      Depot   Old plan  New plan
+    Kofi Mensah  Bekwai       380       300
+    Ama Owusu    Wiawso       550       630
+
+    CHANGED ASSIGNMENTS
+    Village   Sacks  Old officer  New officer
+    Punikrom     80  Kofi Mensah  Ama Owusu
+
+    NEW TERRITORIES
+    Officer      Village   Sacks  Cooperative
+    Kofi Mensah  Bekwai      300
+    Ama Owusu    Wiawso      300
+    Ama Owusu    Boako       100  Adom
+    Ama Owusu    Punikrom     80  Adom
+    Ama Owusu    Dwinase      60
+    Ama Owusu    Bodi         50
+    Ama Owusu    Asafo        40
+
+    """
+  held = """
+    WORKLOAD GAP
+    Old plan: 170 sacks (not valid: it splits the cooperative of Boako and Punikrom)
+    New plan: 330 sacks
+
+    EXPECTED SACKS
+    Officer      Depot   Old plan  New plan
+    Kofi Mensah  Bekwai       380       630
+    Ama Owusu    Wiawso       550       300
+
+    CHANGED ASSIGNMENTS
+    Village  Sacks  Old officer  New officer
+    Boako      100  Ama Owusu    Kofi Mensah
+    Dwinase     60  Ama Owusu    Kofi Mensah
+    Bodi        50  Ama Owusu    Kofi Mensah
+    Asafo       40  Ama Owusu    Kofi Mensah
+
+    NEW TERRITORIES
+    Officer      Village   Sacks  Cooperative
+    Kofi Mensah  Boako       100  Adom
+    Kofi Mensah  Punikrom     80  Adom
+    Kofi Mensah  Dwinase      60
+    Kofi Mensah  Bodi         50
+    Kofi Mensah  Asafo        40
+    Kofi Mensah  Bekwai      300
+    Ama Owusu    Wiawso      300
+
+    """
+  with_example(() => {
+    write_sheets(
+      "Wiawso,300,\nBoako,100,Adom\nPunikrom,80,Adom\nDwinase,60,\nBodi,50,\nAsafo,40,\n"
+        + "Bekwai,300,",
+      "Wiawso,Boako\nBoako,Punikrom\nPunikrom,Bekwai\nBoako,Dwinase\nDwinase,Bodi\n" + "Bodi,Asafo",
+      "Wiawso,Ama Owusu\nBoako,Ama Owusu\nPunikrom,Kofi Mensah\nDwinase,Ama Owusu\n"
+        + "Bodi,Ama Owusu\nAsafo,Ama Owusu\nBekwai,Kofi Mensah",
+    )
+    list_kofi_first()
+    expect run_from_current("") == CommandResult { stdout: free }
+    expect run_from_current("--hold Punikrom") == CommandResult { stdout: held }
+  })
+}
+
+test "one wrong row is put right, and the villages behind it stay" with scenarios {
+  expected = """
+    WORKLOAD GAP
+    Old plan: 210 sacks (not valid: Boako is cut off from its depot)
+    New plan: 410 sacks
+
+    EXPECTED SACKS
+    Officer      Depot   Old plan  New plan
+    Ama Owusu    Wiawso       700       800
+    Kofi Mensah  Bekwai       490       390
+
+    CHANGED ASSIGNMENTS
+    Village   Sacks  Old officer  New officer
+    Asawinso    100  Kofi Mensah  Ama Owusu
+
+    NEW TERRITORIES
+    Officer      Village   Sacks  Cooperative
+    Ama Owusu    Wiawso      400
+    Ama Owusu    Asawinso    100
+    Ama Owusu    Boako       150  Nkabom
+    Ama Owusu    Punikrom     90  Nkabom
+    Ama Owusu    Dwinase      60
+    Kofi Mensah  Surano      110
+    Kofi Mensah  Bekwai      280
+
+    """
+  with_example(() => {
+    write_sheets(
+      "Wiawso,400,\nAsawinso,100,\nBoako,150,Nkabom\nPunikrom,90,Nkabom\nDwinase,60,\n"
+        + "Surano,110,\nBekwai,280,",
+      "Wiawso,Asawinso\nAsawinso,Boako\nBoako,Punikrom\nPunikrom,Dwinase\nAsawinso,Surano\n"
+        + "Surano,Bekwai",
+      "Wiawso,Ama Owusu\nAsawinso,Kofi Mensah\nBoako,Ama Owusu\nPunikrom,Ama Owusu\n"
+        + "Dwinase,Ama Owusu\nSurano,Kofi Mensah\nBekwai,Kofi Mensah",
+    )
+    expect run_from_current("--max-changes 1") == CommandResult { stdout: expected }
+  })
+}
+
+test "of two whole handovers that tie, the first in the villages sheet is made" with scenarios {
+  expected = """
+    WORKLOAD GAP
+    Old plan: 210 sacks (not valid: Dwinase is cut off from its depot)
+    New plan: 10 sacks
+
+    EXPECTED SACKS
+    Officer      Depot   Old plan  New plan
+    Ama Owusu    Wiawso       450       560
+    Kofi Mensah  Bekwai       660       550
+
+    CHANGED ASSIGNMENTS
+    Village  Sacks  Old officer  New officer
+    Surano     110  Kofi Mensah  Ama Owusu
+
+    NEW TERRITORIES
+    Officer      Village  Sacks  Cooperative
+    Ama Owusu    Wiawso     300
+    Ama Owusu    Surano     110
+    Ama Owusu    Dwinase     60
+    Ama Owusu    Bodi        50
+    Ama Owusu    Asafo       40
+    Kofi Mensah  Boako      150
+    Kofi Mensah  Bekwai     400
+
+    """
+  with_example(() => {
+    write_sheets(
+      "Wiawso,300,\nSurano,110,\nBoako,150,\nDwinase,60,\nBodi,50,\nAsafo,40,\nBekwai,400,",
+      "Wiawso,Boako\nWiawso,Surano\nBoako,Bekwai\nSurano,Bekwai\nBoako,Dwinase\n"
+        + "Surano,Dwinase\nDwinase,Bodi\nBodi,Asafo",
+      "Wiawso,Ama Owusu\nSurano,Kofi Mensah\nBoako,Kofi Mensah\nDwinase,Ama Owusu\n"
+        + "Bodi,Ama Owusu\nAsafo,Ama Owusu\nBekwai,Kofi Mensah",
+    )
+    expect run_from_current("--max-changes 1") == CommandResult { stdout: expected }
+  })
+}
