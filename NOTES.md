@@ -24,6 +24,8 @@
 13. Evening out the workloads never takes a held village from its officer.
 14. The order in which villages are held changes nothing in the plan.
 15. If some valid plan leaves every held village with its current officer, the new plan does.
+16. A repair never hands over more villages than a whole handover that makes the plan valid and keeps
+    every hold.
 
 With `--current`, that sheet is the old plan in all of these, whatever the limit.
 

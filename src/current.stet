@@ -8,7 +8,9 @@ import graph
 import ./area { reachable }
 import ./bundles { Goal }
 import ./district { District }
+import ./handover { has_none_smaller }
 import ./hold { can_keep_holds, keeps_holds }
+import ./limit { changes_of }
 import ./plan { first_fault, has_valid_plan, is_valid }
 import ./repair { fulfils, plan_keeping, plan_near }
 
@@ -28,6 +30,11 @@ pub fn repair_current(district: District, current: [Size?], held: [Size] = []) -
   // Rule 15.
   claim if succeeds and can_keep_holds(district, current, held) {
     keeps_holds(current, held, result)
+  }
+
+  // Rule 16.
+  claim if succeeds {
+    has_none_smaller(district, current, held, changes_of(current, result))
   }
 
   var seated = copy current  // With each officer at their own depot.

@@ -5,7 +5,7 @@ import ./model
 import ./plan { as_partial }
 import ./samples {
   district_of, fork, grid, line, open_to_all, planted_district, random_current, random_district,
-  random_held,
+  random_held, slipped_district,
 }
 
 // 0 - 1 - 2 - 3 - 4 - 5
@@ -231,4 +231,13 @@ test "a long search to keep a hold names it, and still finishes" with Log = Fake
   owners = repair_current(district, current, held: [30, 35])
   expect model.is_valid(district, owners) and owners[30] == 1
   expect Log.lines == ["this search may take very long: the hold on V35 is hard to keep"]
+}
+
+test "a repair hands over no more villages than any whole handover" (seed: u64, has_holds: Bool) {
+  (district, current) = slipped_district(seed)
+  held: List<Size> = if has_holds { random_held(seed, current) } else { [] }
+  for owners in model.whole_handovers(district, current, held) {
+    repaired = repair_current(district, current, held)
+    expect model.handovers(current, repaired) <= model.handovers(current, owners)
+  }
 }

@@ -175,6 +175,25 @@ pub fn plans_keeping(district: District, current: [Size?], kept: [Size]) -> List
     .filter(owners => kept.all(at => current[at] == owners[at]) and is_valid(district, owners))
 }
 
+// The valid plans that keep every hold, and come of giving one cooperative, or one village that has
+// none, to one officer. They're in the order of the villages, and then of the officers.
+pub fn whole_handovers(district: District, current: [Size?], held: [Size]) -> List<List<Size>> {
+  var plans = List<List<Size>>()
+  for first, village in district.villages {
+    for officer in 0..district.officers.size {
+      var next = copy current
+      for at, other in district.villages {
+        is_partner = other.cooperative is not none and other.cooperative == village.cooperative
+        if at == first or is_partner { next[at] = officer }
+      }
+
+      if held.all(at => next[at] == current[at]) { plans.push(next.filter_map(owner => owner)) }
+    }
+  }
+
+  plans.filter(owners => is_valid(district, owners))
+}
+
 // The valid plans that give each split cooperative, in turn, to the officer who has most of it, of
 // those who can get to it and can have it while the villages in `kept` stay where they are.
 pub fn preferred_plans(

@@ -80,6 +80,47 @@ pub fn random_current(seed: u64, district: District) -> List<Size?> {
   owners
 }
 
+// A district and a plan that was valid, until one of its rows went wrong, one of its roads washed
+// out or one of its villages joined a cooperative. Every village still has a road to some depot.
+pub fn slipped_district(seed: u64) -> (District, List<Size?>) {
+  var rng = random.new(seed)
+  side = 4 + rng.below(2)
+  var roads = grid(side), order: List<Size> = List.filled_by(side * side, at => at)
+  rng.shuffle(edit order)
+  depots = order[..2 + rng.below(3)]
+
+  // Only roads that join a village to a territory are needed, and a few others are kept.
+  var owners: List<Size?> = List.filled_by(order.size, village => depots.find(village))
+  var needed = List<(Size, Size)>(), cooperatives = List.filled(depots.size, List<Size>())
+  while owners.has(none) {
+    (from, to) = roads[rng.below(roads.size)]
+    if (owners[from] is none) == (owners[to] is none) { continue }
+    village = if owners[from] is none { from } else { to }
+    owner = owners[from] else owners[to] else panic("one end has an officer")
+    owners[village] = owner
+    needed.push((from, to))
+    if rng.below(4) == 0 { cooperatives[owner].push(village) }
+  }
+
+  roads.retain(road => needed.has(road) or rng.below(3) == 0)
+  (village, officer) = (order[rng.below(order.size)], rng.below(depots.size))
+  match rng.below(4) {
+    0 => owners[village] = none
+    1 => owners[village] = officer
+    2 => {
+      for edit members in cooperatives { members.retain(member => member != village) }
+      cooperatives[officer].push(village)
+    }
+    else => {
+      // The far end gets another road, which may lead to someone else's village.
+      (from, to) = roads.remove(rng.below(roads.size))
+      roads.extend([(from, depots[officer]), (to, depots[rng.below(depots.size)])])
+    }
+  }
+
+  (district_of(order.map(_ => Sacks(rng.below(100))), roads, depots, cooperatives), owners)
+}
+
 // Anything from none to all of the villages that have an officer, in order.
 pub fn random_held(seed: u64, current: [Size?]) -> List<Size> {
   var rng = random.new(seed +% 1), held = List<Size>()
