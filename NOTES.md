@@ -1,11 +1,7 @@
 # Notes
 
 ## Open questions
-- Should a run be refused when no valid plan keeps all of its holds, as when a held village is now
-  another officer's depot? For now rules 1 to 3 and 5 come first: there's a plan, the exit code is 0, and
-  standard error names each held village that's handed over.
-- Should a held village stay even if its officer can only get to it through another officer's connected
-  villages? For now it does, with its cooperative, and the villages on the way are handed over.
+None.
 
 ## Rules that must always hold
 1. Every village has exactly one officer, and no officer loses their depot.
@@ -65,7 +61,10 @@ With `--current`, that sheet is the old plan in all of these, whatever the limit
   gap wins, and a tie goes to the one that began from the old plan.
 - The current sheet is opened once the others have been accepted. A village that it repeats is refused
   even with a blank officer. The order of its rows changes nothing.
-- The repair hands over the depots first, and then sees which villages still reach theirs.
+- A whole handover has to beat the usual repair that has the same holds. In a tie between whole handovers,
+  a cooperative's place in the villages sheet is that of its first village.
+- The usual repair hands over the depots first, and then sees which villages still reach theirs. The
+  preferences below are its own, and a whole handover ignores them.
 - A split cooperative's villages are counted as the current sheet has them, cut off or not. A tie goes
   by the officers sheet. If the preferred officer can't have it, the one with the next most is tried.
   Where two cooperatives can't both have their way, the first in the villages sheet does.
@@ -78,9 +77,10 @@ With `--current`, that sheet is the old plan in all of these, whatever the limit
 - Held names are checked before any plan is looked for. An unknown one is shown as it was given, and a
   village with no officer as the villages sheet spells it.
 - In a repair, holds come before every preference, even for the officer with most of a cooperative, and
-  the search to keep one doesn't give up. Holds that the repair would keep anyway don't alter it.
-- Of holds that can't all be kept, those that the repair would keep anyway come first, and then the order
-  of the villages sheet decides. A held village that the repair hands over isn't moved again.
+  the search to keep one doesn't give up. Holds that the usual repair would keep anyway don't alter it.
+- A held village that's cut off gets a road back, even through another officer's connected villages.
+- Of holds that can't all be kept, those that the usual repair would keep anyway come first, and then the
+  order of the villages sheet decides. A held village that the repair hands over isn't moved again.
 - A hold is never dropped to meet the limit. If the repair that keeps it passes the limit, that's exit
   code 5.
 - A district with no valid plan gets exit code 1, whatever the limit.

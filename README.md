@@ -73,12 +73,19 @@ nothing changes, since those three can only move together.
   village that had no officer is listed as changed from `(none)`, but doesn't count.
 - `--save FILE` never overwrites, so give each season a new name. If it can't save, there's no report.
 
-A current plan that's no longer valid is marked so, and repaired before any cluster moves. Each depot
-goes to its officer. A village that still reaches its depot stays, unless keeping a cooperative whole
-takes it or cuts it off. For a split cooperative, the officer who has most of it is preferred, and in a
-tie the first in the officers sheet. The remaining villages join neighbouring territories.
+A current plan that's no longer valid is marked so, and repaired before any cluster moves. In the usual
+repair, each depot goes to its officer. A village that still reaches its depot stays, unless keeping a
+cooperative whole takes it or cuts it off. For a split cooperative, the officer who has most of it is
+preferred, and in a tie the first in the officers sheet. The remaining villages join neighbouring territories.
 
-**The repair needn't be the smallest possible.** It counts toward the limit but doesn't depend on it, so
+A *whole handover* gives one cooperative, or one village that has none, to one officer, and changes nothing
+else. If one makes the plan valid, keeps every hold and hands over fewer villages than the usual repair,
+it's the repair instead. Villages are counted as for the limit, and the fewest wins. A tie goes by the
+villages sheet, and then the officers sheet.
+
+**Other repairs still needn't be the smallest possible,** as when a sheet has two wrong rows.
+
+A repair counts toward the limit but doesn't depend on it, so
 exit code 5 doesn't mean that no plan is within the limit. The message says what limit would be enough.
 
 ## Holding a village
@@ -134,6 +141,8 @@ check the roads and memberships there.
 - A valid old plan with no move left is only changed for a narrower gap.
 - The new plan takes no more villages from their current officers than the limit allows, and a valid
   current plan is never refused for the limit.
+- A repair never hands over more villages than a whole handover that makes the plan valid and keeps every
+  hold.
 - Just the villages that you name are held, whatever their order and however often you name them.
 - Evening out the workloads never moves a held village.
 - If some valid plan keeps all of the holds, as a valid current plan does, then so does the new plan. If
@@ -162,8 +171,10 @@ program crashes with exit code 101, and gives neither a plan nor a refusal:
 - That its plan stays close to the growth, and which village a refusal names.
 - The order of the moves, with a limit and holds or without, and how rows break ties, against a slow
   model that makes the whole plan.
-- Which villages a repair keeps, who gets a split cooperative, and that a hold is only lost if it can't be
-  kept along with those that are. That's compared with every valid plan of districts of up to 10 villages.
+- Which whole handover wins a tie, and that the usual repair stands if it's as small, against a slow model.
+- Which villages the usual repair keeps, who gets a split cooperative, and that a hold is only lost if it
+  can't be kept along with those that are. That's compared with every valid plan of districts of up to 10
+  villages.
 - How held names match, and the warning for a held village that's handed over.
 - That a saved sheet reads back as the same plan, on generated names with commas, quotes and line breaks.
 - That a save never overwrites or leaves part of a sheet, with a simulated full disk, kill, power cut

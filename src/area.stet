@@ -47,6 +47,10 @@ pub fn reachable(district: District, area: [Bool], start: Size) -> List<Bool> {
     result[village] == has_route(district, area, start, village)
   }
 
+  claim every village in 0..area.size {
+    if result[village] { is_explored(district, area, result, village) }
+  }
+
   var is_reached = List.filled(area.size, false), waiting = List<Size>()
   if not area[start] { return is_reached }
   is_reached[start] = true

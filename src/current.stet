@@ -1,17 +1,17 @@
 // Repairs the plan that's in use today. Unlike other plans, it may leave villages with no officer.
 //
-// The repair finds some valid plan, and then goes through what it would prefer, most important
-// first. A village is promised to an officer if there's a valid plan that keeps that promise along
-// with all the earlier ones. If that would hand over a held village, it starts again with the
-// holds.
+// The usual repair finds some valid plan, and then goes through what it would prefer, most
+// important first. A village is promised to an officer if there's a valid plan that keeps that
+// promise along with all the earlier ones. If that would hand over a held village, it starts again
+// with the holds. A whole handover takes its place if that changes fewer villages.
 import graph
 import ./area { reachable }
 import ./bundles { Goal }
 import ./district { District }
-import ./handover { has_none_smaller }
+import ./handover { has_none_smaller, smaller_repair }
 import ./hold { can_keep_holds, keeps_holds }
-import ./limit { changes_of }
-import ./plan { first_fault, has_valid_plan, is_valid }
+import ./limit { changes_of, count_changes }
+import ./plan { first_fault, give, has_valid_plan, is_valid }
 import ./repair { fulfils, plan_keeping, plan_near }
 
 type Repair {
@@ -35,6 +35,17 @@ pub fn repair_current(district: District, current: [Size?], held: [Size] = []) -
   // Rule 16.
   claim if succeeds {
     has_none_smaller(district, current, held, changes_of(current, result))
+  }
+
+  usual = usual_repair(district, current, held)
+  smaller_repair(district, current, held, count_changes(current, usual)) else usual
+}
+
+fn usual_repair(district: District, current: [Size?], held: [Size] = []) -> List<Size> {
+  claim if succeeds { is_valid(district, result) }
+  claim succeeds == has_valid_plan(district)
+  claim if succeeds and can_keep_holds(district, current, held) {
+    keeps_holds(current, held, result)
   }
 
   var seated = copy current  // With each officer at their own depot.
@@ -185,10 +196,6 @@ fn Repair.keep(edit self, district: District, partial: [Size?]) {
   for village, owner in partial {
     if owner is some(officer) { @prefer(district, village, officer) }
   }
-}
-
-fn give(district: District, edit partial: [Size?], village: Size, officer: Size) {
-  for member in district.group(village) { partial[member] = officer }
 }
 
 // The officers who have any of these villages: most first, and in a tie, as they're listed.

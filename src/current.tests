@@ -56,7 +56,10 @@ test "a cooperative goes to another officer if the one with most of it can't rea
 
 test "a cooperative takes the villages that join it up, and those that it cuts off" {
   district = district_of([1; 7], long_line + [(2, 6)], [0, 5], [[1, 3]])
-  expect repair_current(district, [0, 0, 1, 1, 1, 1, 1]) == [0, 0, 0, 0, 1, 1, 0]
+  expect usual_repair(district, [0, 0, 1, 1, 1, 1, 1]) == [0, 0, 0, 0, 1, 1, 0]
+
+  // Giving it to the other officer is one handover.
+  expect repair_current(district, [0, 0, 1, 1, 1, 1, 1]) == [0, 1, 1, 1, 1, 1, 1]
 }
 
 test "a stray row doesn't win its officer a road through villages that could stay" {
@@ -91,7 +94,7 @@ test "preferences that would have to cross don't make for a long search" with Lo
 // No more holds could have been kept. Split cooperatives then go where they're preferred, and no
 // more villages could then have stayed.
 fn check_against_model(district: District, current: [Size?], held: [Size] = []) {
-  repaired = repair_current(district, current, held) catch _ {
+  repaired = usual_repair(district, current, held) catch _ {
     expect model.preferred_plans(district, current).is_empty()
     return
   }
@@ -198,13 +201,13 @@ test "of two held villages that need a third officer's junction, the first stays
   expect repair_current(district, [0, 1, 2, 2, 1, 0], held: [4, 5]) == [0, 1, 2, 1, 1, 1]
 }
 
-test "a hold that the repair keeps anyway doesn't alter it, and isn't lost to another" (seed: u64) {
+test "a hold that the usual repair keeps doesn't alter it, and isn't lost to another" (seed: u64) {
   district = random_district(seed, max_villages: 24, max_officers: 5)
   current = random_current(seed, district)
-  usual = repair_current(district, current) catch _ { return }
+  usual = usual_repair(district, current) catch _ { return }
   held = random_held(seed, current)
   kept = held.filter(at => current[at] == usual[at])
-  expect repair_current(district, current, kept) == usual
+  expect usual_repair(district, current, kept) == usual
 
   repaired = repair_current(district, current, held)
   expect kept.all(at => current[at] == repaired[at])
@@ -240,4 +243,42 @@ test "a repair hands over no more villages than any whole handover" (seed: u64, 
     repaired = repair_current(district, current, held)
     expect model.handovers(current, repaired) <= model.handovers(current, owners)
   }
+}
+
+test "the first of the smallest whole handovers is the repair, unless the usual one is as small" (
+  seed: u64,
+  has_holds: Bool,
+) {
+  scrambled = random_district(seed, max_villages: 9)
+  (district, current) = each(slipped_district(seed), (scrambled, random_current(seed, scrambled)))
+  held: List<Size> = if has_holds { random_held(seed, current) } else { [] }
+  usual = usual_repair(district, current, held) catch _ { return }
+  repairs = [usual] + model.whole_handovers(district, current, held)
+  expect repair_current(district, current, held)
+    == repairs.sorted_by(owners => model.handovers(current, owners))[0]
+}
+
+test "in a tie, a cooperative's place is that of its first village, on the border or not" {
+  // O0 can get to V6, V7 and V8 through either of O1's cooperatives.
+  roads: List<(Size, Size)> = [
+    (0, 3),
+    (0, 5),
+    (1, 2),
+    (1, 4),
+    (2, 5),
+    (3, 4),
+    (3, 6),
+    (5, 6),
+    (6, 7),
+    (7, 8),
+  ]
+  district = district_of([1; 9], roads, [0, 1], [[2, 5], [3, 4]])
+  expect repair_current(district, [0, 1, 1, 1, 1, 1, 0, 0, 0]) == [0, 1, 0, 1, 1, 0, 0, 0, 0]
+}
+
+test "a new village's cooperative goes where that takes the fewest from their officers" {
+  // V2 and V3 are new, and O0 could only get to them through O1's V4.
+  district =
+    district_of([1; 7], [(0, 1), (1, 4), (4, 2), (2, 3), (4, 5), (4, 6)], [0, 5], [[1, 2, 3]])
+  expect repair_current(district, [0, 0, none, none, 1, 1, 1]) == [0, 1, 1, 1, 1, 1, 1]
 }

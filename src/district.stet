@@ -102,3 +102,14 @@ pub fn District.group(self, village: Size) -> List<Size> {
     [village]
   }
 }
+
+// The first village of a village's cooperative, or itself if it has none.
+pub fn District.anchor(self, village: Size) -> Size {
+  claim result == village or @share_cooperative(village, result)
+
+  if @villages[village].cooperative is some(cooperative) {
+    @members[cooperative][0]
+  } else {
+    village
+  }
+}

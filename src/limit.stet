@@ -17,6 +17,17 @@ pub spec fn changes_of(current: [Size?], owners: [Size]) -> Int {
   )
 }
 
+pub fn count_changes(current: [Size?], owners: [Size]) -> Int {
+  claim result == changes_of(current, owners)
+
+  var count = 0
+  for village, owner in current {
+    if owner is some(officer) and owners[village] != officer { count += 1 }
+  }
+
+  count
+}
+
 pub spec fn is_allowed(limit: Limit?, owners: [Size]) -> Bool {
   given = limit else return true
   changes_of(given.current, owners) <= given.max_changes
@@ -34,11 +45,7 @@ pub fn excess(limit: Limit?, owners: [Size]) -> TooManyChanges? {
   }
 
   some(given) = limit else return none
-  var count = 0
-  for village, owner in given.current {
-    if owner is some(officer) and owners[village] != officer { count += 1 }
-  }
-
+  count = count_changes(given.current, owners)
   if count <= given.max_changes { return none }
   TooManyChanges { count, max_changes: given.max_changes }
 }

@@ -68,6 +68,11 @@ pub fn assigned(partial: [Size?]) -> List<Size> {
   partial.filter_map(owner => owner)
 }
 
+// Gives an officer a village and its cooperative.
+pub fn give(district: District, edit partial: [Size?], village: Size, officer: Size) {
+  for member in district.group(village) { partial[member] = officer }
+}
+
 // A way in which a plan breaks the rules.
 pub type Fault =
   | incomplete
