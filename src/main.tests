@@ -847,18 +847,19 @@ test "the order of the holds changes nothing, even if only one can be kept" with
   })
 }
 
-test "holds that no valid plan keeps are named, and there's still a report" with scenarios {
-  warnings = """
-    cocoa-districts: --hold: Juaboso can't stay with Ama Owusu, and goes to Yaw Boateng
-    cocoa-districts: --hold: Bodi can't stay with Ama Owusu, and goes to Yaw Boateng
+const juaboso_warnings: Str = """
+  cocoa-districts: --hold: Juaboso can't stay with Ama Owusu, and goes to Yaw Boateng
+  cocoa-districts: --hold: Bodi can't stay with Ama Owusu, and goes to Yaw Boateng
 
-    """
+  """
+
+test "holds that no valid plan keeps are named, and there's still a report" with scenarios {
   with_example(() => {
     write_juaboso_season("Ama Owusu", more_officers: "Yaw Boateng,Juaboso")
     possible = run_from_current("--hold Dwinase")
     expect possible.stdout.contains("\nAma Owusu    Dwinase ") and possible.stderr == ""
     expect run_from_current("--hold Bodi --hold Dwinase --hold Juaboso --hold bodi")
-      == CommandResult { stdout: possible.stdout, stderr: warnings }
+      == CommandResult { stdout: possible.stdout, stderr: juaboso_warnings }
   })
 }
 
@@ -1050,5 +1051,45 @@ test "of two whole handovers that tie, the first in the villages sheet is made" 
         + "Bodi,Ama Owusu\nAsafo,Ama Owusu\nBekwai,Kofi Mensah",
     )
     expect run_from_current("--max-changes 1") == CommandResult { stdout: expected }
+  })
+}
+
+test "the report names each lost hold once, in the villages sheet's order" with scenarios {
+  expected = """
+    WORKLOAD GAP
+    Old plan: 890 sacks (not valid: Yaw Boateng loses their depot)
+    New plan: 30 sacks
+
+    HOLDS NOT KEPT
+    Village  Sacks  Old officer  New officer
+    Juaboso    180  Ama Owusu    Yaw Boateng
+    Bodi       100  Ama Owusu    Yaw Boateng
+
+    EXPECTED SACKS
+    Officer      Depot    Old plan  New plan
+    Ama Owusu    Wiawso        890       450
+    Kofi Mensah  Bekwai        420       420
+    Yaw Boateng  Juaboso         0       440
+
+    CHANGED ASSIGNMENTS
+    Village  Sacks  Old officer  New officer
+    Dwinase    160  Ama Owusu    Yaw Boateng
+    Juaboso    180  Ama Owusu    Yaw Boateng
+    Bodi       100  Ama Owusu    Yaw Boateng
+
+    NEW TERRITORIES
+    Officer      Village  Sacks  Cooperative
+    Ama Owusu    Wiawso     300
+    Ama Owusu    Boako      150
+    Kofi Mensah  Bekwai     420
+    Yaw Boateng  Dwinase    160
+    Yaw Boateng  Juaboso    180
+    Yaw Boateng  Bodi       100
+
+    """
+  with_example(() => {
+    write_juaboso_season("Ama Owusu", more_officers: "Yaw Boateng,Juaboso")
+    expect run_from_current("--hold bodi --hold Boako --hold Juaboso --hold Bodi")
+      == CommandResult { stdout: expected, stderr: juaboso_warnings }
   })
 }
