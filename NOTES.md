@@ -22,6 +22,7 @@ None.
 15. If some valid plan leaves every held village with its current officer, the new plan does.
 16. A repair never hands over more villages than a whole handover that makes the plan valid and keeps
     every hold.
+17. The report names every held village that's handed over, and calls no other hold lost.
 
 With `--current`, that sheet is the old plan in all of these, whatever the limit.
 

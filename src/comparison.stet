@@ -218,5 +218,15 @@ pub fn Comparison.changed_villages(self) -> List<Size> {
 
 // The held villages that the repair had to hand over.
 pub fn Comparison.lost_holds(self) -> List<Size> {
+  // Rule 17.
+  claim every village: Size {
+    result.has(village)
+      == (@held.has(village)
+        and village < @new_plan.owners.size
+        and @new_plan.owners.get(village) != (@old_plan.owners.get(village) else none))
+  }
+
+  claim every at in 1..result.size { result[at - 1] < result[at] }
+
   @held.filter(village => @old_plan.owners[village] != @new_plan.owners[village])
 }
