@@ -96,7 +96,7 @@ If an officer has advanced fertiliser to a village on credit, `--hold` keeps it 
 
 Both stay with Kofi Mensah, who has them in `first.csv`. A cluster with a held village in it doesn't move,
 so he keeps Asawinso and Punikrom too, and the gap stays at 620 sacks where it would have fallen to 220.
-A held village's sacks still count, and neither the report nor the saved sheet marks it, so name it on
+A held village's sacks still count, and the saved sheet doesn't mark it, so name it on
 each run. Names match as they do in the sheets. `--hold` needs `--current`, and a village that's unknown,
 or has no officer in that sheet, is bad input.
 
@@ -105,7 +105,14 @@ and if it's cut off, the villages on a road to it. Those handovers count toward 
 
 **A hold can be impossible, if the current plan isn't valid.** The village may now be another officer's
 depot, or in one cooperative with a village that's held for someone else. There's still a valid plan, and
-the exit code is 0, but standard error names each held village that's handed over:
+the exit code is 0. But the report then has one more section, after the workload gap, which lists each
+held village that's handed over:
+
+    HOLDS NOT KEPT
+    Village  Sacks  Old officer  New officer
+    Juaboso    180  Ama Owusu    Yaw Boateng
+
+Standard error names each one too:
 
     cocoa-districts: --hold: Juaboso can't stay with Ama Owusu, and goes to Yaw Boateng
 
@@ -147,6 +154,8 @@ check the roads and memberships there.
 - Evening out the workloads never moves a held village.
 - If some valid plan keeps all of the holds, as a valid current plan does, then so does the new plan. If
   even one hold is impossible, which of the others the repair keeps is only tested.
+- The lost holds are just the held villages whose officer differs, once each and in the villages sheet's
+  order.
 - Both plans' sacks and gaps are right. The changed villages are those whose officer differs, once each.
 - Apart from the help, standard output only gets the report. A run only succeeds if that was written.
 - The only file that's written is a new one, made from the plan that's reported. With `--save`, there's no
@@ -175,7 +184,7 @@ program crashes with exit code 101, and gives neither a plan nor a refusal:
 - Which villages the usual repair keeps, who gets a split cooperative, and that a hold is only lost if it
   can't be kept along with those that are. That's compared with every valid plan of districts of up to 10
   villages.
-- How held names match, and the warning for a held village that's handed over.
+- How held names match, and that the report and the warnings show each lost hold.
 - That a saved sheet reads back as the same plan, on generated names with commas, quotes and line breaks.
 - That a save never overwrites or leaves part of a sheet, with a simulated full disk, kill, power cut
   and second run.

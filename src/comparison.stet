@@ -228,5 +228,5 @@ pub fn Comparison.lost_holds(self) -> List<Size> {
 
   claim every at in 1..result.size { result[at - 1] < result[at] }
 
-  @held.filter(village => @old_plan.owners[village] != @new_plan.owners[village])
+  @changed_villages().filter(village => @held.has(village))
 }

@@ -854,12 +854,24 @@ const juaboso_warnings: Str = """
   """
 
 test "holds that no valid plan keeps are named, and there's still a report" with scenarios {
+  lost = """
+    HOLDS NOT KEPT
+    Village  Sacks  Old officer  New officer
+    Juaboso    180  Ama Owusu    Yaw Boateng
+    Bodi       100  Ama Owusu    Yaw Boateng
+
+    """
   with_example(() => {
     write_juaboso_season("Ama Owusu", more_officers: "Yaw Boateng,Juaboso")
-    possible = run_from_current("--hold Dwinase")
+    possible = run_from_current("--hold Dwinase --save kept.csv")
     expect possible.stdout.contains("\nAma Owusu    Dwinase ") and possible.stderr == ""
-    expect run_from_current("--hold Bodi --hold Dwinase --hold Juaboso --hold bodi")
-      == CommandResult { stdout: possible.stdout, stderr: juaboso_warnings }
+    expect run_from_current("--hold Bodi --hold Dwinase --hold Juaboso --hold bodi --save lost.csv")
+      == CommandResult {
+        stdout: possible.stdout.replace("EXPECTED SACKS", lost + "\nEXPECTED SACKS"),
+        stderr: juaboso_warnings,
+      }
+
+    expect read_file("lost.csv") == read_file("kept.csv")
   })
 }
 

@@ -6,9 +6,14 @@ import ./district { District }
 import ./plan { Fault }
 
 pub fn report(comparison: Comparison) -> Text {
-  [gaps(comparison), expected_sacks(comparison), changes(comparison), territories(comparison)].join(
-    "\n"
-  )
+  var sections: List<Text> = [gaps(comparison)]
+  lost = comparison.lost_holds()
+  if not lost.is_empty() {
+    sections.push("HOLDS NOT KEPT\n" + handovers(comparison, lost))
+  }
+
+  sections.extend([expected_sacks(comparison), changes(comparison), territories(comparison)])
+  sections.join("\n")
 }
 
 fn gaps(comparison: Comparison) -> Text {
@@ -53,12 +58,15 @@ fn expected_sacks(comparison: Comparison) -> Text {
 }
 
 fn changes(comparison: Comparison) -> Text {
-  district = comparison.district
   changed = comparison.changed_villages()
   if changed.is_empty() { return "CHANGED ASSIGNMENTS\nNone\n" }
+  "CHANGED ASSIGNMENTS\n" + handovers(comparison, changed)
+}
 
+fn handovers(comparison: Comparison, villages: [Size]) -> Text {
+  district = comparison.district
   var rows: List<List<Text>> = [["Village", "Sacks", "Old officer", "New officer"]]
-  for at in changed {
+  for at in villages {
     village = district.villages[at]
     old_name = if comparison.old_plan.owners[at] is some(officer) {
       district.officers[officer].name
@@ -70,7 +78,7 @@ fn changes(comparison: Comparison) -> Text {
     rows.push([village.name, "{village.sacks}", old_name, new_name])
   }
 
-  "CHANGED ASSIGNMENTS\n" + format_table(rows, [:left, :right])
+  format_table(rows, [:left, :right])
 }
 
 fn territories(comparison: Comparison) -> Text {
@@ -87,7 +95,7 @@ fn territories(comparison: Comparison) -> Text {
   "NEW TERRITORIES\n" + format_table(rows, [:left, :left, :right])
 }
 
-// The report doesn't mark held villages, so this goes to standard error.
+// This goes to standard error.
 pub fn lost_hold_warning(comparison: Comparison, village: Size) -> Text {
   district = comparison.district
   holder = comparison.old_plan.owners[village] else panic("a held village has an officer")
