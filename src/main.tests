@@ -1105,3 +1105,50 @@ test "the report names each lost hold once, in the villages sheet's order" with 
       == CommandResult { stdout: expected, stderr: juaboso_warnings }
   })
 }
+
+test "a limit that the finished plan meets isn't refused, though the repair passes it"
+    with scenarios {
+  expected = """
+    WORKLOAD GAP
+    Old plan: 190 sacks (not valid: it splits the cooperative of Boako and Punikrom)
+    New plan: 30 sacks
+
+    EXPECTED SACKS
+    Officer      Depot   Old plan  New plan
+    Kofi Mensah  Bekwai       640       530
+    Ama Owusu    Wiawso       450       560
+
+    CHANGED ASSIGNMENTS
+    Village   Sacks  Old officer  New officer
+    Punikrom     80  Kofi Mensah  Ama Owusu
+    Juaboso      30  Kofi Mensah  Ama Owusu
+
+    NEW TERRITORIES
+    Officer      Village   Sacks  Cooperative
+    Kofi Mensah  Surano      110
+    Kofi Mensah  Bekwai      420
+    Ama Owusu    Wiawso      200
+    Ama Owusu    Boako       100  Adom
+    Ama Owusu    Punikrom     80  Adom
+    Ama Owusu    Dwinase      60
+    Ama Owusu    Bodi         50
+    Ama Owusu    Asafo        40
+    Ama Owusu    Juaboso      30
+
+    """
+  with_example(() => {
+    write_sheets(
+      "Wiawso,200,\nBoako,100,Adom\nPunikrom,80,Adom\nDwinase,60,\nBodi,50,\nAsafo,40,\n"
+        + "Juaboso,30,\nSurano,110,\nBekwai,420,",
+      "Wiawso,Boako\nBoako,Punikrom\nPunikrom,Surano\nSurano,Bekwai\nBoako,Dwinase\n"
+        + "Dwinase,Bodi\nBodi,Asafo\nPunikrom,Juaboso",
+      "Wiawso,Ama Owusu\nBoako,Ama Owusu\nPunikrom,Kofi Mensah\nDwinase,Ama Owusu\n"
+        + "Bodi,Ama Owusu\nAsafo,Ama Owusu\nJuaboso,Kofi Mensah\nSurano,Kofi Mensah\n"
+        + "Bekwai,Kofi Mensah",
+    )
+    list_kofi_first()
+    expect run_from_current(each("", "--max-changes 2")) == CommandResult { stdout: expected }
+    expect run_from_current("--max-changes 1")
+      == refusal(5, "repairing the current plan changes 4 villages, and the limit is 1")
+  })
+}
