@@ -23,6 +23,7 @@ None.
 16. A repair never hands over more villages than a whole handover that makes the plan valid and keeps
     every hold.
 17. The report names every held village that's handed over, and calls no other hold lost.
+18. A limit is never refused when the plan that's made without it is within it.
 
 With `--current`, that sheet is the old plan in all of these, whatever the limit.
 

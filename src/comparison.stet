@@ -160,6 +160,23 @@ pub fn Comparison.from_current(
     }
   }
 
+  // Rule 18. A limit is only refused if it's passed by the plan that's made when there's no limit.
+  claim if succeeds and max_changes is none and not is_valid(district, assigned(current)) {
+    any repair_current(_, given, kept) returned repaired {
+      given == current
+        and kept == held
+        and result.new_plan.owners == rebalance(district, repaired, none, held)
+    }
+  }
+
+  claim if fails TooManyChanges { max_changes: most, .. } {
+    any repair_current(_, given, kept) returned repaired {
+      given == current
+        and kept == held
+        and changes_of(current, rebalance(district, repaired, none, held)) > most
+    }
+  }
+
   old_fault = first_fault(district, assigned(current))
   start = if old_fault is none {
     assigned(current)

@@ -162,3 +162,23 @@ test "every held village ends with its officer, if any valid plan has that" (see
   owners = Comparison.from_current(district, current, none, held).new_plan.owners
   expect model.is_valid(district, owners) and held.all(at => current[at] == owners[at])
 }
+
+// These seeds are fixed, since few districts have villages that go back after a repair.
+test "a limit is never refused when the plan that's made without it is within it" {
+  var given_back = 0
+  for seed in 0..u64(1000) {
+    district = random_district(seed, max_villages: 24, max_officers: 5)
+    current = random_current(seed, district)
+    held: List<Size> = if seed % 4 == 0 { random_held(seed, current) } else { [] }
+    free = (Comparison.from_current(district, current, none, held) catch _ { continue }).new_plan
+    count = model.handovers(current, free.owners)
+    limited = Comparison.from_current(district, current, count, held).new_plan
+    expect model.handovers(current, limited.owners) <= count
+    if model.handovers(current, repair_current(district, current, held)) > count {
+      expect limited == free
+      given_back += 1
+    }
+  }
+
+  expect given_back > 0
+}
