@@ -83,8 +83,8 @@ With `--current`, that sheet is the old plan in all of these, whatever the limit
 - A held village that's cut off gets a road back, even through another officer's connected villages.
 - Of holds that can't all be kept, those that the usual repair would keep anyway come first, and then the
   order of the villages sheet decides. A held village that the repair hands over isn't moved again.
-- A hold is never dropped to meet the limit. If the repair that keeps it passes the limit, that's exit
-  code 5.
+- A hold is never dropped to meet the limit. If the repair that keeps it passes the limit, and so does the
+  plan that's made with the same holds and no limit, that's exit code 5.
 - A district with no valid plan gets exit code 1, whatever the limit.
 - The sheet is saved once there's a plan, and before the report. It stays if the report is then lost.
 - The same sheets always give the same plan. The order of the villages, roads and officers breaks ties.

@@ -49,8 +49,8 @@ In the example, the old module can't hand over Asawinso, since two more villages
 
 The gap is the heaviest workload less the lightest. The new one needn't be the narrowest possible.
 The exit code is 0 for a report, 1 if no valid plan exists, 2 for bad input, 3 if the report or the
-saved sheet couldn't be written, 4 if the Python module failed, and 5 if repairing the current plan passes
-`--max-changes`. It's also 2 if Python can't start, as when `main.foreign` is missing.
+saved sheet couldn't be written, 4 if the Python module failed, and 5 if the repair and the plan that's
+made with no limit both pass `--max-changes`. It's also 2 if Python can't start, as when `main.foreign` is missing.
 
 A thousand villages usually take under a second, and 10,000 take 3 to 40 seconds. One cooperative of
 3,000 villages, scattered among those, can make that five minutes. Repairing a current plan usually
@@ -85,8 +85,10 @@ villages sheet, and then the officers sheet.
 
 **Other repairs still needn't be the smallest possible,** as when a sheet has two wrong rows.
 
-A repair counts toward the limit but doesn't depend on it, so
-exit code 5 doesn't mean that no plan is within the limit. The message says what limit would be enough.
+A repair counts toward the limit but doesn't depend on it. If it passes the limit, evening out may still
+give enough villages back, so you get the plan that's made with no limit if that one is within it. Otherwise
+it's exit code 5, which doesn't mean that no plan is within the limit. The message gives the repair's count,
+and that limit would be enough.
 
 ## Holding a village
 If an officer has advanced fertiliser to a village on credit, `--hold` keeps it with them:
@@ -147,7 +149,7 @@ check the roads and memberships there.
   The narrower gap wins, and a tie goes to the one that began from the old plan.
 - A valid old plan with no move left is only changed for a narrower gap.
 - The new plan takes no more villages from their current officers than the limit allows, and a valid
-  current plan is never refused for the limit.
+  current plan is never refused for the limit. Nor is any limit that the plan made without it is within.
 - A repair never hands over more villages than a whole handover that makes the plan valid and keeps every
   hold.
 - Just the villages that you name are held, whatever their order and however often you name them.

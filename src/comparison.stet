@@ -185,9 +185,16 @@ pub fn Comparison.from_current(
   }
 
   limit = max_changes.map(most => Limit { current, max_changes: most })
-  if excess(limit, start) is some(refusal) { fail refusal }
+  owners = if excess(limit, start) is some(refusal) {
+    // Evening out may give enough villages back.
+    unlimited = rebalance(district, start, none, held)
+    if excess(limit, unlimited) is not none { fail refusal }
+    unlimited
+  } else {
+    rebalance(district, start, limit, held)
+  }
 
-  new_plan = Measured(district, rebalance(district, start, limit, held))
+  new_plan = Measured(district, owners)
   Comparison { district, old_plan: OldPlan(district, current), old_fault, new_plan, limit, held }
 }
 

@@ -143,12 +143,15 @@ test "only a repair can be refused for the limit, and it doesn't depend on the l
   }
 
   count = model.handovers(current, repaired)
+  unlimited = model.rebalanced(district, repaired)
   for max_changes in 0..count + 3 {
-    if max_changes < count {
-      expect Comparison.from_current(district, current, max_changes) fails TooManyChanges { .. }
-    } else {
+    if count <= max_changes {
       expect Comparison.from_current(district, current, max_changes).new_plan.owners
         == model.rebalanced(district, repaired, Limit { current, max_changes })
+    } else if model.handovers(current, unlimited) <= max_changes {
+      expect Comparison.from_current(district, current, max_changes).new_plan.owners == unlimited
+    } else {
+      expect Comparison.from_current(district, current, max_changes) fails TooManyChanges { .. }
     }
   }
 }
