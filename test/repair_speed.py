@@ -1,11 +1,12 @@
 #!/usr/bin/env python3
 """Times repairs in which one cooperative costs an officer thousands of villages."""
 
+import random
 import sys
 
 sys.dont_write_bytecode = True
 
-from timed import grid, run
+from timed import grid, run, winding
 
 
 def check_square(side, seconds):
@@ -23,5 +24,37 @@ def check_square(side, seconds):
         assert run(title, seconds, villages, roads, officers, current) == current | {"K": "Ama"}
 
 
+def check_drawn(seed):
+    """Ama loses all that's behind her J, whatever its shape and its cooperatives, in rows of any order."""
+    rng = random.Random(seed)
+    width = rng.choice([10, 25, 55])
+    lost = [f"V{at}" for at in range(3000 // width * width)]
+    density = rng.choice([0.1, 0.5, 1])
+    roads = winding(width, len(lost) // width, density, rng)
+    cooperatives = {}
+    for at, (a, b) in enumerate(rng.sample(roads, rng.choice([0, 300]))):
+        cooperatives |= {} if a in cooperatives or b in cooperatives else {a: at, b: at}
+
+    roads += [("A", "J"), ("J", "K"), ("K", "B"), ("J", "L"), ("J", "M"), ("M", rng.choice(lost))]
+    lost += ["J", "M"]
+    current = {"A": "Ama", "B": "Kofi", "K": "Kofi", "L": "Kofi"} | dict.fromkeys(lost, "Ama")
+
+    # J is in K's cooperative, or is the only way to the rest of it, or to a village that's held.
+    members, held = [("KJ", ["K"]), ("KL", ["K"]), ("", ["L"])][seed % 3]
+    cooperatives |= dict.fromkeys(members, "Adom")
+    villages = [(name, 10, cooperatives.get(name, "")) for name in current]
+
+    # Kofi wins a tie for the cooperative, so holds that clash with his are lost.
+    if members == "KJ":
+        held += rng.sample(lost, 1000)
+    for rows in villages, roads:
+        rng.shuffle(rows)
+    options = [f"--hold={name}" for name in held]
+    new = run(f"seed {seed}", 10, villages, roads, [("Kofi", "B"), ("Ama", "A")], current, options)
+    assert new == current | dict.fromkeys(lost, "Kofi")
+
+
 check_square(55, seconds=5)
 check_square(100, seconds=60)
+for seed in range(18):
+    check_drawn(seed)

@@ -12,6 +12,14 @@ def grid(width, height):
     return across + [(f"V{at}", f"V{at - width}") for at in villages if at >= width]
 
 
+def winding(width, height, density, rng):
+    """Enough of a grid's roads to join it up, and each of the others with this probability."""
+    roads = grid(width, height)
+    rng.shuffle(roads)
+    needed = dict(roads)
+    return [(a, b) for a, b in roads if needed[a] == b or rng.random() < density]
+
+
 def write_sheet(name, heading, rows):
     Path(name).write_text("".join(",".join(map(str, row)) + "\n" for row in [[heading], *rows]))
 
@@ -34,8 +42,9 @@ def run(title, seconds, villages, roads, officers, current=None, options=()):
 
     # Other scripts run at the same time, so the clock only serves to stop a run that's far too slow.
     before = children_time()
-    subprocess.run(command, stdout=subprocess.DEVNULL, check=True, timeout=3 * seconds)
+    answer = subprocess.run(command, capture_output=True, text=True, timeout=3 * seconds)
     spent = children_time() - before
+    assert answer.returncode == 0, answer.stderr
     print(f"{title}: {spent:.1f} s")
     assert spent <= seconds, f"{title} took over {seconds} s"
     return dict(line.split(",") for line in Path("new.csv").read_text().splitlines()[1:])
