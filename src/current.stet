@@ -5,20 +5,29 @@
 // promise along with all the earlier ones. If that would hand over a held village, it starts again
 // with the holds. A whole handover takes its place if that changes fewer villages.
 import graph
-import ./area { reachable }
+import ./area { has_route, is_part_of, reachable, routes_remain }
 import ./bundles { Goal }
 import ./district { District }
 import ./handover { has_none_smaller, smaller_repair }
 import ./hold { can_keep_holds, keeps_holds }
 import ./limit { changes_of, count_changes }
-import ./plan { first_fault, give, has_valid_plan, is_valid }
+import ./plan { first_fault, give, has_valid_plan, is_valid, territory_of }
 import ./repair { fulfils, plan_keeping, plan_near }
 
 type Repair {
   wanted: List<Size?>,  // Guides the search, and needn't be valid.
   owners: List<Size>,   // A valid plan that keeps the promises.
   promises: List<Size?>,
-  is_tangled: Bool = false,  // Whether a search to keep the promises has given up.
+  ruled_out: List<Assignment> = [],  // No valid plan has one of these and keeps the promises.
+  is_tangled: Bool = false,          // Whether a search to keep the promises has given up.
+}
+
+data Assignment { village: Size, officer: Size }
+
+// Whether a plan is valid, keeps the promises, and has nothing that's been ruled out.
+spec fn Repair.allows(self, district: District, owners: [Size]) -> Bool {
+  fulfils(district, @promises, owners)
+    and every each in @ruled_out { owners.get(each.village) != each.officer }
 }
 
 // Fails if the district has no valid plan. Every village needs a route to some depot, and each held
@@ -98,7 +107,7 @@ fn Repair.new(district: District, take wanted: List<Size?>, take promises: List<
 // so that where holds clash, the usual preferences decide.
 fn Repair.hold(edit self, district: District, current: [Size?], held: [Size]) -> List<Size> {
   claim every owners: List<Size> {
-    if fulfils(district, old @promises, owners) and keeps_holds(current, held, owners) {
+    if (old self).allows(district, owners) and keeps_holds(current, held, owners) {
       every village in held { result.has(village) }
     }
   }
@@ -106,14 +115,14 @@ fn Repair.hold(edit self, district: District, current: [Size?], held: [Size]) ->
   queue = held.sorted_by(village => current[village] != @owners[village])
   for at, village in queue {
     invariant every owners: List<Size> {
-      if fulfils(district, old @promises, owners) and keeps_holds(current, held, owners) {
-        fulfils(district, @promises, owners)
+      if (old self).allows(district, owners) and keeps_holds(current, held, owners) {
+        @allows(district, owners)
           and every earlier in queue[..at] { @promises.get(earlier) is some(some(_)) }
       }
     }
 
     officer = current[village] else panic("a held village has an officer")
-    @prefer(district, village, officer, :hold(village))
+    @win_back(district, village, officer, :hold(village))
   }
 
   held.filter(village => @promises[village] == current[village])
@@ -154,29 +163,11 @@ fn Repair.prefer(
   goal: Goal = :preference,
 ) {
   // A hold is granted if any plan keeps it along with the earlier promises.
-  claim every owners: List<Size> {
-    if goal is :hold(_)
-        and fulfils(district, old @promises, owners)
-        and owners.get(village) == officer {
-      fulfils(district, @promises, owners)
-        and @promises[village] is not none
-        and every other in 0..owners.size {
-          if (old @promises)[other] is not none { @promises[other] is not none }
-        }
-    }
-  }
+  claim if goal is :hold(_) { @grants(old self, district, village, officer) }
 
   if @promises[village] is not none { return }
   if @owners[village] != officer {
-    var promises = copy @promises
-    give(district, edit promises, village, officer)
-    prove every owners: List<Size> {
-      if fulfils(district, @promises, owners) and owners.get(village) == officer {
-        fulfils(district, promises, owners)
-      }
-    }
-
-    found = plan_keeping(district, @wanted, promises, goal) catch _ { return }
+    found = @plan_with(district, village, officer, goal) catch _ { return }
     @owners = found else {
       @is_tangled = true
       return
@@ -184,6 +175,144 @@ fn Repair.prefer(
   }
 
   give(district, edit @promises, village, officer)
+}
+
+// Whether a village has been promised, if an earlier state allowed a plan that gives it to this
+// officer. All such plans are still allowed, and no promise has been dropped.
+spec fn Repair.grants(
+  self,
+  earlier: Repair,
+  district: District,
+  village: Int,
+  officer: Int,
+) -> Bool {
+  every owners: List<Size> {
+    if earlier.allows(district, owners) and owners.get(village) == officer {
+      @allows(district, owners)
+        and @promises[village] is not none
+        and every other in 0..owners.size {
+          if earlier.promises[other] is not none { @promises[other] is not none }
+        }
+    }
+  }
+}
+
+// Searches for a plan that keeps one more promise. If there's no such plan, it notes that and
+// fails.
+fn Repair.plan_with(
+  edit self,
+  district: District,
+  village: Size,
+  officer: Size,
+  goal: Goal,
+) -> List<Size>? {
+  claim @promises == old @promises
+  claim if succeeds and result is none { goal is :preference }
+  claim every owners: List<Size> {
+    if (old self).allows(district, owners) {
+      @allows(district, owners) and (succeeds or owners.get(village) != officer)
+    }
+  }
+
+  var promises = copy @promises
+  give(district, edit promises, village, officer)
+  prove every owners: List<Size> {
+    if fulfils(district, @promises, owners) and owners.get(village) == officer {
+      fulfils(district, promises, owners)
+    }
+  }
+
+  plan_keeping(district, @wanted, promises, goal) catch e {
+    @ruled_out.push(Assignment { village, officer })
+    fail e
+  }
+}
+
+// Like `prefer`, for villages that may have been lost by the thousand. Those that lie behind one
+// obstacle don't each get a search.
+fn Repair.win_back(edit self, district: District, village: Size, officer: Size, goal: Goal) {
+  claim if goal is :hold(_) { @grants(old self, district, village, officer) }
+
+  if @promises[village] is not none { return }
+  if @owners[village] != officer and not @has_way(district, village, officer) { return }
+  @prefer(district, village, officer, goal)
+  if @ruled_out.has(Assignment { village, officer }) { @find_obstacles(district, village, officer) }
+}
+
+// Whether a road leads to a village from an officer's depot, by way of those that they might have.
+fn Repair.has_way(self, district: District, village: Size, officer: Size) -> Bool {
+  claim every owners: List<Size> {
+    if @allows(district, owners) and owners.get(village) == officer { result }
+  }
+
+  is_open = @open_to(district, officer)
+  depot = district.officers[officer].depot
+  prove every owners: List<Size> {
+    if @allows(district, owners) and owners.get(village) == officer {
+      has_route(district, is_open, depot, village)
+    }
+  } by {
+    routes_remain(district, territory_of(owners, officer), is_open, depot)
+  }
+
+  reachable(district, is_open, depot)[village]
+}
+
+fn Repair.open_to(self, district: District, officer: Size) -> List<Bool> {
+  claim every owners: List<Size> {
+    if @allows(district, owners) { is_part_of(territory_of(owners, officer), result) }
+  }
+
+  var is_open = @promises.map(promise => promise is none or promise == officer)
+  for each in @ruled_out {
+    if each.officer != officer { continue }
+    for member in district.group(each.village) { is_open[member] = false }
+  }
+
+  is_open
+}
+
+// Rules out the villages that an officer can't have on the ways to one that they didn't get, so
+// that the rows' order doesn't matter. A search costs more the farther it goes, so these start near
+// the depot and take longer and longer strides.
+fn Repair.find_obstacles(edit self, district: District, village: Size, officer: Size) {
+  claim @promises == old @promises
+  claim every owners: List<Size> {
+    if (old self).allows(district, owners) { @allows(district, owners) }
+  }
+
+  var way = @way_to(district, village, officer), at = 0
+  while at < way.size {
+    found = @plan_with(district, way[at], officer, :preference) catch _ {
+      (way, at) = (@way_to(district, village, officer), 0)
+      continue
+    }
+
+    if found is none { return }
+    at = 2 * at + 1
+  }
+}
+
+// The fewest villages that an officer would have to gain to get to one, in order from their depot.
+fn Repair.way_to(self, district: District, village: Size, officer: Size) -> List<Size> {
+  is_open = @open_to(district, officer)
+  var search = graph.Search(is_open.size)
+
+  // allow(slow-guard): the list has one item
+  search.start([graph.Step { to: district.officers[officer].depot, cost: 0 }])
+  while search.next() is some((from, _)) {
+    if district.neighbours[from].has(village) {
+      path = search.paths.path(from) else panic("the search has reached this village")
+      return path.nodes.map(at => Size(at)).filter(at => @owners[at] != officer)
+    }
+
+    for to in district.neighbours[from] {
+      if not is_open[to] { continue }
+      _ = search.relax(graph.Step { to, cost: if @owners[to] == officer { 0 } else { 1 } })
+    }
+  }
+
+  []
 }
 
 // Prefers each of a partial plan's assignments. Those that are already met come first, so that no
@@ -194,7 +323,7 @@ fn Repair.keep(edit self, district: District, partial: [Size?]) {
   }
 
   for village, owner in partial {
-    if owner is some(officer) { @prefer(district, village, officer) }
+    if owner is some(officer) { @win_back(district, village, officer, :preference) }
   }
 }
 
