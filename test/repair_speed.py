@@ -6,7 +6,7 @@ import sys
 
 sys.dont_write_bytecode = True
 
-from timed import grid, run, winding
+from timed import grid, pair_up, run, winding
 
 
 def check_square(side, seconds):
@@ -31,9 +31,7 @@ def check_drawn(seed):
     lost = [f"V{at}" for at in range(3000 // width * width)]
     density = rng.choice([0.1, 0.5, 1])
     roads = winding(width, len(lost) // width, density, rng)
-    cooperatives = {}
-    for at, (a, b) in enumerate(rng.sample(roads, rng.choice([0, 300]))):
-        cooperatives |= {} if a in cooperatives or b in cooperatives else {a: at, b: at}
+    cooperatives = pair_up(roads, rng.choice([0, 300]), rng)
 
     roads += [("A", "J"), ("J", "K"), ("K", "B"), ("J", "L"), ("J", "M"), ("M", rng.choice(lost))]
     lost += ["J", "M"]

@@ -20,6 +20,15 @@ def winding(width, height, density, rng):
     return [(a, b) for a, b in roads if needed[a] == b or rng.random() < density]
 
 
+def pair_up(roads, count, rng):
+    """Makes a cooperative of the ends of up to `count` roads. Returns each member's cooperative."""
+    cooperatives = {}
+    for at, (a, b) in enumerate(rng.sample(roads, count)):
+        if a not in cooperatives and b not in cooperatives:
+            cooperatives |= {a: at, b: at}
+    return cooperatives
+
+
 def write_sheet(name, heading, rows):
     Path(name).write_text("".join(",".join(map(str, row)) + "\n" for row in [[heading], *rows]))
 
