@@ -52,10 +52,24 @@ The exit code is 0 for a report, 1 if no valid plan exists, 2 for bad input, 3 i
 saved sheet couldn't be written, 4 if the Python module failed, and 5 if the repair and the plan that's
 made with no limit both pass `--max-changes`. It's also 2 if Python can't start, as when `main.foreign` is missing.
 
-A thousand villages usually take under a second, and 10,000 take 3 to 40 seconds. One cooperative of
-3,000 villages, scattered among those, can make that five minutes. Repairing a current plan usually
-adds seconds, but took two minutes for 10,000 villages whose officers were drawn at random, and
-almost one minute with a third of 10,000 held.
+A thousand villages usually take under a second, and 10,000 take at most 40 seconds, often just a few.
+These districts of 10,000 were found to take longer:
+
+| Shape | Time |
+|-|-|
+| A strip 10 villages wide, with eight depots close together. Half of the time is the old module's. | 1 minute |
+| A strip 5 wide with some roads missing, where one officer starts with nearly all of it | 1 minute |
+| One cooperative of 3,000 villages, scattered among the rest | 5 minutes |
+
+Repairing a current plan usually adds seconds, even if a split cooperative costs an officer thousands of
+villages. These repairs of 10,000 took longer:
+
+| Current plan | Time |
+|-|-|
+| A third of the villages are held. | up to 1 minute |
+| One road of 10,000 villages in single file is cut off, to join up a neighbour's cooperative. | 1 minute |
+| The officers were drawn at random. | 2 minutes |
+| A junction changes cooperative, so that its old one has to be joined up a long way round. | 3 minutes |
 
 ## From one season to the next
 Save this season's plan, and start from it when next season's sacks are known:
@@ -142,7 +156,7 @@ check the roads and memberships there.
 - The old plan is called valid exactly when it keeps those same rules, and then the new gap is no
   wider than the old. Otherwise it does have the fault that was found.
 - A cluster is a village and just those that have to leave with it. Every village that its officer
-  could give up has one.
+  could give up has one, though it needn't be worked out if it's too heavy to move.
 - A cluster only moves if that brings two officers' loads closer, and goes to the lightest such officer
   that the limit allows. The moves come to an end, and leave no such move that the limit and holds allow.
 - Without `--current`, if the old module's plan is valid, clusters are moved from both it and the growth.
@@ -186,6 +200,7 @@ program crashes with exit code 101, and gives neither a plan nor a refusal:
 - Which villages the usual repair keeps, who gets a split cooperative, and that a hold is only lost if it
   can't be kept along with those that are. That's compared with every valid plan of districts of up to 10
   villages.
+- The speed of repairs and of evening out, on the built program with up to 10,000 villages.
 - How held names match, and that the report and the warnings show each lost hold.
 - That a saved sheet reads back as the same plan, on generated names with commas, quotes and line breaks.
 - That a save never overwrites or leaves part of a sheet, with a simulated full disk, kill, power cut

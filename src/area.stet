@@ -90,14 +90,7 @@ pub fn reachable(district: District, area: [Bool], start: Size) -> List<Bool> {
     }
   }
 
-  prove every steps: Steps {
-    every village in 0..area.size {
-      if is_within(district, area, start, village, steps.count) { is_reached[village] }
-    }
-  } by {
-    misses_nothing(district, area, is_reached, start, steps.count)
-  }
-
+  proof search_is_complete(district, area, is_reached, start)
   is_reached
 }
 
@@ -124,18 +117,23 @@ pub fn cut_off(district: District, area: [Bool], start: Size) -> List<Size> {
 }
 
 // Whether all of a village's neighbours in the area have been reached.
-spec fn is_explored(district: District, area: [Bool], is_reached: [Bool], village: Int) -> Bool {
+pub spec fn is_explored(
+  district: District,
+  area: [Bool],
+  is_reached: [Bool],
+  village: Int,
+) -> Bool {
   is_reached.size == area.size and every next in 0..area.size {
     if area[next] and has_road(district.roads, village, next) { is_reached[next] }
   }
 }
 
-proof fn route_of(district: District, area: [Bool], start: Int, village: Int, steps: Steps) {
+pub proof fn route_of(district: District, area: [Bool], start: Int, village: Int, steps: Steps) {
   require is_within(district, area, start, village, steps.count)
   claim has_route(district, area, start, village)
 }
 
-proof fn route_extends(district: District, area: [Bool], start: Int, village: Int, next: Int) {
+pub proof fn route_extends(district: District, area: [Bool], start: Int, village: Int, next: Int) {
   require has_route(district, area, start, village), has_road(district.roads, village, next)
   require 0 <= next < area.size, area[next]
   claim has_route(district, area, start, next)
@@ -149,7 +147,6 @@ proof fn route_extends(district: District, area: [Bool], start: Int, village: In
   }
 }
 
-// A search that has explored all that it reached has followed every route.
 proof fn misses_nothing(
   district: District,
   area: [Bool],
@@ -258,5 +255,72 @@ pub proof fn route_crosses(district: District, area: [Bool], inner: [Bool], star
     prove every steps: Steps { not is_within(district, area, start, end, steps.count) } by {
       misses_nothing(district, area, both, start, steps.count)
     }
+  }
+}
+
+// Two villages that are joined within an area are reached from the same places.
+pub proof fn routes_agree(district: District, area: [Bool], start: Int, a: Int, b: Int) {
+  require has_route(district, area, a, b)
+  claim has_route(district, area, start, a) == has_route(district, area, start, b)
+
+  prove every steps: Steps {
+    if is_within(district, area, a, b, steps.count) {
+      has_route(district, area, start, a) == has_route(district, area, start, b)
+    }
+  } by {
+    agree_within(district, area, start, a, steps.count)
+  }
+}
+
+proof fn agree_within(district: District, area: [Bool], start: Int, a: Int, steps: Int) {
+  claim every b in 0..area.size {
+    if is_within(district, area, a, b, steps) {
+      has_route(district, area, start, a) == has_route(district, area, start, b)
+    }
+  }
+
+  decreases max(steps + 1, 0)
+
+  if steps >= 0 { agree_within(district, area, start, a, steps - 1) }
+  neighbours_agree(district, area, start)
+}
+
+pub proof fn neighbours_agree(district: District, area: [Bool], start: Int) {
+  claim every a in 0..area.size {
+    every b in 0..area.size {
+      if area[a] and area[b] and has_road(district.roads, a, b) {
+        has_route(district, area, start, a) == has_route(district, area, start, b)
+      }
+    }
+  }
+
+  prove every a in 0..area.size {
+    every b in 0..area.size {
+      if area[b] and has_road(district.roads, a, b) and has_route(district, area, start, a) {
+        has_route(district, area, start, b)
+      }
+    }
+  } by {
+    route_extends(district, area, start, a, b)
+  }
+}
+
+// A search that has explored all that it reached has reached all that it can.
+pub proof fn search_is_complete(district: District, area: [Bool], is_reached: [Bool], start: Int) {
+  require is_reached.size == area.size, 0 <= start < area.size, is_reached[start]
+  require every village in 0..area.size {
+    if is_reached[village] { is_explored(district, area, is_reached, village) }
+  }
+
+  claim every village in 0..area.size {
+    if has_route(district, area, start, village) { is_reached[village] }
+  }
+
+  prove every steps: Steps {
+    every village in 0..area.size {
+      if is_within(district, area, start, village, steps.count) { is_reached[village] }
+    }
+  } by {
+    misses_nothing(district, area, is_reached, start, steps.count)
   }
 }

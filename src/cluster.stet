@@ -1,9 +1,10 @@
 // A village's cluster is all that has to change officer along with it: the rest of its cooperative,
 // the villages that reach the depot only through those, their cooperatives in turn, and so on.
-import ./area { cut_off, is_connected, is_part_of, route_crosses, routes_remain }
+import ./area { cut_off, is_connected, is_part_of, neighbours_agree, route_crosses, routes_remain }
 import ./district { District, has_road }
+import ./nearby { stranded }
 import ./plan { is_valid, territory, territory_of }
-import ./workload { load_of, sacks_of }
+import ./workload { load_in, load_of, sacks_of }
 
 pub data Cluster {
   giver: Size,
@@ -42,7 +43,12 @@ spec fn leaves(owners: [Size], giver: Int, remainder: [Bool], village: Int) -> B
 }
 
 pub spec fn Cluster.can_leave(self, district: District, owners: [Size]) -> Bool {
-  can_remain(district, owners, @giver, @remainder)
+  can_remain(district, owners, @giver, @remainder) and @is_listed(district, owners)
+}
+
+// Whether the villages and sacks are those that the remainder leaves out.
+spec fn Cluster.is_listed(self, district: District, owners: [Size]) -> Bool {
+  @remainder.size == owners.size
     and (every village: Size {
       @villages.has(village) == leaves(owners, @giver, @remainder, village)
     })
@@ -55,7 +61,7 @@ pub spec fn Cluster.can_leave(self, district: District, owners: [Size]) -> Bool 
 }
 
 // Whether a village's officer could give it up, and keep just the area `kept`.
-spec fn can_spare(district: District, owners: [Size], village: Int, kept: [Bool]) -> Bool {
+pub spec fn can_spare(district: District, owners: [Size], village: Int, kept: [Bool]) -> Bool {
   0 <= village < owners.size
     and can_remain(district, owners, owners[village], kept)
     and not kept[village]
@@ -80,69 +86,57 @@ pub spec fn Cluster.is_of(self, district: District, owners: [Size], village: Int
     and keeps_all_it_can(district, owners, village, @remainder)
 }
 
-// Returns none if the cluster would have the depot in it.
-pub fn Cluster.of(district: District, owners: [Size], village: Size) -> Cluster? {
+// Returns none if the cluster would have the depot in it. It may also do so if the giver would be
+// left with at most `floor` sacks, which saves listing nearly all of a territory. `whole` is the
+// giver's territory, which takes longer to work out than most clusters do.
+pub fn Cluster.of(
+  district: District,
+  owners: [Size],
+  whole: [Bool],
+  village: Size,
+  floor: Int,
+) -> Cluster? {
   proved require is_valid(district, owners)
+    and village < owners.size
+    and whole == territory_of(owners, owners[village])
+  claim terminates
   claim if result is some(cluster) { cluster.is_of(district, owners, village) }
   claim if result is none {
-    every kept: List<Bool> { not can_spare(district, owners, village, kept) }
-  }
-
-  giver = owners[village]
-  remainder = try remainder_without(district, owners, village)
-  var villages = List<Size>(), sacks = 0
-  for at, owner in owners {
-    invariant every other: Size {
-      villages.has(other) == (other < at and leaves(owners, giver, remainder, other))
+    every kept: List<Bool> {
+      if can_spare(district, owners, village, kept) { load_in(district, kept) <= floor }
     }
-
-    if owner == giver and not remainder[at] {
-      villages.push(at)
-      sacks += district.villages[at].sacks
-    }
-  }
-
-  Cluster { giver, villages, sacks, remainder }
-}
-
-fn remainder_without(district: District, owners: [Size], village: Size) -> List<Bool>? {
-  proved require is_valid(district, owners)
-  claim terminates
-  claim if result is some(remainder) {
-    can_spare(district, owners, village, remainder)
-      and keeps_all_it_can(district, owners, village, remainder)
-  }
-
-  claim if result is none {
-    every kept: List<Bool> { not can_spare(district, owners, village, kept) }
   }
 
   giver = owners[village]
   depot = district.officers[giver].depot
-  var remainder = territory(owners, giver)
+  var cluster = Cluster { giver, villages: [], sacks: 0, remainder: whole }
   var leaving: List<Size> = [village]
   loop {
-    decreases remainder.count(stays => stays)
-    invariant leaving.size > 0 and leaving[0] < remainder.size and remainder[leaving[0]]
-    invariant is_whole_part(district, owners, giver, remainder)
+    decreases cluster.remainder.count(stays => stays)
+    invariant cluster.giver == giver and cluster.is_listed(district, owners)
+    invariant leaving.size > 0 and leaving[0] < owners.size and cluster.remainder[leaving[0]]
+    invariant is_whole_part(district, owners, giver, cluster.remainder)
     invariant every kept: List<Bool> {
       if can_spare(district, owners, village, kept) {
         every leaver in leaving { leaver < kept.size and not kept[leaver] }
       }
     }
 
-    spec before = remainder
+    spec before = cluster.remainder
     for at, leaver in leaving {
-      invariant is_part_of(remainder, before) and (at == 0 or not remainder[leaving[0]])
-      invariant leaving[at..].has(village) or not remainder[village]
-      invariant keeps_all_it_can(district, owners, village, remainder)
+      invariant cluster.giver == giver and cluster.is_listed(district, owners)
+      invariant is_whole_part(district, owners, giver, cluster.remainder)
+      invariant is_part_of(cluster.remainder, before)
+        and (at == 0 or not cluster.remainder[leaving[0]])
+      invariant leaving[at..].has(village) or not cluster.remainder[village]
+      invariant keeps_all_it_can(district, owners, village, cluster.remainder)
 
-      if remainder[leaver] { set_all(edit remainder, district.group(leaver), false) }
+      if cluster.remainder[leaver] { cluster.add(district, owners, leaver) }
     }
 
-    if not remainder[depot] { return none }
-    leaving = cut_off(district, remainder, depot)
-    if leaving.is_empty() { return remainder }
+    if not cluster.remainder[depot] { return none }
+    leaving = try stranded(district, whole, cluster.villages, cluster.remainder, depot, floor)
+    if leaving.is_empty() { break }
 
     // A village that's cut off from this area is cut off from any smaller one.
     prove every kept: List<Bool> {
@@ -150,8 +144,41 @@ fn remainder_without(district: District, owners: [Size], village: Size) -> List<
         every leaver in leaving { leaver < kept.size and not kept[leaver] }
       }
     } by {
-      routes_remain(district, kept, remainder, depot)
+      routes_remain(district, kept, cluster.remainder, depot)
     }
+  }
+
+  // The order of the villages breaks a tie between takers.
+  cluster.villages.sort()
+  cluster
+}
+
+// Adds a village and its cooperative.
+fn Cluster.add(edit self, district: District, owners: [Size], village: Size) {
+  proved require @is_listed(district, owners)
+    and is_whole_part(district, owners, @giver, @remainder)
+  claim terminates
+  claim @giver == old @giver and @is_listed(district, owners)
+  claim every other in 0..owners.size {
+    @remainder[other]
+      == ((old @remainder)[other]
+        and other != village
+        and not district.share_cooperative(village, other))
+  }
+
+  members = district.group(village)
+  for at, member in members {
+    invariant @giver == old @giver and @is_listed(district, owners)
+    invariant every other: Size {
+      if other < owners.size {
+        @remainder[other] == ((old @remainder)[other] and not members[..at].has(other))
+      }
+    }
+
+    if not @remainder[member] { continue }
+    @remainder[member] = false
+    @villages.push(member)
+    @sacks += district.villages[member].sacks
   }
 }
 
@@ -238,8 +265,18 @@ pub fn Cluster.handed_to(self, district: District, owners: [Size], taker: Size) 
 
   var next = copy owners
   set_all(edit next, @villages, taker)
-  if not cut_off(district, territory(next, taker), district.officers[taker].depot).is_empty() {
+  depot = district.officers[taker].depot
+
+  // Most clusters lie right on the taker's border, and need no search.
+  is_adjacent =
+    @villages.all(village => district.neighbours[village].any(other => owners[other] == taker))
+  if not is_adjacent and not cut_off(district, territory(next, taker), depot).is_empty() {
     return none
+  }
+
+  prove if is_adjacent { is_connected(district, territory_of(next, taker), depot) } by {
+    routes_remain(district, territory_of(owners, taker), territory_of(next, taker), depot)
+    neighbours_agree(district, territory_of(next, taker), depot)
   }
 
   prove territory_of(next, @giver) == @remainder

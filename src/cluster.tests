@@ -1,7 +1,8 @@
 import ./samples { district_of, fork, line }
 
 fn cluster_of(district: District, owners: [Size], village: Size) -> Cluster {
-  Cluster.of(district, owners, village) else panic("the village can leave")
+  Cluster.of(district, owners, territory(owners, owners[village]), village, -1)
+    else panic("the village can leave")
 }
 
 test "a village takes along those that are reached only through it" {
@@ -32,5 +33,5 @@ test "cooperatives and side roads pull each other along" {
 
 test "a depot can't leave, and nor can the road to its cooperative" {
   district = district_of([1, 1, 1, 1], line, [0, 3], [[0, 2]])
-  expect Cluster.of(district, [0, 0, 0, 1], each(0, 1, 2)) is none
+  expect Cluster.of(district, [0, 0, 0, 1], [true, true, true, false], each(0, 1, 2), -1) is none
 }

@@ -1,10 +1,10 @@
 // Evens out the workloads of a valid plan by moving clusters from heavier officers to lighter ones.
-import ./cluster { Cluster, handover_is_move, is_cluster_move, move_is_handover }
+import ./cluster { Cluster, can_spare, handover_is_move, is_cluster_move, move_is_handover }
 import ./district { District }
 import ./hold { moves_none_of }
 import ./limit { Limit, excess, is_allowed }
-import ./plan { is_valid }
-import ./workload { are_loads, load_of, loads }
+import ./plan { is_valid, territory, territory_of }
+import ./workload { are_loads, load_in, load_of, loads }
 
 part proofs/rebalance
 
@@ -92,7 +92,9 @@ pub fn rebalance(
         sum_of_squares(district, owners) < sum_of_squares(district, before)
       }
 
-      if best_move(district, owners, loads(district, owners), village, limit, held) is some(move) {
+      totals = loads(district, owners)
+      whole = territory(owners, owners[village])
+      if best_move(district, owners, totals, whole, village, limit, held) is some(move) {
         proof move_lowers_squares(district, owners, village, move.owners)
         owners = move.owners
       }
@@ -108,11 +110,29 @@ fn worth_moving(district: District, owners: [Size], limit: Limit?, held: [Size])
 
   totals = loads(district, owners)
   var ranked = List<(Int, Size)>()
-  for village in 0..owners.size {
+  for giver in 0..totals.size {
     invariant every entry in ranked { has_useful_move(district, owners, entry.1, limit, held) }
+    invariant if ranked.is_empty() {
+      every village in 0..owners.size {
+        owners[village] >= giver or not has_useful_move(district, owners, village, limit, held)
+      }
+    }
 
-    if best_move(district, owners, totals, village, limit, held) is some(move) {
-      ranked.push((-move.relief, village))
+    whole = territory(owners, giver)
+    for village, owner in owners {
+      invariant every entry in ranked { has_useful_move(district, owners, entry.1, limit, held) }
+      invariant if ranked.is_empty() {
+        every other in 0..owners.size {
+          owners[other] > giver
+            or (owners[other] == giver and other >= village)
+            or not has_useful_move(district, owners, other, limit, held)
+        }
+      }
+
+      if owner != giver { continue }
+      if best_move(district, owners, totals, whole, village, limit, held) is some(move) {
+        ranked.push((-move.relief, village))
+      }
     }
   }
 
@@ -125,11 +145,13 @@ fn best_move(
   district: District,
   owners: [Size],
   totals: [Int],
+  whole: [Bool],
   village: Size,
   limit: Limit?,
   held: [Size],
 ) -> Move? {
   proved require is_valid(district, owners) and are_loads(district, owners, totals)
+  proved require village < owners.size and whole == territory_of(owners, owners[village])
   claim if result is some(move) {
     is_valid(district, move.owners) and is_no_worse(district, owners, move.owners)
   }
@@ -142,7 +164,18 @@ fn best_move(
     }
   }
 
-  cluster = try Cluster.of(district, owners, village)
+  // A giver who'd be left with no more than the lightest load has no useful move.
+  lightest = totals.min() else panic("a district has an officer")
+  prove every next: List<Size> {
+    if is_useful_move(district, owners, village, next) {
+      can_spare(district, owners, village, territory_of(next, owners[village]))
+        and load_in(district, territory_of(next, owners[village])) > lightest
+    }
+  } by {
+    giver_keeps_more(district, owners, village, next)
+  }
+
+  cluster = try Cluster.of(district, owners, whole, village, lightest)
   takers = cluster.bordering_officers(district, owners).sorted_by(officer => totals[officer])
   prove cluster.sacks >= 0
   prove every next: List<Size> {

@@ -1,6 +1,8 @@
+import ./district { Village }
 import ./model
 import ./samples {
-  district_of, fork, line, open_to_all, random_current, random_district, random_held,
+  district_of, fork, line, open_to_all, planted_district, random_current, random_district,
+  random_held,
 }
 
 test "a cluster moves where no single village could" {
@@ -116,4 +118,18 @@ test "with holds, the moves are the model's, under a limit or not" (seed: u64, r
     expect held.all(village => owners[village] == start[village])
     expect owners == model.rebalanced(district, start, limit, held)
   }
+}
+
+// A small district is always searched whole, so these have 169 villages.
+test "where clusters are found from nearby roads, the moves are still the model's" {
+  set_time_limit(120s)
+  seed = each(0..12)
+  (planted, start) = planted_district(u64(seed), side: 13)
+  villages = planted.villages.map(village => Village {
+    ..village,
+    cooperative: if village.sacks < 40 * (seed % 3) { village.cooperative } else { none },
+  })
+
+  district = District(villages, planted.roads, planted.officers, planted.cooperatives)
+  expect rebalance(district, start) == model.rebalanced(district, start)
 }

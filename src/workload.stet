@@ -81,6 +81,22 @@ pub fn partial_loads(district: District, partial: [Size?]) -> List<Int> {
   totals
 }
 
+pub spec fn load_in(district: District, area: [Bool]) -> Int {
+  range_list(0, area.size)
+    .sum(village => if area.get(village) == true { sacks_of(district, village) } else { 0 })
+}
+
+pub fn area_load(district: District, area: [Bool]) -> Int {
+  claim result == load_in(district, area)
+
+  var total = 0
+  for village, is_inside in area {
+    if is_inside { total += district.villages[village].sacks }
+  }
+
+  total
+}
+
 pub fn gap(district: District, owners: [Size]) -> Int {
   claim is_gap(district, owners, result)
 

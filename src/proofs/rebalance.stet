@@ -48,3 +48,16 @@ proof fn sums_differ_at_two(count: Int, f: fn(Int) -> Int, g: fn(Int) -> Int, a:
 
   if count > 0 { sums_differ_at_two(count - 1, f, g, a, b) }
 }
+
+// After a useful move, the giver has more than the taker had before it.
+proof fn giver_keeps_more(district: District, owners: [Size], village: Int, next: [Size]) {
+  require is_valid(district, owners), is_useful_move(district, owners, village, next)
+  claim load_in(district, territory_of(next, owners[village]))
+    > load_of(district, owners, next[village])
+
+  (giver, taker) = (owners[village], next[village])
+  prove load_in(district, territory_of(next, giver)) == load_of(district, next, giver)
+  prove load_of(district, next, giver) <= load_of(district, owners, giver)
+  prove load_of(district, next, giver) + load_of(district, next, taker)
+    == load_of(district, owners, giver) + load_of(district, owners, taker)
+}

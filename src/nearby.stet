@@ -1,0 +1,161 @@
+// Finds what's cut off when villages leave a territory. That can usually be seen from the roads
+// around them, which saves a search of the whole territory.
+import ./area {
+  Steps, cut_off, has_route, is_connected, is_explored, is_part_of, is_within, neighbours_agree,
+  route_extends, route_of, routes_agree, routes_remain, search_is_complete,
+}
+import ./district { District, has_road }
+import ./workload { area_load, load_in }
+
+part proofs/nearby
+
+// Lists villages that can't reach the depot once `gone` have left a connected territory. It needn't
+// list them all, but it's only empty if there are none. If the villages that do reach the depot
+// have at most `floor` sacks, it may return none instead.
+pub fn stranded(
+  district: District,
+  territory: [Bool],
+  gone: [Size],
+  remainder: [Bool],
+  depot: Size,
+  floor: Int,
+) -> List<Size>? {
+  require remainder.size == district.villages.size, depot < remainder.size, remainder[depot]
+  proved require is_connected(district, territory, depot) and is_part_of(remainder, territory)
+  proved require every village in 0..territory.size {
+    if territory[village] { remainder[village] or gone.has(village) }
+  }
+
+  claim terminates
+  claim if result is some(villages) {
+    (villages.is_empty() == is_connected(district, remainder, depot))
+      and every village in villages {
+        village < remainder.size
+          and remainder[village]
+          and not has_route(district, remainder, depot, village)
+      }
+  }
+
+  claim if result is none {
+    every kept: List<Bool> {
+      if is_part_of(kept, remainder) and is_connected(district, kept, depot) {
+        load_in(district, kept) <= floor
+      }
+    }
+  }
+
+  // Searches start from each side of the gap and grow together, so the smaller side sets the cost.
+  rim = rim_of(district, gone, remainder)
+  var budget = 32
+  while budget * max(rim.size, 1) < remainder.size {
+    decreases remainder.size - budget
+
+    for start in rim {
+      match search(district, remainder, start, rim, budget) {
+        :joined => {
+          proof stays_connected(district, territory, remainder, depot, start)
+          return some([])
+        }
+        :piece(villages, is_found) => {
+          prove every village in 0..is_found.size {
+            if has_route(district, remainder, depot, village) {
+              is_found[village] == is_found[depot]
+            }
+          } by {
+            routes_agree(district, remainder, start, depot, village)
+          }
+
+          if not is_found[depot] { return villages }
+          if area_load(district, is_found) > floor { return cut_off(district, remainder, depot) }
+          prove every kept: List<Bool> {
+            if is_part_of(kept, remainder) and is_connected(district, kept, depot) {
+              load_in(district, kept) <= floor
+            }
+          } by {
+            routes_remain(district, kept, remainder, depot)
+            prove is_part_of(kept, is_found)
+          }
+
+          return none
+        }
+        :unfinished => {}
+      }
+    }
+
+    budget *= 4
+  }
+
+  cut_off(district, remainder, depot)
+}
+
+// The villages of an area that have a road to one of those that are gone.
+fn rim_of(district: District, gone: [Size], area: [Bool]) -> List<Size> {
+  claim every village in result { village < area.size and area[village] }
+  claim every leaver in gone {
+    every village in 0..area.size {
+      if area[village] and has_road(district.roads, leaver, village) { result.has(village) }
+    }
+  }
+
+  gone.flat_map(leaver => district.neighbours[leaver]).filter(village => area[village])
+}
+
+type Finding =
+  | joined                                             // All of the goals can be reached.
+  | piece(villages: List<Size>, is_found: List<Bool>)  // These are all that can be reached.
+  | unfinished
+
+// Searches an area from `start`, nearest first, and follows the roads of at most `budget` villages.
+fn search(district: District, area: [Bool], start: Size, goals: [Size], budget: Int) -> Finding {
+  require area.size == district.villages.size, start < area.size, area[start]
+  claim terminates
+  claim if result is :joined {
+    every goal in goals { has_route(district, area, start, goal) }
+  }
+
+  claim if result is :piece(villages, is_found) {
+    is_found.size == area.size
+      and villages.has(start)
+      and (every village in villages {
+        village < area.size and area[village] and is_found[village]
+      })
+      and every village in 0..area.size {
+        is_found[village] == has_route(district, area, start, village)
+      }
+  }
+
+  var is_found = List.filled(area.size, false), villages: List<Size> = [start], met_count = 0
+  is_found[start] = true
+  proof route_of(district, area, start, start, Steps { count: 0 })
+  for at in 0..budget {
+    invariant at <= villages.size and are_found(district, area, start, villages, is_found)
+    invariant every village in villages[..at] { is_explored(district, area, is_found, village) }
+    invariant every goal in goals[..met_count] { has_route(district, area, start, goal) }
+
+    if at == villages.size {
+      proof search_is_complete(district, area, is_found, start)
+      return :piece(villages, is_found)
+    }
+
+    current = villages[at]
+    for road, next in district.neighbours[current] {
+      invariant at < villages.size and villages[at] == current
+      invariant are_found(district, area, start, villages, is_found)
+      invariant every village in villages[..at] { is_explored(district, area, is_found, village) }
+      invariant every village in district.neighbours[current][..road] {
+        village < area.size and (is_found[village] or not area[village])
+      }
+
+      if area[next] and not is_found[next] {
+        proof route_extends(district, area, start, current, next)
+        is_found[next] = true
+        villages.push(next)
+      }
+    }
+
+    while met_count < goals.size and is_found[goals[met_count]] { met_count += 1 }
+    if met_count == goals.size { return :joined }
+  }
+
+  :unfinished
+}
