@@ -128,7 +128,7 @@ pub spec fn is_explored(
   }
 }
 
-pub proof fn route_of(district: District, area: [Bool], start: Int, village: Int, steps: Steps) {
+proof fn route_of(district: District, area: [Bool], start: Int, village: Int, steps: Steps) {
   require is_within(district, area, start, village, steps.count)
   claim has_route(district, area, start, village)
 }

@@ -115,7 +115,6 @@ pub fn Cluster.of(
     decreases cluster.remainder.count(stays => stays)
     invariant cluster.giver == giver and cluster.is_listed(district, owners)
     invariant leaving.size > 0 and leaving[0] < owners.size and cluster.remainder[leaving[0]]
-    invariant is_whole_part(district, owners, giver, cluster.remainder)
     invariant every kept: List<Bool> {
       if can_spare(district, owners, village, kept) {
         every leaver in leaving { leaver < kept.size and not kept[leaver] }
@@ -124,7 +123,6 @@ pub fn Cluster.of(
 
     spec before = cluster.remainder
     for at, leaver in leaving {
-      invariant cluster.giver == giver and cluster.is_listed(district, owners)
       invariant is_whole_part(district, owners, giver, cluster.remainder)
       invariant is_part_of(cluster.remainder, before)
         and (at == 0 or not cluster.remainder[leaving[0]])

@@ -2,7 +2,7 @@
 // around them, which saves a search of the whole territory.
 import ./area {
   Steps, cut_off, has_route, is_connected, is_explored, is_part_of, is_within, neighbours_agree,
-  route_extends, route_of, routes_agree, routes_remain, search_is_complete,
+  route_extends, routes_agree, routes_remain, search_is_complete,
 }
 import ./district { District, has_road }
 import ./workload { area_load, load_in }
@@ -126,11 +126,9 @@ fn search(district: District, area: [Bool], start: Size, goals: [Size], budget: 
 
   var is_found = List.filled(area.size, false), villages: List<Size> = [start], met_count = 0
   is_found[start] = true
-  proof route_of(district, area, start, start, Steps { count: 0 })
   for at in 0..budget {
-    invariant at <= villages.size and are_found(district, area, start, villages, is_found)
+    // The list is also the queue: the roads of those before `at` have been followed.
     invariant every village in villages[..at] { is_explored(district, area, is_found, village) }
-    invariant every goal in goals[..met_count] { has_route(district, area, start, goal) }
 
     if at == villages.size {
       proof search_is_complete(district, area, is_found, start)
@@ -139,7 +137,6 @@ fn search(district: District, area: [Bool], start: Size, goals: [Size], budget: 
 
     current = villages[at]
     for road, next in district.neighbours[current] {
-      invariant at < villages.size and villages[at] == current
       invariant are_found(district, area, start, villages, is_found)
       invariant every village in villages[..at] { is_explored(district, area, is_found, village) }
       invariant every village in district.neighbours[current][..road] {

@@ -112,15 +112,9 @@ fn worth_moving(district: District, owners: [Size], limit: Limit?, held: [Size])
   var ranked = List<(Int, Size)>()
   for giver in 0..totals.size {
     invariant every entry in ranked { has_useful_move(district, owners, entry.1, limit, held) }
-    invariant if ranked.is_empty() {
-      every village in 0..owners.size {
-        owners[village] >= giver or not has_useful_move(district, owners, village, limit, held)
-      }
-    }
 
     whole = territory(owners, giver)
     for village, owner in owners {
-      invariant every entry in ranked { has_useful_move(district, owners, entry.1, limit, held) }
       invariant if ranked.is_empty() {
         every other in 0..owners.size {
           owners[other] > giver
@@ -177,7 +171,6 @@ fn best_move(
 
   cluster = try Cluster.of(district, owners, whole, village, lightest)
   takers = cluster.bordering_officers(district, owners).sorted_by(officer => totals[officer])
-  prove cluster.sacks >= 0
   prove every next: List<Size> {
     if is_useful_move(district, owners, village, next) {
       takers.has(next[village])

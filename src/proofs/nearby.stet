@@ -66,7 +66,6 @@ proof fn goes_round(
 
   if steps >= 0 { goes_round(district, whole, area, depot, hub, steps - 1) }
   neighbours_agree(district, area, depot)
-  route_of(district, area, depot, depot, Steps { count: 0 })
 }
 
 // Whether a list and its flags hold the same villages, which all have a route from `start`.

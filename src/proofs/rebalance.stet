@@ -56,7 +56,6 @@ proof fn giver_keeps_more(district: District, owners: [Size], village: Int, next
     > load_of(district, owners, next[village])
 
   (giver, taker) = (owners[village], next[village])
-  prove load_in(district, territory_of(next, giver)) == load_of(district, next, giver)
   prove load_of(district, next, giver) <= load_of(district, owners, giver)
   prove load_of(district, next, giver) + load_of(district, next, taker)
     == load_of(district, owners, giver) + load_of(district, owners, taker)
