@@ -97,7 +97,8 @@ else. If one makes the plan valid, keeps every hold and hands over fewer village
 it's the repair instead. Villages are counted as for the limit, and the fewest wins. A tie goes by the
 villages sheet, and then the officers sheet.
 
-**Other repairs still needn't be the smallest possible,** as when a sheet has two wrong rows.
+**Other repairs still needn't be the smallest possible,** as when a sheet has two wrong rows, or a hold
+can't be kept.
 
 A repair counts toward the limit but doesn't depend on it. If it passes the limit, evening out may still
 give enough villages back, so you get the plan that's made with no limit if that one is within it. Otherwise
@@ -112,9 +113,9 @@ If an officer has advanced fertiliser to a village on credit, `--hold` keeps it 
 
 Both stay with Kofi Mensah, who has them in `first.csv`. A cluster with a held village in it doesn't move,
 so he keeps Asawinso and Punikrom too, and the gap stays at 620 sacks where it would have fallen to 220.
-A held village's sacks still count, and the saved sheet doesn't mark it, so name it on
-each run. Names match as they do in the sheets. `--hold` needs `--current`, and a village that's unknown,
-or has no officer in that sheet, is bad input.
+A held village's sacks still count, and the saved sheet doesn't mark it, so name it on each run. Names
+match as they do in the sheets. `--hold` needs `--current`, and a village that's unknown, or has no officer
+in that sheet, is bad input.
 
 A repair puts holds first. A held village's officer gets its whole cooperative, whoever has most of it,
 and if it's cut off, the villages on a road to it. Those handovers count toward the limit.
@@ -163,7 +164,8 @@ check the roads and memberships there.
   The narrower gap wins, and a tie goes to the one that began from the old plan.
 - A valid old plan with no move left is only changed for a narrower gap.
 - The new plan takes no more villages from their current officers than the limit allows, and a valid
-  current plan is never refused for the limit. Nor is any limit that the plan made without it is within.
+  current plan is never refused for the limit.
+- A limit is only refused if the plan that's made with the same holds and no limit passes it too.
 - A repair never hands over more villages than a whole handover that makes the plan valid and keeps every
   hold.
 - Just the villages that you name are held, whatever their order and however often you name them.

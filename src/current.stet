@@ -229,7 +229,8 @@ fn Repair.plan_with(
 }
 
 // Like `prefer`, for villages that may have been lost by the thousand. Those that lie behind one
-// obstacle don't each get a search.
+// obstacle don't each get a search. A split cooperative always does, since whether that search
+// gives up decides how the next is settled.
 fn Repair.win_back(edit self, district: District, village: Size, officer: Size, goal: Goal) {
   claim if goal is :hold(_) { @grants(old self, district, village, officer) }
 
