@@ -37,10 +37,10 @@ pub type Comparison {
   claim (@old_fault is none) == is_valid(@district, assigned(@old_plan.owners))
   claim if @old_fault is some(fault) { fault.is_true(@district, assigned(@old_plan.owners)) }
 
-  // Rule 10.
+  // Rule 9.
   claim is_allowed(@limit, @new_plan.owners)
 
-  // Rule 15.
+  // Rule 11.
   claim if can_keep_holds(@district, @old_plan.owners, @held) {
     keeps_holds(@old_plan.owners, @held, @new_plan.owners)
   }
@@ -129,14 +129,14 @@ pub fn Comparison.from_current(
   // Rule 5.
   claim (fails NoValidPlan) == not has_valid_plan(district)
 
-  // Rule 10.
+  // Rule 9.
   claim if succeeds and max_changes is some(most) {
     changes_of(current, result.new_plan.owners) <= most
   }
 
   claim if is_valid(district, assigned(current)) { succeeds }
 
-  // Rule 13, even where some holds can't be kept.
+  // Rule 11, even where some holds can't be kept.
   claim if succeeds {
     if is_valid(district, assigned(current)) {
       moves_none_of(held, assigned(current), result.new_plan.owners)
@@ -160,7 +160,7 @@ pub fn Comparison.from_current(
     }
   }
 
-  // Rule 18. A limit is only refused if it's passed by the plan that's made when there's no limit.
+  // Rule 9. A limit is only refused if it's passed by the plan that's made when there's no limit.
   claim if succeeds and max_changes is none and not is_valid(district, assigned(current)) {
     any repair_current(_, given, kept) returned repaired {
       given == current
@@ -242,7 +242,7 @@ pub fn Comparison.changed_villages(self) -> List<Size> {
 
 // The held villages that the repair had to hand over.
 pub fn Comparison.lost_holds(self) -> List<Size> {
-  // Rule 17.
+  // Rule 11.
   claim every village: Size {
     result.has(village)
       == (@held.has(village)

@@ -36,12 +36,12 @@ pub fn repair_current(district: District, current: [Size?], held: [Size] = []) -
   claim if succeeds { is_valid(district, result) }
   claim succeeds == has_valid_plan(district)
 
-  // Rule 15.
+  // Rule 11.
   claim if succeeds and can_keep_holds(district, current, held) {
     keeps_holds(current, held, result)
   }
 
-  // Rule 16.
+  // Rule 12.
   claim if succeeds {
     has_none_smaller(district, current, held, changes_of(current, result))
   }

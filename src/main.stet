@@ -52,7 +52,7 @@ type Failure { cause: Cause, message: Text }
 // The command line library prints the help.
 claim never uses Stdout except [run, cli.read, cli.report]
 
-// Rule 12: `io.save_new` writes all of a file or none, and only under a name that's free.
+// Rule 10: `io.save_new` writes all of a file or none, and only under a name that's free.
 claim never uses files except [files.read, io.save_new]
 claim never uses files except [run]
 
@@ -117,7 +117,7 @@ fn compare(options: Options, district: District) -> Comparison {
   // Rule 5.
   claim if fails Failure { cause: :no_valid_plan, .. } { not has_valid_plan(district) }
 
-  // Rule 10.
+  // Rule 9.
   claim if succeeds and options.max_changes is some(text) and parse_count(text) is some(most) {
     changes_of(result.old_plan.owners, result.new_plan.owners) <= most
   }
@@ -130,7 +130,7 @@ fn compare(options: Options, district: District) -> Comparison {
     any read_current(_, _) returned current { not is_valid(district, assigned(current)) }
   }
 
-  // Rules 13 to 15 are about the villages that were named.
+  // Rule 11 is about the villages that were named.
   claim if succeeds and options.current is not none {
     any sheets.find_held(given, _, names) returned held {
       identical(given, district) and names == options.hold and result.held == held
@@ -185,7 +185,7 @@ fn run(options: Options) {
     }
   }
 
-  // Rules 11 and 12: all that's saved is the new plan, and there's no report until it has been.
+  // Rule 10: all that's saved is the new plan, and there's no report until it has been.
   claim compare.calls.size <= 1
   claim before io.save_new(_, saved) {
     any sheets.plan_sheet(district, owners) returned text {

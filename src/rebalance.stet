@@ -70,7 +70,7 @@ pub fn rebalance(
   claim if is_settled(district, start, limit, held) { result == start }
   claim if is_allowed(limit, start) { is_allowed(limit, result) }
 
-  // Rule 13.
+  // Rule 11.
   claim moves_none_of(held, start, result)
 
   var owners = copy start

@@ -225,7 +225,7 @@ pub fn find_held(district: District, current: [Size?], names: [Text]) -> List<Si
   held.keys().sorted()
 }
 
-// Rule 14. The plan only sees the names through `find_held`.
+// Rule 11. The plan only sees the names through `find_held`.
 pub proof fn order_of_holds_is_ignored(district: District, current: [Size?], a: [Text], b: [Text]) {
   require every name in a { b.has(name) }
   require every name in b { a.has(name) }
