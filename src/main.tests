@@ -5,31 +5,68 @@ import server/scenarios {
 }
 import ./old_planner { OldPlanner }
 
-const example_villages: [u8] = embed "../example/villages.csv"
-const example_roads: [u8] = embed "../example/roads.csv"
-const example_officers: [u8] = embed "../example/officers.csv"
-const example_report: Str = embed "../example/report.txt"
+// Each field is a sheet's rows, without its header.
+data Sheets { villages: Text, roads: Text, officers: Text = ama_and_kofi, current: Text = "" }
 
-fn with_example(scene: fn()) {
-  files = [("v", example_villages), ("r", example_roads), ("o", example_officers)]
+const ama_and_kofi: Str = "Ama Owusu,Wiawso\nKofi Mensah,Bekwai"
+
+fn write_sheets(sheets: Sheets) {
+  write_file("villages.csv", "village,sacks,cooperative\n{sheets.villages}\n")
+  write_file("roads.csv", "from,to\n{sheets.roads}\n")
+  write_file("officers.csv", "officer,depot\n{sheets.officers}\n")
+  write_file("current.csv", "village,officer\n{sheets.current}\n")
+}
+
+fn with_sheets(sheets: Sheets, scene: fn()) {
+  scenarios.run(main, autostart: false, () => {
+    write_sheets(sheets)
+    scene()
+  })
+}
+
+// For sheets whose exact bytes matter.
+fn with_files(villages: [u8], roads: [u8], officers: [u8], scene: fn()) {
+  files = [("villages.csv", villages), ("roads.csv", roads), ("officers.csv", officers)]
   scenarios.run(main, autostart: false, files: files, scene)
 }
 
-// Runs the command on the road A - B - C - D, whose ends are the depots.
-fn run_on_line(villages: Str) -> CommandResult {
-  write_file("v", "village,sacks,cooperative\n{villages}")
-  write_file("r", "from,to\nA,B\nB,C\nC,D")
-  write_file("o", "officer,depot\nAma,A\nYaw,D")
-  run_command("v r o")
+const district_files: Str = "villages.csv roads.csv officers.csv"
+
+fn run_on_sheets(options: Str = "") -> CommandResult { run_command("{district_files} {options}") }
+
+fn run_from_current(options: Str = "") -> CommandResult {
+  run_on_sheets("--current current.csv {options}")
 }
+
+// Villages that lie along one road, in order, with a depot at each end.
+fn along_road(villages: [Text], first: Str = "Ama Owusu", last: Str = "Kofi Mensah") -> Sheets {
+  names = villages.map(row => row.cut(',').0)
+  Sheets {
+    villages: villages.join("\n"),
+    roads: List.filled_by(names.size - 1, at => "{names[at]},{names[at + 1]}").join("\n"),
+    officers: "{first},{names[0]}\n{last},{names[names.size - 1]}",
+  }
+}
+
+// The road A - B - C - D, whose ends are the depots.
+fn on_line(villages: Str) -> Sheets {
+  Sheets { villages, roads: "A,B\nB,C\nC,D", officers: "Ama,A\nYaw,D" }
+}
+
+const even_line: Str = "A,1,\nB,1,\nC,1,\nD,1,"
 
 fn refusal(exit_code: u8, message: Str) -> CommandResult {
   CommandResult { exit_code, stderr: "cocoa-districts: {message}\n" }
 }
 
+const example_villages: [u8] = embed "../example/villages.csv"
+const example_roads: [u8] = embed "../example/roads.csv"
+const example_officers: [u8] = embed "../example/officers.csv"
+const example_report: Str = embed "../example/report.txt"
+
 test "the README's example" with scenarios {
-  with_example(() => {
-    expect run_command("v r o") == CommandResult { stdout: example_report }
+  with_files(example_villages, example_roads, example_officers, () => {
+    expect run_on_sheets() == CommandResult { stdout: example_report }
   })
 }
 
@@ -56,8 +93,8 @@ test "an invalid old plan is marked as one" with scenarios {
     Yaw      D            1
 
     """
-  with_example(() => {
-    expect run_on_line("A,1,Adom\nB,2,\nC,1,Adom\nD,1,") == CommandResult { stdout: expected }
+  with_sheets(on_line("A,1,Adom\nB,2,\nC,1,Adom\nD,1,"), () => {
+    expect run_on_sheets() == CommandResult { stdout: expected }
   })
 }
 
@@ -68,8 +105,8 @@ test "the old plan's other faults are named too" with scenarios {
   ]
   (traded, fault) = faults[each(0..faults.size)]
   OldPlanner.plan.answer_next(old_planner.OldPlans { grown: traded, traded })
-  with_example(() => {
-    output = run_on_line("A,1,\nB,1,\nC,1,\nD,1,").stdout
+  with_sheets(on_line(even_line), () => {
+    output = run_on_sheets().stdout
     expect output.contains(" (not valid: {fault})\nNew plan: 0 sacks\n")
   })
 }
@@ -81,21 +118,27 @@ test "the growth is used when it leads to the narrower gap" with scenarios {
     traded: [0, 1, 0, 0, 1, 1],
   })
 
-  with_example(() => {
-    write_file("v", "village,sacks,cooperative\nA,0,\nB,0,\nC,5,\nD,5,\nE,4,\nF,4,")
-    write_file("r", "from,to\nA,C\nA,D\nA,E\nA,F\nB,C\nB,D\nB,E\nB,F")
-    write_file("o", "officer,depot\nAma,A\nYaw,B")
-    expect run_command("v r o").stdout.contains("Old plan: 2 sacks\nNew plan: 0 sacks\n")
+  sheets = Sheets {
+    villages: "A,0,\nB,0,\nC,5,\nD,5,\nE,4,\nF,4,",
+    roads: "A,C\nA,D\nA,E\nA,F\nB,C\nB,D\nB,E\nB,F",
+    officers: "Ama,A\nYaw,B",
+  }
+
+  with_sheets(sheets, () => {
+    expect run_on_sheets().stdout.contains("Old plan: 2 sacks\nNew plan: 0 sacks\n")
   })
 }
 
 test "a name can't put a line of its own in the report" with scenarios {
   name = "\"B\nNew plan: 0 sacks\""
-  with_example(() => {
-    write_file("v", "village,sacks,cooperative\nA,1,Adom\nC,2,\n{name},1,Adom\nD,1,")
-    write_file("r", "from,to\nA,C\nC,{name}\n{name},D")
-    write_file("o", "officer,depot\nAma,A\nYaw,D")
-    output = run_command("v r o").stdout
+  sheets = Sheets {
+    villages: "A,1,Adom\nC,2,\n{name},1,Adom\nD,1,",
+    roads: "A,C\nC,{name}\n{name},D",
+    officers: "Ama,A\nYaw,D",
+  }
+
+  with_sheets(sheets, () => {
+    output = run_on_sheets().stdout
     expect output.contains("it splits the cooperative of A and B")
     expect output.lines().filter(line => line.starts_with("New plan")) == ["New plan: 3 sacks"]
   })
@@ -103,39 +146,19 @@ test "a name can't put a line of its own in the report" with scenarios {
 
 test "a cooperative isn't split for a difference in its name that nobody can see" with scenarios {
   twin = each("Kuapa Adom\u{200b}", "Kuapa\u{a0}Adom", "Kuapa  Adom")
-  with_example(() => {
-    output = run_on_line("A,1,\nB,2,Kuapa Adom\nC,2,{twin}\nD,1,").stdout
+  with_sheets(on_line("A,1,\nB,2,Kuapa Adom\nC,2,{twin}\nD,1,"), () => {
+    output = run_on_sheets().stdout
     expect output.contains("New plan: 4 sacks\n")
   })
 }
 
 test "cells that look blank don't make a cooperative" with scenarios {
   unseen = each("\u{200b}", "\u{200e}", "\u{feff}")
-  with_example(() => {
-    expect run_on_line("A,1,{unseen}\nB,2,\nC,2,\nD,1,{unseen}")
-      == run_on_line("A,1,\nB,2,\nC,2,\nD,1,")
+  with_sheets(on_line("A,1,\nB,2,\nC,2,\nD,1,"), () => {
+    with_blanks = run_on_sheets()
+    write_sheets(on_line("A,1,{unseen}\nB,2,\nC,2,\nD,1,{unseen}"))
+    expect run_on_sheets() == with_blanks
   })
-}
-
-// Runs the command on villages that lie along one road, in order, with a depot at each end.
-fn run_on_road(
-  villages: [Text],
-  second_officer: Str = "Kofi Mensah",
-  list: Str? = none,
-) -> CommandResult {
-  names = villages.map(row => row.cut(',').0)
-  var roads = "from,to\n"
-  for at in 1..names.size { roads += "{names[at - 1]},{names[at]}\n" }
-
-  write_file("villages.csv", "village,sacks,cooperative\n{villages.join("\n")}\n")
-  write_file("roads.csv", roads)
-  write_file(
-    "officers.csv",
-    "officer,depot\nAma Owusu,{names[0]}\n{second_officer},{names[names.size - 1]}\n",
-  )
-  text = list else return run_command("villages.csv roads.csv officers.csv")
-  write_file("list.csv", text)
-  run_command("villages.csv roads.csv officers.csv --cooperatives list.csv")
 }
 
 test "N/A doesn't tie villages together" with scenarios {
@@ -161,8 +184,8 @@ test "N/A doesn't tie villages together" with scenarios {
     Kofi Mensah  Bekwai     320
 
     """
-  with_example(() => {
-    expect run_on_road(villages) == CommandResult { stdout: expected }
+  with_sheets(along_road(villages), () => {
+    expect run_on_sheets() == CommandResult { stdout: expected }
   })
 }
 
@@ -201,8 +224,8 @@ test "the report shows no cooperative for any placeholder" with scenarios {
     Kofi Mensah  Bekwai        100
 
     """
-  with_example(() => {
-    expect run_on_road(villages) == CommandResult { stdout: expected }
+  with_sheets(along_road(villages), () => {
+    expect run_on_sheets() == CommandResult { stdout: expected }
   })
 }
 
@@ -234,9 +257,14 @@ test "Na is a village, Nil an officer and Na Nkabom a cooperative" with scenario
     Nil        Bekwai     320
 
     """
-  with_example(() => {
-    expect run_on_road(villages, second_officer: "Nil") == CommandResult { stdout: expected }
+  with_sheets(along_road(villages, last: "Nil"), () => {
+    expect run_on_sheets() == CommandResult { stdout: expected }
   })
+}
+
+fn run_with_list(list: Str) -> CommandResult {
+  write_file("list.csv", list)
+  run_on_sheets("--cooperatives list.csv")
 }
 
 const mistyped: List<Text> = [
@@ -247,10 +275,10 @@ const mistyped: List<Text> = [
 ]
 
 test "a misspelled cooperative is refused with a list, and only then" with scenarios {
-  with_example(() => {
-    expect run_on_road(mistyped, list: "cooperative\nKuapa Adom\n")
+  with_sheets(along_road(mistyped), () => {
+    expect run_with_list("cooperative\nKuapa Adom\n")
       == refusal(2, "villages.csv: there's no cooperative named Kuapa Adon, on line 4")
-    expect run_on_road(mistyped).stdout.contains("\nKofi Mensah  Surano     110  Kuapa Adon\n")
+    expect run_on_sheets().stdout.contains("\nKofi Mensah  Surano     110  Kuapa Adon\n")
   })
 }
 
@@ -282,8 +310,8 @@ test "a list needs no placeholders, and its spelling isn't the report's" with sc
     Kofi Mensah  Bekwai     320
 
     """
-  with_example(() => {
-    expect run_on_road(villages, list: "members,Cooperative\n40,Nkabom\n\n85,KUAPA  ADOM\n")
+  with_sheets(along_road(villages), () => {
+    expect run_with_list("members,Cooperative\n40,Nkabom\n\n85,KUAPA  ADOM\n")
       == CommandResult { stdout: expected }
   })
 }
@@ -295,97 +323,93 @@ test "a list with only its heading allows no cooperatives" with scenarios {
     "Surano,110,Kuapa Adom",
     "Bekwai,320,",
   ]
-  with_example(() => {
-    expect run_on_road(villages, list: "cooperative\n")
+  with_sheets(along_road(villages), () => {
+    expect run_with_list("cooperative\n")
       == refusal(2, "villages.csv: there's no cooperative named Kuapa Adom, on line 3")
-    expect run_on_road(["Wiawso,300,-", "Bekwai,320,"], list: "cooperative\n").exit_code == 0
+    write_sheets(along_road(["Wiawso,300,-", "Bekwai,320,"]))
+    expect run_with_list("cooperative\n").exit_code == 0
   })
 }
 
 test "a placeholder in the list gets no report" with scenarios {
   villages = mistyped.map(row => row.replace("Adon", "Adom"))
-  with_example(() => {
-    expect run_on_road(villages, list: "cooperative\nKuapa Adom\nNA\n")
+  with_sheets(along_road(villages), () => {
+    expect run_with_list("cooperative\nKuapa Adom\nNA\n")
       == refusal(2, "list.csv: NA means no cooperative, on line 3")
   })
 }
 
 test "the list is checked before the other sheets" with scenarios {
   repeated = refusal(2, "list.csv: kuapa adom is listed twice, on line 3")
-  with_example(() => {
-    expect run_on_road(mistyped, list: "cooperative\nKuapa Adom\nkuapa adom\n") == repeated
-    expect run_command("x r o --cooperatives list.csv") == repeated
-    expect run_command("x r o --cooperatives y") == refusal(2, "y: no such file or folder")
+  with_sheets(along_road(mistyped), () => {
+    expect run_with_list("cooperative\nKuapa Adom\nkuapa adom\n") == repeated
+    expect run_command("x roads.csv officers.csv --cooperatives list.csv") == repeated
+    expect run_command("x roads.csv officers.csv --cooperatives y")
+      == refusal(2, "y: no such file or folder")
   })
 }
 
 test "the first bad row is named, whether or not its mistake is an unlisted cooperative"
     with scenarios {
-  with_example(() => {
-    expect run_on_road(["A,1,Adon", "B,x,"], list: "cooperative\nAdom")
+  with_sheets(along_road(["A,1,Adon", "B,x,"]), () => {
+    expect run_with_list("cooperative\nAdom")
       == refusal(2, "villages.csv: there's no cooperative named Adon, on line 2")
-    expect run_on_road(["A,x,", "B,1,Adon"], list: "cooperative\nAdom")
+    write_sheets(along_road(["A,x,", "B,1,Adon"]))
+    expect run_with_list("cooperative\nAdom")
       == refusal(2, "villages.csv: sacks: must be a whole number, on line 2")
   })
 }
 
 test "an even district has no changes" with scenarios {
-  with_example(() => {
-    expect run_on_line("A,1,\nB,1,\nC,1,\nD,1,").stdout.contains("\nCHANGED ASSIGNMENTS\nNone\n")
+  with_sheets(on_line(even_line), () => {
+    expect run_on_sheets().stdout.contains("\nCHANGED ASSIGNMENTS\nNone\n")
   })
 }
 
 test "the largest total doesn't overflow" with scenarios {
-  with_example(() => {
-    output = run_on_line("A,0,\nB,9223372036854775806,\nC,1,\nD,0,").stdout
+  with_sheets(on_line("A,0,\nB,9223372036854775806,\nC,1,\nD,0,"), () => {
+    output = run_on_sheets().stdout
     expect output.contains("New plan: 9,223,372,036,854,775,805 sacks\n")
   })
 }
 
 test "a district with no valid plan gets no report" with scenarios {
-  with_example(() => {
-    expect run_on_line("A,1,Adom\nB,1,\nC,1,\nD,1,Adom")
+  with_sheets(on_line("A,1,Adom\nB,1,\nC,1,\nD,1,Adom"), () => {
+    expect run_on_sheets()
       == refusal(1, "no plan keeps cooperatives whole and territories connected; look near A")
   })
 }
 
 test "bad input is reported with its file" with scenarios {
-  with_example(() => {
-    expect run_command("v x o") == refusal(2, "x: no such file or folder")
-    write_file("o", "officer,depot")
-    expect run_command("v r o") == refusal(2, "o: there are no officers")
-    write_file("r", "from,to\nWiawso,Accra")
-    expect run_command("v r o") == refusal(2, "r: there's no village named Accra, on line 2")
-    expect run_on_line("A,1,\nA,1,") == refusal(2, "v: A is listed twice, on line 3")
+  with_sheets(on_line(even_line), () => {
+    expect run_command("villages.csv x officers.csv") == refusal(2, "x: no such file or folder")
+    write_file("officers.csv", "officer,depot")
+    expect run_on_sheets() == refusal(2, "officers.csv: there are no officers")
+    write_file("roads.csv", "from,to\nA,Accra")
+    expect run_on_sheets() == refusal(2, "roads.csv: there's no village named Accra, on line 2")
+    write_sheets(on_line("A,1,\nA,1,"))
+    expect run_on_sheets() == refusal(2, "villages.csv: A is listed twice, on line 3")
   })
 }
 
 test "a bad answer from Python gets no report" with scenarios {
   OldPlanner.plan.answer_next(old_planner.OldPlans { grown: [], traded: [] })
-  with_example(() => {
-    expect run_command("v r o")
+  with_sheets(on_line(even_line), () => {
+    expect run_on_sheets()
       == refusal(4, "the old Python module failed: it didn't give each village one officer")
   })
 }
 
-// Each argument is a sheet's rows. The current plan's file is current.csv.
-fn write_sheets(villages: Str, roads: Str, current: Str, more_officers: Str = "") {
-  write_file("v", "village,sacks,cooperative\n{villages}\n")
-  write_file("r", "from,to\n{roads}\n")
-  write_file("o", "officer,depot\nAma Owusu,Wiawso\nKofi Mensah,Bekwai\n{more_officers}")
-  write_file("current.csv", "village,officer\n{current}\n")
-}
-
 // Ama could hand over Dwinase, or Asawinso and the two villages behind it.
-fn write_uneven_season() {
-  write_sheets(
-    "Wiawso,700,\nAsawinso,120,\nBoako,100,Nkabom\nPunikrom,80,Nkabom\nDwinase,90,\n"
+fn uneven_season() -> Sheets {
+  Sheets {
+    villages: "Wiawso,700,\nAsawinso,120,\nBoako,100,Nkabom\nPunikrom,80,Nkabom\nDwinase,90,\n"
       + "Surano,110,\nBekwai,340,",
-    "Wiawso,Asawinso\nAsawinso,Boako\nBoako,Punikrom\nAsawinso,Surano\nSurano,Bekwai\n"
+    roads: "Wiawso,Asawinso\nAsawinso,Boako\nBoako,Punikrom\nAsawinso,Surano\nSurano,Bekwai\n"
       + "Wiawso,Dwinase\nDwinase,Bekwai",
-    "Bekwai,Kofi Mensah\nSURANO,kofi mensah\nWiawso,Ama Owusu\nAsawinso,Ama Owusu\n"
+    current: "Bekwai,Kofi Mensah\nSURANO,kofi mensah\nWiawso,Ama Owusu\nAsawinso,Ama Owusu\n"
       + "Boako,Ama Owusu\nPunikrom,Ama Owusu\nDwinase,Ama Owusu",
-  )
+  }
 }
 
 const asawinso_report: Str = """
@@ -443,69 +467,81 @@ const dwinase_report: Str = """
   """
 
 test "the current plan is the old plan, and the old module isn't asked" with scenarios {
-  with_example(() => {
-    write_uneven_season()
-    limit = each("", " --max-changes 3", " --max-changes 99999999999999999999")
-    expect run_command("v r o --current current.csv{limit}")
-      == CommandResult { stdout: asawinso_report }
+  with_sheets(uneven_season(), () => {
+    limit = each("", "--max-changes 3", "--max-changes 99999999999999999999")
+    expect run_from_current(limit) == CommandResult { stdout: asawinso_report }
   })
 
   expect OldPlanner.plan.calls.is_empty()
 }
 
-// Yaw Boateng's depot is Juaboso, if he's an officer. `holder` has it and Bodi today.
-fn write_juaboso_season(holder: Str, more_officers: Str = "") {
-  write_sheets(
-    "Wiawso,300,\nBoako,150,\nBekwai,420,\nDwinase,160,\nJuaboso,180,\nBodi,100,",
-    "Bodi,Juaboso\nJuaboso,Dwinase\nDwinase,Wiawso\nWiawso,Boako\nBoako,Bekwai",
-    "Wiawso,Ama Owusu\nBoako,Ama Owusu\nBekwai,Kofi Mensah\nDwinase,Ama Owusu\n"
+const ama_kofi_and_yaw: Str = "Ama Owusu,Wiawso\nKofi Mensah,Bekwai\nYaw Boateng,Juaboso"
+
+// Yaw Boateng has left, but the current plan still gives him Juaboso and Bodi.
+fn yaw_has_left() -> Sheets { juaboso_season("Yaw Boateng", ama_and_kofi) }
+
+// Yaw Boateng is new, and his depot is Juaboso. The current plan gives Ama that and Bodi.
+fn yaw_has_joined() -> Sheets { juaboso_season("Ama Owusu", ama_kofi_and_yaw) }
+
+fn juaboso_season(holder: Str, officers: Str) -> Sheets {
+  Sheets {
+    villages: "Wiawso,300,\nBoako,150,\nBekwai,420,\nDwinase,160,\nJuaboso,180,\nBodi,100,",
+    roads: "Bodi,Juaboso\nJuaboso,Dwinase\nDwinase,Wiawso\nWiawso,Boako\nBoako,Bekwai",
+    officers,
+    current: "Wiawso,Ama Owusu\nBoako,Ama Owusu\nBekwai,Kofi Mensah\nDwinase,Ama Owusu\n"
       + "Juaboso,{holder}\nBodi,{holder}",
-    more_officers,
-  )
+  }
+}
+
+// Both depots are in one cooperative, so there's no valid plan.
+fn depots_together() -> Sheets {
+  Sheets {
+    villages: "Wiawso,1,Adom\nBekwai,1,Adom",
+    roads: "Wiawso,Bekwai",
+    current: "Bekwai,Ama Owusu",
+  }
 }
 
 test "a current plan can't name an officer who has left" with scenarios {
-  with_example(() => {
-    write_juaboso_season("Yaw Boateng")
-    expect run_command("v r o --current current.csv")
+  with_sheets(yaw_has_left(), () => {
+    expect run_from_current()
       == refusal(2, "current.csv: there's no officer named Yaw Boateng, on line 6")
   })
 }
 
 test "the current plan is opened after the other sheets are accepted" with scenarios {
-  with_example(() => {
-    expect run_command("v r o --current x") == refusal(2, "x: no such file or folder")
-    expect run_command("v r o --current v") == refusal(2, "v: there's no column named officer")
-    write_sheets("Wiawso,1,\nBekwai,1,\nBodi,1,", "", "")
-    expect run_command("v r o --current x") == refusal(2, "r: no road leads to a depot from Bodi")
+  with_sheets(uneven_season(), () => {
+    expect run_on_sheets("--current x") == refusal(2, "x: no such file or folder")
+    expect run_on_sheets("--current villages.csv")
+      == refusal(2, "villages.csv: there's no column named officer")
+    write_sheets(Sheets { villages: "Wiawso,1,\nBekwai,1,\nBodi,1,", roads: "" })
+    expect run_on_sheets("--current x")
+      == refusal(2, "roads.csv: no road leads to a depot from Bodi")
   })
 }
 
 test "a current plan is refused if the district has no valid plan" with scenarios {
-  with_example(() => {
-    write_sheets("Wiawso,1,Adom\nBekwai,1,Adom", "Wiawso,Bekwai", "Bekwai,Ama Owusu")
-    expect run_command("v r o --current current.csv")
+  with_sheets(depots_together(), () => {
+    expect run_from_current()
       == refusal(1, "no plan keeps cooperatives whole and territories connected; look near Wiawso")
   })
 }
 
 test "with a limit of 2, one village moves in place of three" with scenarios {
-  with_example(() => {
-    write_uneven_season()
-    expect run_command("v r o --current current.csv --max-changes 2")
-      == CommandResult { stdout: dwinase_report }
+  with_sheets(uneven_season(), () => {
+    expect run_from_current("--max-changes 2") == CommandResult { stdout: dwinase_report }
   })
 }
 
 // Ama has Boako, and Kofi the rest of its cooperative.
-fn write_split_season() {
-  write_sheets(
-    "Wiawso,200,\nBoako,150,Kuapa Adom\nPunikrom,90,Kuapa Adom\nSurano,50,Kuapa Adom\n"
+fn split_season() -> Sheets {
+  Sheets {
+    villages: "Wiawso,200,\nBoako,150,Kuapa Adom\nPunikrom,90,Kuapa Adom\nSurano,50,Kuapa Adom\n"
       + "Bekwai,320,",
-    "Wiawso,Boako\nBoako,Punikrom\nPunikrom,Surano\nSurano,Bekwai",
-    "Wiawso,Ama Owusu\nBoako,Ama Owusu\nPunikrom,Kofi Mensah\nSurano,Kofi Mensah\n"
+    roads: "Wiawso,Boako\nBoako,Punikrom\nPunikrom,Surano\nSurano,Bekwai",
+    current: "Wiawso,Ama Owusu\nBoako,Ama Owusu\nPunikrom,Kofi Mensah\nSurano,Kofi Mensah\n"
       + "Bekwai,Kofi Mensah",
-  )
+  }
 }
 
 test "a split cooperative is repaired by its one odd village" with scenarios {
@@ -532,62 +568,58 @@ test "a split cooperative is repaired by its one odd village" with scenarios {
     Kofi Mensah  Bekwai      320
 
     """
-  with_example(() => {
-    write_split_season()
-    expect run_command("v r o --current current.csv --max-changes 1")
-      == CommandResult { stdout: expected }
-    expect run_command("v r o --current current.csv --max-changes 0")
+  with_sheets(split_season(), () => {
+    expect run_from_current("--max-changes 1") == CommandResult { stdout: expected }
+    expect run_from_current("--max-changes 0")
       == refusal(5, "repairing the current plan changes 1 village, and the limit is 0")
   })
 }
 
+const juaboso_report: Str = """
+  WORKLOAD GAP
+  Old plan: 890 sacks (not valid: Yaw Boateng loses their depot)
+  New plan: 30 sacks
+
+  EXPECTED SACKS
+  Officer      Depot    Old plan  New plan
+  Ama Owusu    Wiawso        890       450
+  Kofi Mensah  Bekwai        420       420
+  Yaw Boateng  Juaboso         0       440
+
+  CHANGED ASSIGNMENTS
+  Village  Sacks  Old officer  New officer
+  Dwinase    160  Ama Owusu    Yaw Boateng
+  Juaboso    180  Ama Owusu    Yaw Boateng
+  Bodi       100  Ama Owusu    Yaw Boateng
+
+  NEW TERRITORIES
+  Officer      Village  Sacks  Cooperative
+  Ama Owusu    Wiawso     300
+  Ama Owusu    Boako      150
+  Kofi Mensah  Bekwai     420
+  Yaw Boateng  Dwinase    160
+  Yaw Boateng  Juaboso    180
+  Yaw Boateng  Bodi       100
+
+  """
+
 test "giving a new officer their depot counts toward the limit" with scenarios {
-  expected = """
-    WORKLOAD GAP
-    Old plan: 890 sacks (not valid: Yaw Boateng loses their depot)
-    New plan: 30 sacks
-
-    EXPECTED SACKS
-    Officer      Depot    Old plan  New plan
-    Ama Owusu    Wiawso        890       450
-    Kofi Mensah  Bekwai        420       420
-    Yaw Boateng  Juaboso         0       440
-
-    CHANGED ASSIGNMENTS
-    Village  Sacks  Old officer  New officer
-    Dwinase    160  Ama Owusu    Yaw Boateng
-    Juaboso    180  Ama Owusu    Yaw Boateng
-    Bodi       100  Ama Owusu    Yaw Boateng
-
-    NEW TERRITORIES
-    Officer      Village  Sacks  Cooperative
-    Ama Owusu    Wiawso     300
-    Ama Owusu    Boako      150
-    Kofi Mensah  Bekwai     420
-    Yaw Boateng  Dwinase    160
-    Yaw Boateng  Juaboso    180
-    Yaw Boateng  Bodi       100
-
-    """
-  with_example(() => {
-    write_juaboso_season("Ama Owusu", more_officers: "Yaw Boateng,Juaboso")
-    expect run_command("v r o --current current.csv --max-changes 3")
-      == CommandResult { stdout: expected }
-    expect run_command("v r o --current current.csv --max-changes 1")
+  with_sheets(yaw_has_joined(), () => {
+    expect run_from_current("--max-changes 3") == CommandResult { stdout: juaboso_report }
+    expect run_from_current("--max-changes 1")
       == refusal(5, "repairing the current plan changes 2 villages, and the limit is 1")
   })
 }
 
 test "a limit has to be a whole number, and needs a current plan" with scenarios {
-  with_example(() => {
-    write_uneven_season()
+  with_sheets(uneven_season(), () => {
     for value in ["-1", "1.5", "two", "", "1e3", "-99999999999999999999"] {
-      answer = run_command("v r o --current current.csv --max-changes={value}")
+      answer = run_from_current("--max-changes={value}")
       expect answer.exit_code == 2 and answer.stdout == ""
       expect answer.stderr.contains("must be a whole number, 0 or more")
     }
 
-    alone = run_command("v r o --max-changes 0")
+    alone = run_on_sheets("--max-changes 0")
     expect alone.exit_code == 2 and alone.stdout == ""
     expect alone.stderr.contains("--max-changes needs --current")
   })
@@ -644,15 +676,15 @@ test "new villages cost no changes, and the saved sheet starts the next season" 
     Kofi Mensah  Bodi        40
 
     """
-  with_example(() => {
-    write_sheets(
-      "Wiawso,400,\nBoako,150,\nSurano,110,\nBekwai,200,\nAsafo,60,\nBodi,40,",
-      "Asafo,Wiawso\nWiawso,Boako\nBoako,Surano\nSurano,Bekwai\nBekwai,Bodi",
-      "Wiawso,Ama Owusu\nBoako,Ama Owusu\nSurano,Ama Owusu\nBekwai,Kofi Mensah\nBodi,",
-    )
-    expect run_command("v r o --current current.csv --max-changes 0 --save next.csv")
-      == CommandResult { stdout: first }
-    expect run_command("v r o --current next.csv") == CommandResult { stdout: second }
+  sheets = Sheets {
+    villages: "Wiawso,400,\nBoako,150,\nSurano,110,\nBekwai,200,\nAsafo,60,\nBodi,40,",
+    roads: "Asafo,Wiawso\nWiawso,Boako\nBoako,Surano\nSurano,Bekwai\nBekwai,Bodi",
+    current: "Wiawso,Ama Owusu\nBoako,Ama Owusu\nSurano,Ama Owusu\nBekwai,Kofi Mensah\nBodi,",
+  }
+
+  with_sheets(sheets, () => {
+    expect run_from_current("--max-changes 0 --save next.csv") == CommandResult { stdout: first }
+    expect run_on_sheets("--current next.csv") == CommandResult { stdout: second }
   })
 }
 
@@ -669,79 +701,63 @@ test "the saved sheet has the district's order and spelling, and not the current
     Bekwai,Kofi Mensah
 
     """
-  with_example(() => {
-    write_uneven_season()
-    expect run_command("v r o --current current.csv --save next.csv")
-      == run_command("v r o --current current.csv")
+  with_sheets(uneven_season(), () => {
+    expect run_from_current("--save next.csv") == run_from_current()
     expect read_file("next.csv") == expected
   })
 }
 
 test "a save never overwrites, even the current plan" with scenarios {
-  with_example(() => {
-    write_uneven_season()
+  with_sheets(uneven_season(), () => {
     write_file("empty", "")
-    file = each("current.csv", "v", "empty")
+    file = each("current.csv", "villages.csv", "empty")
     before = read_file(file)
-    expect run_command("v r o --current current.csv --save {file}")
-      == refusal(3, "{file}: it already exists")
+    expect run_from_current("--save {file}") == refusal(3, "{file}: it already exists")
     expect read_file(file) == before
   })
 }
 
 test "a save that fails leaves no sheet, and gives no report" with scenarios {
-  with_example(() => {
-    expect run_command("v r o --save x/next.csv")
-      == refusal(3, "x/next.csv: no such file or folder")
+  with_sheets(uneven_season(), () => {
+    expect run_on_sheets("--save x/next.csv") == refusal(3, "x/next.csv: no such file or folder")
     main_host().edit_disk(disk => { disk.free_bytes = 20 })
-    expect run_command("v r o --save next.csv") == refusal(3, "next.csv: the disk is full")
+    expect run_on_sheets("--save next.csv") == refusal(3, "next.csv: the disk is full")
     expect read_file("next.csv") is none
   })
 }
 
 test "a run that ends with no plan saves nothing" with scenarios {
-  command = "v r o --current current.csv --max-changes 1 --save next.csv"
-  with_example(() => {
-    write_juaboso_season("Ama Owusu", more_officers: "Yaw Boateng,Juaboso")
-    expect run_command(command).exit_code == 5
-    write_juaboso_season("Yaw Boateng")
-    expect run_command(command).exit_code == 2
-    write_sheets("Wiawso,1,Adom\nBekwai,1,Adom", "Wiawso,Bekwai", "")
-    expect run_command(command).exit_code == 1
+  options = "--max-changes 1 --save next.csv"
+  with_sheets(yaw_has_joined(), () => {
+    expect run_from_current(options).exit_code == 5
+    write_sheets(yaw_has_left())
+    expect run_from_current(options).exit_code == 2
+    write_sheets(Sheets { ..depots_together(), current: "" })
+    expect run_from_current(options).exit_code == 1
     expect read_file("next.csv") is none
   })
 }
 
 test "a kill, a power cut or a failing disk leaves the whole sheet or none" with scenarios {
-  with_example(() => {
-    write_uneven_season()
-    check_all_or_nothing("v r o --current current.csv --save next.csv")
+  with_sheets(uneven_season(), () => {
+    check_all_or_nothing("{district_files} --current current.csv --save next.csv")
   })
 }
 
 test "of two runs that save to one name at once, only one succeeds" with scenarios {
-  command = "v r o --current current.csv --save next.csv"
-  with_example(() => {
-    write_uneven_season()
-    check_concurrent(command, "{command} --max-changes 2")
-  })
-}
-
-fn run_from_current(options: Str) -> CommandResult {
-  run_command("v r o --current current.csv {options}")
+  command = "{district_files} --current current.csv --save next.csv"
+  with_sheets(uneven_season(), () => { check_concurrent(command, "{command} --max-changes 2") })
 }
 
 test "a hold anywhere in a cluster keeps it, and another moves in its place" with scenarios {
-  with_example(() => {
-    write_uneven_season()
+  with_sheets(uneven_season(), () => {
     expect run_from_current("--hold Asawinso") == CommandResult { stdout: dwinase_report }
     expect run_from_current("--hold ' punikrom '") == CommandResult { stdout: dwinase_report }
   })
 }
 
 test "holding a village that wouldn't move changes nothing" with scenarios {
-  with_example(() => {
-    write_uneven_season()
+  with_sheets(uneven_season(), () => {
     expect run_from_current("--hold Dwinase") == CommandResult { stdout: asawinso_report }
     expect run_from_current("--hold Wiawso --save held.csv") == run_from_current("--save free.csv")
     expect read_file("held.csv") == read_file("free.csv")
@@ -773,16 +789,15 @@ test "holds, with a limit or without, may leave no move" with scenarios {
     Kofi Mensah  Bekwai      340
 
     """
-  with_example(() => {
-    write_uneven_season()
+  with_sheets(uneven_season(), () => {
     options = each("--hold Boako --hold Dwinase --hold BOAKO", "--hold Dwinase --max-changes 2")
     expect run_from_current(options) == CommandResult { stdout: expected }
   })
 }
 
 test "a hold needs a current plan" with scenarios {
-  with_example(() => {
-    alone = run_command("v r o --hold Boako")
+  with_sheets(uneven_season(), () => {
+    alone = run_on_sheets("--hold Boako")
     expect alone.exit_code == 2 and alone.stdout == ""
     expect alone.stderr.contains("--hold needs --current")
   })
@@ -792,8 +807,7 @@ test "held names are checked in the order given, once the current sheet is accep
     with scenarios {
   unknown = refusal(2, "--hold: there's no village named Asafo")
   unassigned = refusal(2, "--hold: Dwinase has no current officer")
-  with_example(() => {
-    write_uneven_season()
+  with_sheets(uneven_season(), () => {
     expect run_from_current("--hold Boako --hold Asafo") == unknown
 
     sheet = read_file("current.csv") else panic("it was just written")
@@ -809,16 +823,14 @@ test "held names are checked in the order given, once the current sheet is accep
 }
 
 test "a bad hold is named even if the district has no valid plan" with scenarios {
-  with_example(() => {
-    write_sheets("Wiawso,1,Adom\nBekwai,1,Adom", "Wiawso,Bekwai", "Bekwai,Ama Owusu")
+  with_sheets(depots_together(), () => {
     expect run_from_current("--hold Wiawso") == refusal(2, "--hold: Wiawso has no current officer")
     expect run_from_current("--hold Bekwai").exit_code == 1
   })
 }
 
 test "a hold isn't dropped to bring a repair within the limit" with scenarios {
-  with_example(() => {
-    write_split_season()
+  with_sheets(split_season(), () => {
     expect run_from_current("--hold Boako --max-changes 1")
       == refusal(5, "repairing the current plan changes 2 villages, and the limit is 1")
 
@@ -831,14 +843,15 @@ test "a hold isn't dropped to bring a repair within the limit" with scenarios {
 }
 
 test "the order of the holds changes nothing, even if only one can be kept" with scenarios {
-  with_example(() => {
-    // Ama's Bodi and Kofi's Asafo both lie beyond Yaw's Boako.
-    write_sheets(
-      "Wiawso,1,\nBekwai,1,\nJuaboso,1,\nBoako,1,\nBodi,1,\nAsafo,1,",
-      "Boako,Wiawso\nBoako,Bekwai\nBoako,Juaboso\nBoako,Bodi\nBoako,Asafo",
-      "Boako,Yaw Boateng\nBodi,Ama Owusu\nAsafo,Kofi Mensah",
-      more_officers: "Yaw Boateng,Juaboso",
-    )
+  // Ama's Bodi and Kofi's Asafo both lie beyond Yaw's Boako.
+  sheets = Sheets {
+    villages: "Wiawso,1,\nBekwai,1,\nJuaboso,1,\nBoako,1,\nBodi,1,\nAsafo,1,",
+    roads: "Boako,Wiawso\nBoako,Bekwai\nBoako,Juaboso\nBoako,Bodi\nBoako,Asafo",
+    officers: ama_kofi_and_yaw,
+    current: "Boako,Yaw Boateng\nBodi,Ama Owusu\nAsafo,Kofi Mensah",
+  }
+
+  with_sheets(sheets, () => {
     answer = run_from_current("--hold Asafo --hold Bodi")
     expect answer.stdout.contains("\nAma Owusu    Bodi ")
     expect answer.stderr
@@ -847,30 +860,32 @@ test "the order of the holds changes nothing, even if only one can be kept" with
   })
 }
 
-const juaboso_warnings: Str = """
-  cocoa-districts: --hold: Juaboso can't stay with Ama Owusu, and goes to Yaw Boateng
-  cocoa-districts: --hold: Bodi can't stay with Ama Owusu, and goes to Yaw Boateng
-
-  """
-
-test "holds that no valid plan keeps are named, and there's still a report" with scenarios {
-  lost = """
+// The answer that has this report's plan, but says that the holds on Juaboso and Bodi were lost.
+fn with_lost_holds(text: Str) -> CommandResult {
+  section = """
     HOLDS NOT KEPT
     Village  Sacks  Old officer  New officer
     Juaboso    180  Ama Owusu    Yaw Boateng
     Bodi       100  Ama Owusu    Yaw Boateng
 
     """
-  with_example(() => {
-    write_juaboso_season("Ama Owusu", more_officers: "Yaw Boateng,Juaboso")
+  warnings = """
+    cocoa-districts: --hold: Juaboso can't stay with Ama Owusu, and goes to Yaw Boateng
+    cocoa-districts: --hold: Bodi can't stay with Ama Owusu, and goes to Yaw Boateng
+
+    """
+  CommandResult {
+    stdout: text.replace("EXPECTED SACKS", section + "\nEXPECTED SACKS"),
+    stderr: warnings,
+  }
+}
+
+test "holds that no valid plan keeps are named, and there's still a report" with scenarios {
+  with_sheets(yaw_has_joined(), () => {
     possible = run_from_current("--hold Dwinase --save kept.csv")
     expect possible.stdout.contains("\nAma Owusu    Dwinase ") and possible.stderr == ""
     expect run_from_current("--hold Bodi --hold Dwinase --hold Juaboso --hold bodi --save lost.csv")
-      == CommandResult {
-        stdout: possible.stdout.replace("EXPECTED SACKS", lost + "\nEXPECTED SACKS"),
-        stderr: juaboso_warnings,
-      }
-
+      == with_lost_holds(possible.stdout)
     expect read_file("lost.csv") == read_file("kept.csv")
   })
 }
@@ -903,22 +918,21 @@ test "a washed-out road costs a cooperative, and not the neighbour's junction" w
     Kofi Mensah  Bekwai      340
 
     """
-  with_example(() => {
-    write_sheets(
-      "Wiawso,300,\nBoako,150,Nkabom\nPunikrom,90,Nkabom\nSurano,110,\nDwinase,60,\n"
-        + "Bodi,50,\nAsafo,40,\nBekwai,340,",
-      "Wiawso,Boako\nBoako,Surano\nPunikrom,Surano\nSurano,Bekwai\nSurano,Dwinase\n"
-        + "Dwinase,Bodi\nBodi,Asafo",
-      "Wiawso,Ama Owusu\nBoako,Ama Owusu\nPunikrom,Ama Owusu\nSurano,Kofi Mensah\n"
-        + "Dwinase,Kofi Mensah\nBodi,Kofi Mensah\nAsafo,Kofi Mensah\nBekwai,Kofi Mensah",
-    )
+  sheets = Sheets {
+    villages: "Wiawso,300,\nBoako,150,Nkabom\nPunikrom,90,Nkabom\nSurano,110,\nDwinase,60,\n"
+      + "Bodi,50,\nAsafo,40,\nBekwai,340,",
+    roads: "Wiawso,Boako\nBoako,Surano\nPunikrom,Surano\nSurano,Bekwai\nSurano,Dwinase\n"
+      + "Dwinase,Bodi\nBodi,Asafo",
+    current: "Wiawso,Ama Owusu\nBoako,Ama Owusu\nPunikrom,Ama Owusu\nSurano,Kofi Mensah\n"
+      + "Dwinase,Kofi Mensah\nBodi,Kofi Mensah\nAsafo,Kofi Mensah\nBekwai,Kofi Mensah",
+  }
+
+  with_sheets(sheets, () => {
     expect run_from_current("--max-changes 2") == CommandResult { stdout: expected }
   })
 }
 
-fn list_kofi_first() {
-  write_file("o", "officer,depot\nKofi Mensah,Bekwai\nAma Owusu,Wiawso\n")
-}
+const kofi_and_ama: Str = "Kofi Mensah,Bekwai\nAma Owusu,Wiawso"
 
 test "a split cooperative goes where that hands over fewer, unless a hold is in the way"
     with scenarios {
@@ -975,16 +989,17 @@ test "a split cooperative goes where that hands over fewer, unless a hold is in 
     Ama Owusu    Wiawso      300
 
     """
-  with_example(() => {
-    write_sheets(
-      "Wiawso,300,\nBoako,100,Adom\nPunikrom,80,Adom\nDwinase,60,\nBodi,50,\nAsafo,40,\n"
-        + "Bekwai,300,",
-      "Wiawso,Boako\nBoako,Punikrom\nPunikrom,Bekwai\nBoako,Dwinase\nDwinase,Bodi\n" + "Bodi,Asafo",
-      "Wiawso,Ama Owusu\nBoako,Ama Owusu\nPunikrom,Kofi Mensah\nDwinase,Ama Owusu\n"
-        + "Bodi,Ama Owusu\nAsafo,Ama Owusu\nBekwai,Kofi Mensah",
-    )
-    list_kofi_first()
-    expect run_from_current("") == CommandResult { stdout: free }
+  sheets = Sheets {
+    villages: "Wiawso,300,\nBoako,100,Adom\nPunikrom,80,Adom\nDwinase,60,\nBodi,50,\nAsafo,40,\n"
+      + "Bekwai,300,",
+    roads: "Wiawso,Boako\nBoako,Punikrom\nPunikrom,Bekwai\nBoako,Dwinase\nDwinase,Bodi\nBodi,Asafo",
+    officers: kofi_and_ama,
+    current: "Wiawso,Ama Owusu\nBoako,Ama Owusu\nPunikrom,Kofi Mensah\nDwinase,Ama Owusu\n"
+      + "Bodi,Ama Owusu\nAsafo,Ama Owusu\nBekwai,Kofi Mensah",
+  }
+
+  with_sheets(sheets, () => {
+    expect run_from_current() == CommandResult { stdout: free }
     expect run_from_current("--hold Punikrom") == CommandResult { stdout: held }
   })
 }
@@ -1015,15 +1030,16 @@ test "one wrong row is put right, and the villages behind it stay" with scenario
     Kofi Mensah  Bekwai      280
 
     """
-  with_example(() => {
-    write_sheets(
-      "Wiawso,400,\nAsawinso,100,\nBoako,150,Nkabom\nPunikrom,90,Nkabom\nDwinase,60,\n"
-        + "Surano,110,\nBekwai,280,",
-      "Wiawso,Asawinso\nAsawinso,Boako\nBoako,Punikrom\nPunikrom,Dwinase\nAsawinso,Surano\n"
-        + "Surano,Bekwai",
-      "Wiawso,Ama Owusu\nAsawinso,Kofi Mensah\nBoako,Ama Owusu\nPunikrom,Ama Owusu\n"
-        + "Dwinase,Ama Owusu\nSurano,Kofi Mensah\nBekwai,Kofi Mensah",
-    )
+  sheets = Sheets {
+    villages: "Wiawso,400,\nAsawinso,100,\nBoako,150,Nkabom\nPunikrom,90,Nkabom\nDwinase,60,\n"
+      + "Surano,110,\nBekwai,280,",
+    roads: "Wiawso,Asawinso\nAsawinso,Boako\nBoako,Punikrom\nPunikrom,Dwinase\nAsawinso,Surano\n"
+      + "Surano,Bekwai",
+    current: "Wiawso,Ama Owusu\nAsawinso,Kofi Mensah\nBoako,Ama Owusu\nPunikrom,Ama Owusu\n"
+      + "Dwinase,Ama Owusu\nSurano,Kofi Mensah\nBekwai,Kofi Mensah",
+  }
+
+  with_sheets(sheets, () => {
     expect run_from_current("--max-changes 1") == CommandResult { stdout: expected }
   })
 }
@@ -1054,55 +1070,23 @@ test "of two whole handovers that tie, the first in the villages sheet is made" 
     Kofi Mensah  Bekwai     400
 
     """
-  with_example(() => {
-    write_sheets(
-      "Wiawso,300,\nSurano,110,\nBoako,150,\nDwinase,60,\nBodi,50,\nAsafo,40,\nBekwai,400,",
-      "Wiawso,Boako\nWiawso,Surano\nBoako,Bekwai\nSurano,Bekwai\nBoako,Dwinase\n"
-        + "Surano,Dwinase\nDwinase,Bodi\nBodi,Asafo",
-      "Wiawso,Ama Owusu\nSurano,Kofi Mensah\nBoako,Kofi Mensah\nDwinase,Ama Owusu\n"
-        + "Bodi,Ama Owusu\nAsafo,Ama Owusu\nBekwai,Kofi Mensah",
-    )
+  sheets = Sheets {
+    villages: "Wiawso,300,\nSurano,110,\nBoako,150,\nDwinase,60,\nBodi,50,\nAsafo,40,\nBekwai,400,",
+    roads: "Wiawso,Boako\nWiawso,Surano\nBoako,Bekwai\nSurano,Bekwai\nBoako,Dwinase\n"
+      + "Surano,Dwinase\nDwinase,Bodi\nBodi,Asafo",
+    current: "Wiawso,Ama Owusu\nSurano,Kofi Mensah\nBoako,Kofi Mensah\nDwinase,Ama Owusu\n"
+      + "Bodi,Ama Owusu\nAsafo,Ama Owusu\nBekwai,Kofi Mensah",
+  }
+
+  with_sheets(sheets, () => {
     expect run_from_current("--max-changes 1") == CommandResult { stdout: expected }
   })
 }
 
 test "the report names each lost hold once, in the villages sheet's order" with scenarios {
-  expected = """
-    WORKLOAD GAP
-    Old plan: 890 sacks (not valid: Yaw Boateng loses their depot)
-    New plan: 30 sacks
-
-    HOLDS NOT KEPT
-    Village  Sacks  Old officer  New officer
-    Juaboso    180  Ama Owusu    Yaw Boateng
-    Bodi       100  Ama Owusu    Yaw Boateng
-
-    EXPECTED SACKS
-    Officer      Depot    Old plan  New plan
-    Ama Owusu    Wiawso        890       450
-    Kofi Mensah  Bekwai        420       420
-    Yaw Boateng  Juaboso         0       440
-
-    CHANGED ASSIGNMENTS
-    Village  Sacks  Old officer  New officer
-    Dwinase    160  Ama Owusu    Yaw Boateng
-    Juaboso    180  Ama Owusu    Yaw Boateng
-    Bodi       100  Ama Owusu    Yaw Boateng
-
-    NEW TERRITORIES
-    Officer      Village  Sacks  Cooperative
-    Ama Owusu    Wiawso     300
-    Ama Owusu    Boako      150
-    Kofi Mensah  Bekwai     420
-    Yaw Boateng  Dwinase    160
-    Yaw Boateng  Juaboso    180
-    Yaw Boateng  Bodi       100
-
-    """
-  with_example(() => {
-    write_juaboso_season("Ama Owusu", more_officers: "Yaw Boateng,Juaboso")
+  with_sheets(yaw_has_joined(), () => {
     expect run_from_current("--hold bodi --hold Boako --hold Juaboso --hold Bodi")
-      == CommandResult { stdout: expected, stderr: juaboso_warnings }
+      == with_lost_holds(juaboso_report)
   })
 }
 
@@ -1136,17 +1120,18 @@ test "a limit that the finished plan meets isn't refused, though the repair pass
     Ama Owusu    Juaboso      30
 
     """
-  with_example(() => {
-    write_sheets(
-      "Wiawso,200,\nBoako,100,Adom\nPunikrom,80,Adom\nDwinase,60,\nBodi,50,\nAsafo,40,\n"
-        + "Juaboso,30,\nSurano,110,\nBekwai,420,",
-      "Wiawso,Boako\nBoako,Punikrom\nPunikrom,Surano\nSurano,Bekwai\nBoako,Dwinase\n"
-        + "Dwinase,Bodi\nBodi,Asafo\nPunikrom,Juaboso",
-      "Wiawso,Ama Owusu\nBoako,Ama Owusu\nPunikrom,Kofi Mensah\nDwinase,Ama Owusu\n"
-        + "Bodi,Ama Owusu\nAsafo,Ama Owusu\nJuaboso,Kofi Mensah\nSurano,Kofi Mensah\n"
-        + "Bekwai,Kofi Mensah",
-    )
-    list_kofi_first()
+  sheets = Sheets {
+    villages: "Wiawso,200,\nBoako,100,Adom\nPunikrom,80,Adom\nDwinase,60,\nBodi,50,\nAsafo,40,\n"
+      + "Juaboso,30,\nSurano,110,\nBekwai,420,",
+    roads: "Wiawso,Boako\nBoako,Punikrom\nPunikrom,Surano\nSurano,Bekwai\nBoako,Dwinase\n"
+      + "Dwinase,Bodi\nBodi,Asafo\nPunikrom,Juaboso",
+    officers: kofi_and_ama,
+    current: "Wiawso,Ama Owusu\nBoako,Ama Owusu\nPunikrom,Kofi Mensah\nDwinase,Ama Owusu\n"
+      + "Bodi,Ama Owusu\nAsafo,Ama Owusu\nJuaboso,Kofi Mensah\nSurano,Kofi Mensah\n"
+      + "Bekwai,Kofi Mensah",
+  }
+
+  with_sheets(sheets, () => {
     expect run_from_current(each("", "--max-changes 2")) == CommandResult { stdout: expected }
     expect run_from_current("--max-changes 1")
       == refusal(5, "repairing the current plan changes 4 villages, and the limit is 1")
