@@ -70,6 +70,49 @@ test "the README's example" with scenarios {
   })
 }
 
+// Ama can only hand over Asawinso along with the cooperative that lies behind it.
+pub fn junction_district() -> Sheets {
+  Sheets {
+    villages: "Wiawso,700,\nAsawinso,200,\nBoako,180,Nkabom\nPunikrom,120,Nkabom\nDwinase,1000,\n"
+      + "Surano,350,\nBekwai,750,",
+    roads: "Wiawso,Asawinso\nAsawinso,Boako\nBoako,Punikrom\nWiawso,Dwinase\nAsawinso,Surano\n"
+      + "Surano,Bekwai",
+  }
+}
+
+test "a junction moves with the cooperative that lies behind it" with scenarios {
+  expected = """
+    WORKLOAD GAP
+    Old plan: 1,100 sacks
+    New plan: 100 sacks
+
+    EXPECTED SACKS
+    Officer      Depot   Old plan  New plan
+    Ama Owusu    Wiawso      2200      1700
+    Kofi Mensah  Bekwai      1100      1600
+
+    CHANGED ASSIGNMENTS
+    Village   Sacks  Old officer  New officer
+    Asawinso    200  Ama Owusu    Kofi Mensah
+    Boako       180  Ama Owusu    Kofi Mensah
+    Punikrom    120  Ama Owusu    Kofi Mensah
+
+    NEW TERRITORIES
+    Officer      Village   Sacks  Cooperative
+    Ama Owusu    Wiawso      700
+    Ama Owusu    Dwinase    1000
+    Kofi Mensah  Asawinso    200
+    Kofi Mensah  Boako       180  Nkabom
+    Kofi Mensah  Punikrom    120  Nkabom
+    Kofi Mensah  Surano      350
+    Kofi Mensah  Bekwai      750
+
+    """
+  with_sheets(junction_district(), () => {
+    expect run_on_sheets() == CommandResult { stdout: expected }
+  })
+}
+
 test "an even district has no changes" with scenarios {
   with_sheets(on_line(even_line), () => {
     expect run_on_sheets().stdout.contains("\nCHANGED ASSIGNMENTS\nNone\n")
@@ -129,6 +172,35 @@ test "an invalid old plan is marked as one" with scenarios {
   })
 }
 
+test "a scattered cooperative is joined up, though that widens the gap" with scenarios {
+  expected = """
+    WORKLOAD GAP
+    Old plan: 1 sack (not valid: it splits the cooperative of Wiawso and Surano)
+    New plan: 261 sacks
+
+    EXPECTED SACKS
+    Officer      Depot   Old plan  New plan
+    Ama Owusu    Wiawso       451       581
+    Kofi Mensah  Bekwai       450       320
+
+    CHANGED ASSIGNMENTS
+    Village  Sacks  Old officer  New officer
+    Surano     130  Kofi Mensah  Ama Owusu
+
+    NEW TERRITORIES
+    Officer      Village  Sacks  Cooperative
+    Ama Owusu    Wiawso     300  Adom
+    Ama Owusu    Boako      151
+    Ama Owusu    Surano     130  Adom
+    Kofi Mensah  Bekwai     320
+
+    """
+  with_sheets(
+    along_road(["Wiawso,300,Adom", "Boako,151,", "Surano,130,Adom", "Bekwai,320,"]),
+    () => { expect run_on_sheets() == CommandResult { stdout: expected } },
+  )
+}
+
 test "the old plan's other faults are named too" with scenarios {
   faults: List<(List<Size>, Str)> = [
     ([0, 0, 0, 0], "Yaw loses their depot"),
@@ -154,6 +226,35 @@ test "a name can't put a line of its own in the report" with scenarios {
     output = run_on_sheets().stdout
     expect output.contains("it splits the cooperative of A and B")
     expect output.lines().filter(line => line.starts_with("New plan")) == ["New plan: 3 sacks"]
+  })
+}
+
+test "sheets are read as a spreadsheet saves them, and one officer has no gap" with scenarios {
+  expected = """
+    WORKLOAD GAP
+    Old plan: 0 sacks
+    New plan: 0 sacks
+
+    EXPECTED SACKS
+    Officer    Depot   Old plan  New plan
+    Ama Owusu  Wiawso       450       450
+
+    CHANGED ASSIGNMENTS
+    None
+
+    NEW TERRITORIES
+    Officer    Village     Sacks  Cooperative
+    Ama Owusu  Wiawso        300
+    Ama Owusu  Boako, Old    150  Nkabom
+    Ama Owusu  Surano          0  Nkabom
+
+    """
+  villages = "\u{feff}Sacks,Village,Note,Cooperative\r\n300,Wiawso,,\r\n,,,\r\n"
+    + "150,\"Boako, Old\",new bridge,Nkabom\r\n0, Surano ,,NKABOM\r\n"
+  roads = "From,To\r\nwiawso,\"BOAKO, OLD\"\r\n\"Boako, Old\",Wiawso\r\nSurano,Surano\r\nSurano,\"Boako, Old\"\r\n"
+  officers = "Depot,Officer\r\nWIAWSO,Ama Owusu\r\n"
+  with_files(villages, roads, officers, () => {
+    expect run_on_sheets() == CommandResult { stdout: expected }
   })
 }
 
@@ -279,6 +380,30 @@ test "a district with no valid plan gets no report" with scenarios {
   with_sheets(on_line("A,1,Adom\nB,1,\nC,1,\nD,1,Adom"), () => {
     expect run_on_sheets()
       == refusal(1, "no plan keeps cooperatives whole and territories connected; look near A")
+  })
+}
+
+test "two depots' cooperatives can't both use one junction" with scenarios {
+  sheets = Sheets {
+    villages: "Wiawso,300,Adom\nBekwai,320,Nkabom\nAsawinso,120,\nBoako,150,Adom\n"
+      + "Surano,110,Nkabom",
+    roads: "Asawinso,Wiawso\nAsawinso,Bekwai\nAsawinso,Boako\nAsawinso,Surano",
+  }
+
+  with_sheets(sheets, () => {
+    expect run_on_sheets()
+      == refusal(1, "no plan keeps cooperatives whole and territories connected; look near Wiawso")
+  })
+}
+
+test "each village with no road to a depot is named" with scenarios {
+  sheets = Sheets {
+    villages: "Wiawso,300,\nBodi,50,\nAsafo,40,\nBekwai,320,",
+    roads: "Wiawso,Bekwai\nAsafo,Bodi",
+  }
+
+  with_sheets(sheets, () => {
+    expect run_on_sheets() == refusal(2, "roads.csv: no road leads to a depot from Bodi, Asafo")
   })
 }
 

@@ -261,3 +261,48 @@ test "of two whole handovers that tie, the first in the villages sheet is made" 
     expect run_from_current("--max-changes 1") == CommandResult { stdout: expected }
   })
 }
+
+test "in a tie between whole handovers, a cooperative's place is that of its first village"
+    with scenarios {
+  expected = """
+    WORKLOAD GAP
+    Old plan: 470 sacks (not valid: Dwinase is cut off from its depot)
+    New plan: 70 sacks
+
+    EXPECTED SACKS
+    Officer      Depot   Old plan  New plan
+    Ama Owusu    Wiawso       450       650
+    Kofi Mensah  Bekwai       920       720
+
+    CHANGED ASSIGNMENTS
+    Village   Sacks  Old officer  New officer
+    Punikrom     90  Kofi Mensah  Ama Owusu
+    Surano      110  Kofi Mensah  Ama Owusu
+
+    NEW TERRITORIES
+    Officer      Village   Sacks  Cooperative
+    Ama Owusu    Wiawso      300
+    Ama Owusu    Punikrom     90  Adom
+    Ama Owusu    Surano      110  Adom
+    Ama Owusu    Dwinase      60
+    Ama Owusu    Bodi         50
+    Ama Owusu    Asafo        40
+    Kofi Mensah  Bekwai      500
+    Kofi Mensah  Boako       150  Nkabom
+    Kofi Mensah  Chirano      70  Nkabom
+
+    """
+  sheets = Sheets {
+    villages: "Wiawso,300,\nBekwai,500,\nPunikrom,90,Adom\nBoako,150,Nkabom\nChirano,70,Nkabom\n"
+      + "Surano,110,Adom\nDwinase,60,\nBodi,50,\nAsafo,40,",
+    roads: "Wiawso,Boako\nBoako,Chirano\nChirano,Bekwai\nWiawso,Surano\nSurano,Punikrom\n"
+      + "Punikrom,Bekwai\nBoako,Dwinase\nDwinase,Bodi\nBodi,Asafo\nSurano,Dwinase",
+    current: "Wiawso,Ama Owusu\nBekwai,Kofi Mensah\nPunikrom,Kofi Mensah\nBoako,Kofi Mensah\n"
+      + "Chirano,Kofi Mensah\nSurano,Kofi Mensah\nDwinase,Ama Owusu\nBodi,Ama Owusu\n"
+      + "Asafo,Ama Owusu",
+  }
+
+  with_sheets(sheets, () => {
+    expect run_from_current("--max-changes 2") == CommandResult { stdout: expected }
+  })
+}

@@ -86,6 +86,43 @@ test "holds, with a limit or without, may leave no move" with scenarios {
   })
 }
 
+test "a held village that's cut off gets the villages on the road to it" with scenarios {
+  expected = """
+    WORKLOAD GAP
+    Old plan: 230 sacks (not valid: Bodi is cut off from its depot)
+    New plan: 290 sacks
+
+    EXPECTED SACKS
+    Officer      Depot   Old plan  New plan
+    Ama Owusu    Wiawso       350       610
+    Kofi Mensah  Bekwai       580       320
+
+    CHANGED ASSIGNMENTS
+    Village  Sacks  Old officer  New officer
+    Boako      150  Kofi Mensah  Ama Owusu
+    Surano     110  Kofi Mensah  Ama Owusu
+
+    NEW TERRITORIES
+    Officer      Village  Sacks  Cooperative
+    Ama Owusu    Wiawso     300
+    Ama Owusu    Boako      150
+    Ama Owusu    Surano     110
+    Ama Owusu    Bodi        50
+    Kofi Mensah  Bekwai     320
+
+    """
+  sheets = Sheets {
+    villages: "Wiawso,300,\nBoako,150,\nSurano,110,\nBodi,50,\nBekwai,320,",
+    roads: "Wiawso,Boako\nBoako,Surano\nSurano,Bekwai\nSurano,Bodi",
+    current: "Wiawso,Ama Owusu\nBoako,Kofi Mensah\nSurano,Kofi Mensah\nBodi,Ama Owusu\n"
+      + "Bekwai,Kofi Mensah",
+  }
+
+  with_sheets(sheets, () => {
+    expect run_from_current("--hold Bodi") == CommandResult { stdout: expected }
+  })
+}
+
 test "a hold isn't dropped to bring a repair within the limit" with scenarios {
   with_sheets(split_season(), () => {
     expect run_from_current("--hold Boako --max-changes 1")

@@ -1,7 +1,8 @@
 // Runs the command with --save.
 import server/scenarios { check_all_or_nothing, check_concurrent, main_host, read_file, write_file }
 import ../main {
-  Sheets, district_files, refusal, run_from_current, run_on_sheets, with_sheets, write_sheets,
+  Sheets, district_files, junction_district, refusal, run_from_current, run_on_sheets, with_sheets,
+  write_sheets,
 }
 import ./seasons { depots_together, uneven_season, yaw_has_joined, yaw_has_left }
 
@@ -31,6 +32,14 @@ test "a save never overwrites, even the current plan" with scenarios {
     before = read_file(file)
     expect run_from_current("--save {file}") == refusal(3, "{file}: it already exists")
     expect read_file(file) == before
+  })
+}
+
+test "an empty file isn't saved over in the first season either" with scenarios {
+  with_sheets(junction_district(), () => {
+    write_file("first.csv", "")
+    expect run_on_sheets("--save first.csv") == refusal(3, "first.csv: it already exists")
+    expect read_file("first.csv") == ""
   })
 }
 
