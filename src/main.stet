@@ -6,6 +6,7 @@ import system
 import ./bundles { NoValidPlan }
 import ./comparison { Comparison }
 import ./district { District }
+import ./hold { BadHold, find_held }
 import ./limit { Count, TooManyChanges, changes_of, parse_count }
 import ./old_planner
 import ./plan { assigned, has_valid_plan, is_same_plan, is_valid }
@@ -132,7 +133,7 @@ fn compare(options: Options, district: District) -> Comparison {
 
   // Rule 11 is about the villages that were named.
   claim if succeeds and options.current is not none {
-    any sheets.find_held(given, _, names) returned held {
+    any find_held(given, _, names) returned held {
       identical(given, district) and names == options.hold and result.held == held
     }
   }
@@ -141,7 +142,7 @@ fn compare(options: Options, district: District) -> Comparison {
     if options.current is some(file) {
       max_changes: Count? = if options.max_changes is some(text) { parse_count(text) } else { none }
       current = read_current(district, file)
-      held = sheets.find_held(district, current, options.hold)
+      held = find_held(district, current, options.hold)
       Comparison.from_current(district, current, max_changes, held)
     } else {
       Comparison(district, old_planner.run(district))
@@ -149,7 +150,7 @@ fn compare(options: Options, district: District) -> Comparison {
   } catch e {
     fail match e {
       Failure(failure) => failure
-      sheets.BadHold(mistake) => Failure { cause: :bad_input, message: "--hold: {mistake.message}" }
+      BadHold(mistake) => Failure { cause: :bad_input, message: "--hold: {mistake.message}" }
       old_planner.Failure(failure) => Failure {
         cause: :old_module,
         message: "the old Python module failed: {failure.message}",

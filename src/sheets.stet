@@ -1,22 +1,12 @@
 // Reads a district from its three CSV sheets, and checks it against any list of cooperatives. A
 // plan for that district has a sheet of its own.
 import csv
-import unicode
-import ./area { has_route, reachable, routes_remain }
 import ./district { District, Officer, Road, Sacks, Village }
-import ./plan { has_valid_plan, is_valid, territory_of }
+import ./names { Names, looks_blank, name_key, village_names_of }
+import ./routes { check_routes }
 
 pub type Sheet = villages | roads | officers | cooperatives | current
 pub data Mistake { sheet: Sheet, message: Text }
-
-// Names that read the same have the same key, whatever their case, spacing and invisible
-// characters.
-fn name_key(name: Str) -> Text {
-  visible = unicode.split_where(name, unicode.is_default_ignorable).join("")
-  unicode.name_key(unicode.words(visible).join(" "))
-}
-
-fn looks_blank(cell: Str) -> Bool { name_key(cell).is_empty() }
 
 // What clerks write for a village with no cooperative, as name keys.
 const placeholders: List<Text> = ["n/a", "#n/a", "na", "none", "nil", "-"]
@@ -34,30 +24,6 @@ data PlanRow is csv.Csv { village: Name, officer: Text }
 type BadHeader { message: Text }
 type BadRow { message: Text }
 
-// Numbers names from 0, in the order that they're added, whatever their case.
-type Names { numbers: Map<Text, Size> = Map(), spellings: List<Text> = [] }
-
-fn Names.of(spellings: [Text]) -> Names {
-  var names = Names {}
-  for name in spellings { _ = names.find_or_add(name) }
-  names
-}
-
-fn Names.find(self, name: Str) -> Size? { @numbers.get(name_key(name)) }
-
-fn Names.find_or_add(edit self, name: Str) -> Size {
-  if @find(name) is some(known) { return known }
-  number = @spellings.size
-  @numbers[name_key(name)] = number
-  @spellings.push(name)
-  number
-}
-
-fn Names.add_new(edit self, name: Str) {
-  if @find(name) is not none { fail BadRow { message: "{name} is listed twice" } }
-  _ = @find_or_add(name)
-}
-
 // The cooperatives that a village may name. It only says yes or no, so that neither its order nor
 // its spelling can reach the plan or the report.
 pub type CooperativeList { names: Names }
@@ -66,17 +32,17 @@ fn CooperativeList.has(self, name: Str) -> Bool { @names.find(name) is not none 
 
 pub spec fn are_allowed(allowed: CooperativeList?, names: [Text]) -> Bool {
   list = allowed else return true
-  every name in names { list.names.numbers.has(name_key(name)) }
+  every name in names { list.names.knows(name) }
 }
 
 pub fn read_cooperatives(text: Str) -> CooperativeList {
-  var names = Names {}
+  var names = Names()
   for_each_row<CooperativeRow>(:cooperatives, text, row => {
     if is_placeholder(row.cooperative) {
       fail BadRow { message: "{row.cooperative} means no cooperative" }
     }
 
-    names.add_new(row.cooperative)
+    add_new(edit names, row.cooperative)
   })
 
   CooperativeList { names }
@@ -92,12 +58,16 @@ pub fn read_district(
   // Rule 8.
   claim if succeeds { are_allowed(allowed, result.cooperatives) }
 
-  var village_names = Names {}, cooperative_names = Names {}
+  var village_names = Names(), cooperative_names = Names()
   villages = read_villages(villages_csv, allowed, edit village_names, edit cooperative_names)
   roads = read_roads(roads_csv, village_names)
   officers = read_officers(officers_csv, village_names)
   district = District(villages, roads, officers, cooperative_names.spellings)
-  check_routes(district)
+  check_routes(district) catch e {
+    listed = e.villages.map(village => district.villages[village].name).join(", ")
+    fail Mistake { sheet: :roads, message: "no road leads to a depot from {listed}" }
+  }
+
   district
 }
 
@@ -114,7 +84,7 @@ fn read_villages(
   for_each_row<VillageRow>(:villages, text, row => {
     invariant are_allowed(allowed, cooperative_names.spellings)
 
-    village_names.add_new(row.village)
+    add_new(edit village_names, row.village)
 
     // Once the total fits in an Int, so does every workload.
     total_sacks = total_sacks.checked_add(row.sacks)
@@ -146,9 +116,9 @@ fn read_roads(text: Str, village_names: Names) -> List<Road> {
 }
 
 fn read_officers(text: Str, village_names: Names) -> List<Officer> {
-  var officers = List<Officer>(), names = Names {}
+  var officers = List<Officer>(), names = Names()
   for_each_row<OfficerRow>(:officers, text, row => {
-    names.add_new(row.officer)
+    add_new(edit names, row.officer)
     depot = find_village(village_names, row.depot)
     if officers.first_where(officer => officer.depot == depot) is some(other) {
       fail BadRow { message: "{row.depot} is already the depot of {other.name}" }
@@ -164,19 +134,15 @@ fn read_officers(text: Str, village_names: Names) -> List<Officer> {
   officers
 }
 
-fn village_names_of(district: District) -> Names {
-  Names.of(district.villages.map(village => village.name))
-}
-
 // Each village's officer, or none if the sheet gives it none.
 pub fn read_plan(district: District, text: Str) -> List<Size?> {
   village_names = village_names_of(district)
   officer_names = Names.of(district.officers.map(officer => officer.name))
   var owners: List<Size?> = List.filled(district.villages.size, none)
-  var listed = Names {}
+  var listed = Names()
   for_each_row<PlanRow>(:current, text, row => {
     village = find_village(village_names, row.village)
-    listed.add_new(row.village)
+    add_new(edit listed, row.village)
     if looks_blank(row.officer) { return }
     officer = officer_names.find(row.officer)
       else fail BadRow { message: "there's no officer named {row.officer}" }
@@ -184,59 +150,6 @@ pub fn read_plan(district: District, text: Str) -> List<Size?> {
   })
 
   owners
-}
-
-pub data BadHold { message: Text }
-
-// The villages with these names, once each and in the district's order. Each has a current officer.
-pub fn find_held(district: District, current: [Size?], names: [Text]) -> List<Size> {
-  claim succeeds == every name in names {
-    village_names_of(district).find(unicode.trim(name)) is some(village)
-      and current.get(village) is some(some(_))
-  }
-
-  claim if succeeds {
-    result.strictly_sorted((a, b) => a < b) and every village: Size {
-      result.has(village) == any name in names {
-        village_names_of(district).find(unicode.trim(name)) == village
-      }
-    }
-  }
-
-  village_names = village_names_of(district)
-  var held = Set<Size>()
-  for at, name in names {
-    invariant every each: Size {
-      held.has(each)
-        == any earlier in names[..at] { village_names.find(unicode.trim(earlier)) == each }
-    }
-
-    village = find_village(village_names, unicode.trim(name)) catch e {
-      fail BadHold { message: e.message }
-    }
-
-    if current[village] is none {
-      fail BadHold { message: "{district.villages[village].name} has no current officer" }
-    }
-
-    held.add(village)
-  }
-
-  held.keys().sorted()
-}
-
-// Rule 11. The plan only sees the names through `find_held`.
-pub proof fn order_of_holds_is_ignored(district: District, current: [Size?], a: [Text], b: [Text]) {
-  require every name in a { b.has(name) }
-  require every name in b { a.has(name) }
-  claim if find_held(district, current, a) returns first {
-    if find_held(district, current, b) returns second { first == second }
-  } by {
-    if find_held(district, current, a) returns one
-        and find_held(district, current, b) returns other {
-      same_members_sorted(one, other, (x, y) => x < y)
-    }
-  }
 }
 
 // The sheet that `read_plan` reads. A writer for people would alter some names.
@@ -248,6 +161,11 @@ pub fn plan_sheet(district: District, owners: [Size]) -> Text {
   }
 
   writer.take_text()
+}
+
+fn add_new(edit names: Names, name: Str) {
+  if names.find(name) is not none { fail BadRow { message: "{name} is listed twice" } }
+  _ = names.find_or_add(name)
 }
 
 fn find_village(village_names: Names, name: Str) -> Size {
@@ -312,39 +230,4 @@ fn decode<Row: csv.Csv + Owned>(cells: [Text]) -> Row {
   var reader = csv.named_reader(text, ',')
   _ = reader.next()
   reader.decode<Row>(csv.RecordOptions { trim_cells: true })
-}
-
-fn check_routes(district: District) {
-  // Rule 5.
-  claim if has_valid_plan(district) { succeeds }
-
-  everywhere = List.filled(district.villages.size, true)
-  var stranded = List.filled_by(district.villages.size, village => village)
-  for at, officer in district.officers {
-    invariant every village in stranded {
-      0 <= village < everywhere.size and every earlier in district.officers[..at] {
-        not has_route(district, everywhere, earlier.depot, village)
-      }
-    }
-
-    is_reached = reachable(district, everywhere, officer.depot)
-    stranded.retain(village => not is_reached[village])
-    if stranded.is_empty() { return }
-  }
-
-  // In a valid plan, a stranded village would have a route within its own territory.
-  prove every owners: List<Size> { not is_valid(district, owners) } by {
-    if is_valid(district, owners) {
-      owner = owners[stranded[0]]
-      routes_remain(
-        district,
-        territory_of(owners, owner),
-        everywhere,
-        district.officers[owner].depot,
-      )
-    }
-  }
-
-  names = stranded.map(village => district.villages[village].name).join(", ")
-  fail Mistake { sheet: :roads, message: "no road leads to a depot from {names}" }
 }

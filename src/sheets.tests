@@ -1,4 +1,5 @@
 import random
+import unicode
 import ./model
 import ./plan { as_partial }
 import ./samples { random_district }
@@ -388,18 +389,6 @@ test "a plan's sheet is read like the others, in any order" (seed: u64) {
   rows.insert(0, "officer,village")
   expect read_plan(district, disguised_sheet(edit rng, rows)) == owners
   expect read_plan(district, cluttered(edit rng, rows.join("\n"))) == owners
-}
-
-test "a held name matches as it would in the sheets" {
-  district = read_district(
-    "village,sacks,cooperative\nNa,1,\n\"Beso, Old\",2,\nNkɔsoɔ,3,",
-    "from,to\nNa,Nkɔsoɔ\nNa,\"Beso, Old\"",
-    "officer,depot\nAma,Na",
-  )
-  current: List<Size?> = [0, 0, 0]
-  expect find_held(district, current, ["NKƆSOƆ\u{200b}", "na", " Na"]) == [0, 2]
-  expect find_held(district, current, ["beso,\u{a0} old"]) == [1]
-  expect find_held(district, current, [each("", " ", "Beso")]) fails BadHold { .. }
 }
 
 // A quoted cell with `core` somewhere in it, among things that a CSV file or a spreadsheet minds.
