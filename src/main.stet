@@ -11,6 +11,7 @@ import ./limit { Count, TooManyChanges, changes_of, parse_count }
 import ./old_planner
 import ./plan { assigned, has_valid_plan, is_same_plan, is_valid }
 import ./report { lost_hold_warning, report }
+import ./rows { BadSheet }
 import ./sheets { CooperativeList }
 
 type CountText = Text where parse_count(it) is not none, "must be a whole number, 0 or more"
@@ -63,35 +64,33 @@ fn read_sheet(file: cli.File) -> Text {
   }
 }
 
-fn read_district(options: Options) -> District {
-  {
-    allowed: CooperativeList? = if options.cooperatives is some(file) {
-      sheets.read_cooperatives(read_sheet(file))
-    } else {
-      none
-    }
+fn bad_file(file: cli.File, message: Str) -> Failure {
+  Failure { cause: :bad_input, message: "{file}: {message}" }
+}
 
-    villages = read_sheet(options.villages)
-    roads = read_sheet(options.roads)
-    officers = read_sheet(options.officers)
-    sheets.read_district(villages, roads, officers, allowed)
-  } catch sheets.Mistake(mistake) {
+fn read_district(options: Options) -> District {
+  allowed: CooperativeList? = if options.cooperatives is some(file) {
+    sheets.read_cooperatives(read_sheet(file)) catch BadSheet(e) { fail bad_file(file, e.message) }
+  } else {
+    none
+  }
+
+  villages = read_sheet(options.villages)
+  roads = read_sheet(options.roads)
+  officers = read_sheet(options.officers)
+  sheets.read_district(villages, roads, officers, allowed) catch mistake {
     file = match mistake.sheet {
       :villages => options.villages
       :roads => options.roads
       :officers => options.officers
-      :cooperatives => options.cooperatives else panic("only a list that was given is read")
-      :current => panic("a plan is no part of a district")
     }
 
-    fail Failure { cause: :bad_input, message: "{file}: {mistake.message}" }
+    fail bad_file(file, mistake.message)
   }
 }
 
 fn read_current(district: District, file: cli.File) -> List<Size?> {
-  sheets.read_plan(district, read_sheet(file)) catch sheets.Mistake(mistake) {
-    fail Failure { cause: :bad_input, message: "{file}: {mistake.message}" }
-  }
+  sheets.read_plan(district, read_sheet(file)) catch BadSheet(e) { fail bad_file(file, e.message) }
 }
 
 fn compare(options: Options, district: District) -> Comparison {

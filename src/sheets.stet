@@ -4,14 +4,20 @@ import csv
 import ./district { District, Officer, Road, Sacks, Village }
 import ./names { Names, looks_blank, name_key, village_names_of }
 import ./routes { check_routes }
+import ./rows { BadRow, BadSheet, for_each_row }
 
-pub type Sheet = villages | roads | officers | cooperatives | current
+// A district is read from three sheets at once, so a mistake in it says which one is at fault.
+pub type Sheet = villages | roads | officers
 pub data Mistake { sheet: Sheet, message: Text }
 
 // What clerks write for a village with no cooperative, as name keys.
 const placeholders: List<Text> = ["n/a", "#n/a", "na", "none", "nil", "-"]
 
 fn is_placeholder(cell: Str) -> Bool { placeholders.has(name_key(cell)) }
+
+fn means_no_cooperative(heading: Str, cell: Str) -> Bool {
+  heading == "cooperative" and is_placeholder(cell)
+}
 
 type Name = Text where not looks_blank(it), "can't be blank"
 
@@ -20,9 +26,6 @@ data RoadRow is csv.Csv { from: Name, to: Name }
 data OfficerRow is csv.Csv { officer: Name, depot: Name }
 data CooperativeRow is csv.Csv { cooperative: Name }
 data PlanRow is csv.Csv { village: Name, officer: Text }
-
-type BadHeader { message: Text }
-type BadRow { message: Text }
 
 // The cooperatives that a village may name. It only says yes or no, so that neither its order nor
 // its spelling can reach the plan or the report.
@@ -37,7 +40,7 @@ pub spec fn are_allowed(allowed: CooperativeList?, names: [Text]) -> Bool {
 
 pub fn read_cooperatives(text: Str) -> CooperativeList {
   var names = Names()
-  for_each_row<CooperativeRow>(:cooperatives, text, row => {
+  for_each_row<CooperativeRow>(text, row => {
     if is_placeholder(row.cooperative) {
       fail BadRow { message: "{row.cooperative} means no cooperative" }
     }
@@ -59,9 +62,17 @@ pub fn read_district(
   claim if succeeds { are_allowed(allowed, result.cooperatives) }
 
   var village_names = Names(), cooperative_names = Names()
-  villages = read_villages(villages_csv, allowed, edit village_names, edit cooperative_names)
-  roads = read_roads(roads_csv, village_names)
-  officers = read_officers(officers_csv, village_names)
+  villages = read_villages(
+    villages_csv,
+    allowed,
+    edit village_names,
+    edit cooperative_names,
+  ) catch e {
+    fail mistake(:villages, e)
+  }
+
+  roads = read_roads(roads_csv, village_names) catch e { fail mistake(:roads, e) }
+  officers = read_officers(officers_csv, village_names) catch e { fail mistake(:officers, e) }
   district = District(villages, roads, officers, cooperative_names.spellings)
   check_routes(district) catch e {
     listed = e.villages.map(village => district.villages[village].name).join(", ")
@@ -70,6 +81,8 @@ pub fn read_district(
 
   district
 }
+
+fn mistake(sheet: Sheet, error: BadSheet) -> Mistake { Mistake { sheet, message: error.message } }
 
 fn read_villages(
   text: Str,
@@ -81,7 +94,7 @@ fn read_villages(
   claim are_allowed(allowed, cooperative_names.spellings)
 
   var villages = List<Village>(), total_sacks = 0
-  for_each_row<VillageRow>(:villages, text, row => {
+  for_each_row<VillageRow>(text, means_no_cooperative, row => {
     invariant are_allowed(allowed, cooperative_names.spellings)
 
     add_new(edit village_names, row.village)
@@ -105,7 +118,7 @@ fn read_villages(
 
 fn read_roads(text: Str, village_names: Names) -> List<Road> {
   var roads = List<Road>()
-  for_each_row<RoadRow>(:roads, text, row => {
+  for_each_row<RoadRow>(text, row => {
     roads.push(Road {
       from: find_village(village_names, row.from),
       to: find_village(village_names, row.to),
@@ -117,7 +130,7 @@ fn read_roads(text: Str, village_names: Names) -> List<Road> {
 
 fn read_officers(text: Str, village_names: Names) -> List<Officer> {
   var officers = List<Officer>(), names = Names()
-  for_each_row<OfficerRow>(:officers, text, row => {
+  for_each_row<OfficerRow>(text, row => {
     add_new(edit names, row.officer)
     depot = find_village(village_names, row.depot)
     if officers.first_where(officer => officer.depot == depot) is some(other) {
@@ -127,9 +140,7 @@ fn read_officers(text: Str, village_names: Names) -> List<Officer> {
     officers.push(Officer { name: row.officer, depot })
   })
 
-  if officers.is_empty() {
-    fail Mistake { sheet: :officers, message: "there are no officers" }
-  }
+  if officers.is_empty() { fail BadSheet { message: "there are no officers" } }
 
   officers
 }
@@ -140,7 +151,7 @@ pub fn read_plan(district: District, text: Str) -> List<Size?> {
   officer_names = Names.of(district.officers.map(officer => officer.name))
   var owners: List<Size?> = List.filled(district.villages.size, none)
   var listed = Names()
-  for_each_row<PlanRow>(:current, text, row => {
+  for_each_row<PlanRow>(text, row => {
     village = find_village(village_names, row.village)
     add_new(edit listed, row.village)
     if looks_blank(row.officer) { return }
@@ -170,64 +181,4 @@ fn add_new(edit names: Names, name: Str) {
 
 fn find_village(village_names: Names, name: Str) -> Size {
   village_names.find(name) else fail BadRow { message: "there's no village named {name}" }
-}
-
-// The header is read here, since `csv.named_reader` would refuse some empty rows and extra columns.
-fn for_each_row<Row: csv.Csv + Owned>(sheet: Sheet, text: Str, handle: fn(Row) fails BadRow) {
-  var reader = csv.reader(text, ',')
-  {
-    header = next_filled_row(edit reader) else []
-    headings = header.map(heading => name_key(heading))
-    columns = csv.column_names<Row>().map(name => find_column(headings, name))
-    placeholder_column = if sheet is :villages { headings.find("cooperative") } else { none }
-    while next_filled_row(edit reader, placeholder_column) is some(cells) {
-      if cells.size != header.size {
-        fail csv.ParseError { line: reader.line, kind: :wrong_cell_count }
-      }
-
-      handle(decode<Row>(columns.map(column => cells[column])))
-    }
-  } catch e {
-    message = match e {
-      BadHeader(error) => error.message
-      BadRow(row) => "{row.message}, on line {reader.line}"
-      csv.ParseError(error) => "{error}"
-      csv.RecordError(error) => "{csv.RecordError { ..error, line: reader.line }}"
-    }
-
-    fail Mistake { sheet, message }
-  }
-}
-
-// A placeholder is blanked here, so that a row with nothing else in it counts as empty.
-fn next_filled_row(edit reader: csv.Reader, placeholder_column: Size? = none) -> List<Text>? {
-  while reader.next() {
-    var cells = reader.row
-    if placeholder_column is some(at) and at < cells.size and is_placeholder(cells[at]) {
-      cells[at] = ""
-    }
-
-    if not cells.all(cell => looks_blank(cell)) { return cells }
-  }
-
-  none
-}
-
-fn find_column(headings: [Text], name: Str) -> Size {
-  if headings.count(heading => heading == name) > 1 {
-    fail BadHeader { message: "there's more than one column named {name}" }
-  }
-
-  headings.find(name) else fail BadHeader { message: "there's no column named {name}" }
-}
-
-// Takes a cell for each of the row's fields, in order. The library only decodes from CSV text.
-fn decode<Row: csv.Csv + Owned>(cells: [Text]) -> Row {
-  var writer = csv.Writer.for_programs(',')
-  writer.write_header<Row>()
-  writer.write_row(cells)
-  text = writer.take_text()
-  var reader = csv.named_reader(text, ',')
-  _ = reader.next()
-  reader.decode<Row>(csv.RecordOptions { trim_cells: true })
 }

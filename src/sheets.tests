@@ -355,17 +355,13 @@ expect mistake_in(officers: "Ama,Abo\nYaw,Abo")
 
 // The plan that these rows give, with a ? for no officer, or else their mistake.
 fn plan_in(rows: Str) -> Text {
-  {
-    district = read_district(
-      "village,sacks,cooperative\nAbo,1,\nBeso,2,\nCheri,3,",
-      "from,to\nAbo,Beso",
-      "officer,depot\nAma Owusu,Abo\nNil,Cheri",
-    )
-    owners = read_plan(district, "village,officer\n{rows}")
-    owners.map(owner => if owner is some(officer) { "{officer}" } else { "?" }).join("")
-  } catch e {
-    e.message
-  }
+  district = read_district(
+    "village,sacks,cooperative\nAbo,1,\nBeso,2,\nCheri,3,",
+    "from,to\nAbo,Beso",
+    "officer,depot\nAma Owusu,Abo\nNil,Cheri",
+  )
+  owners = read_plan(district, "village,officer\n{rows}") catch e { return e.message }
+  owners.map(owner => if owner is some(officer) { "{officer}" } else { "?" }).join("")
 }
 
 test plan_in {
