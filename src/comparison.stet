@@ -8,7 +8,7 @@ import ./limit { Count, Limit, TooManyChanges, changes_of, excess, is_allowed }
 import ./old_planner { OldPlans }
 import ./plan { Fault, as_partial, assigned, first_fault, has_valid_plan, is_same_plan, is_valid }
 import ./rebalance { is_settled, rebalance }
-import ./repair { repair }
+import ./regrowth { mend_growth }
 import ./workload {
   are_loads, are_partial_loads, gap, is_gap, is_spread, loads, partial_loads, spread,
 }
@@ -96,7 +96,7 @@ pub fn Comparison.new(district: District, old_plans: OldPlans) -> Comparison {
   }
 
   claim if succeeds and not is_valid(district, old_plans.traded) {
-    any repair(_, grown) returned repaired {
+    any mend_growth(_, grown) returned repaired {
       grown == old_plans.grown and any rebalance(_, start) returned owners {
         start == repaired and result.new_plan.owners == owners
       }
@@ -108,7 +108,7 @@ pub fn Comparison.new(district: District, old_plans: OldPlans) -> Comparison {
   new_plan = if old_fault is none {
     improve_on(district, Measured(district, old_plans.traded), old_plans.grown)
   } else {
-    Measured(district, rebalance(district, repair(district, old_plans.grown)))
+    Measured(district, rebalance(district, mend_growth(district, old_plans.grown)))
   }
 
   Comparison { district, old_plan, old_fault, new_plan, limit: none, held: [] }

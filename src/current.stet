@@ -12,7 +12,7 @@ import ./handover { has_none_smaller, smaller_repair }
 import ./hold { can_keep_holds, keeps_holds }
 import ./limit { changes_of, count_changes }
 import ./plan { first_fault, give, has_valid_plan, is_valid, territory_of }
-import ./repair { fulfils, plan_keeping, plan_near }
+import ./regrowth { fulfils, plan_keeping, plan_near }
 
 type Repair {
   wanted: List<Size?>,  // Guides the search, and needn't be valid.

@@ -5,27 +5,28 @@ import ./model
 import ./samples { district_of, fork, grid, line, random_district }
 
 test "a scattered cooperative gets the villages that join it up" {
-  expect repair(district_of([1, 1, 1, 1], line, [0, 3], [[0, 2]]), [0, 1, 1, 1]) == [0, 0, 0, 1]
+  expect mend_growth(district_of([1, 1, 1, 1], line, [0, 3], [[0, 2]]), [0, 1, 1, 1])
+    == [0, 0, 0, 1]
 }
 
 test "a village keeps its officer if it can, even where another depot is nearer" {
   district = district_of([1; 6], line + [(3, 4), (4, 5), (5, 0)], [0, 3], [[0, 2]])
-  expect repair(district, [0, 1, 1, 1, 1, 1]) == [0, 0, 0, 1, 1, 1]
+  expect mend_growth(district, [0, 1, 1, 1, 1, 1]) == [0, 0, 0, 1, 1, 1]
 }
 
 test "there's no plan if a cooperative has two depots" {
-  expect repair(district_of([1, 1, 1, 1], line, [0, 3], [[0, 3]]), [0, 0, 1, 1]) fails NoValidPlan {
-    village: 0,
-  }
+  expect mend_growth(district_of([1, 1, 1, 1], line, [0, 3], [[0, 3]]), [
+    0, 0, 1, 1,
+  ]) fails NoValidPlan { village: 0 }
 }
 
 test "two officers can't both use one crossroads, but one of them can take a detour" {
   crossroads = fork + [(1, 4)]
   blocked = district_of([1, 1, 1, 1, 1], crossroads, [0, 3], [[0, 2], [3, 4]])
-  expect repair(blocked, [0, 0, 0, 1, 0]) fails NoValidPlan { .. }
+  expect mend_growth(blocked, [0, 0, 0, 1, 0]) fails NoValidPlan { .. }
 
   detour = district_of([1; 7], crossroads + [(3, 5), (5, 6), (6, 4)], [0, 3], [[0, 2], [3, 4]])
-  expect repair(detour, [0, 1, 1, 1, 1, 1, 1]) == [0, 0, 0, 1, 1, 1, 1]
+  expect mend_growth(detour, [0, 1, 1, 1, 1, 1, 1]) == [0, 0, 0, 1, 1, 1, 1]
 }
 
 test "a refusal names a cooperative that's in the tangle" {
@@ -34,7 +35,7 @@ test "a refusal names a cooperative that's in the tangle" {
   var cooperatives: List<List<Size>> = [[0, 2], [3, 4]]
   cooperatives.insert(each(0..3), [5, 7])
   district = district_of([1; 8], roads, [0, 3], cooperatives)
-  expect repair(district, List.filled(8, 0)) fails NoValidPlan { village: 0 | 3 }
+  expect mend_growth(district, List.filled(8, 0)) fails NoValidPlan { village: 0 | 3 }
 }
 
 test "it finds a plan exactly when there is one, and leaves a valid plan alone" (
@@ -45,23 +46,23 @@ test "it finds a plan exactly when there is one, and leaves a valid plan alone" 
   plans = model.all_plans(district)
   start = plans[Int(pick) % plans.size]
   if model.is_valid(district, start) {
-    expect repair(district, start) == start
+    expect mend_growth(district, start) == start
   } else if plans.any(owners => model.is_valid(district, owners)) {
-    expect model.is_valid(district, repair(district, start))
+    expect model.is_valid(district, mend_growth(district, start))
   } else {
-    expect repair(district, start) fails NoValidPlan { .. }
+    expect mend_growth(district, start) fails NoValidPlan { .. }
   }
 }
 
 test "there's no plan if two officers' cooperatives would have to cross" {
   district = district_of([1; 25], grid(5), [0, 4], [[0, 24], [4, 20]])
-  expect repair(district, List.filled(25, 0)) fails NoValidPlan { .. }
+  expect mend_growth(district, List.filled(25, 0)) fails NoValidPlan { .. }
 }
 
 test "a long search says where the trouble is, and still finishes" with Log = FakeLog.new() {
   set_time_limit(120s)
   district = district_of([1; 36], grid(6), [0, 5], [[0, 35], [5, 30]])
-  expect repair(district, List.filled(36, 0)) fails NoValidPlan { .. }
+  expect mend_growth(district, List.filled(36, 0)) fails NoValidPlan { .. }
   expect Log.lines
     == ["this search may take very long: the cooperatives near V0 are hard to join up"]
 }
@@ -75,8 +76,8 @@ test "it's right about tangles, which take many dead ends to settle" (seed: u64)
   district = district_of([1; 12], roads, [places[0], places[2]], pairs)
   start: List<Size> = List.filled(12, 0)
   if model.all_plans(district).any(owners => model.is_valid(district, owners)) {
-    expect model.is_valid(district, repair(district, start))
+    expect model.is_valid(district, mend_growth(district, start))
   } else {
-    expect repair(district, start) fails NoValidPlan { .. }
+    expect mend_growth(district, start) fails NoValidPlan { .. }
   }
 }

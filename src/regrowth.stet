@@ -1,11 +1,11 @@
-// Turns a plan that splits cooperatives into a valid one that's much like it.
+// Grows territories again from the depots, to get a valid plan that's much like a given one.
 import ./area { is_connected, same_roads_connect }
 import ./bundles { Goal, find_bundles, search_bundles }
 import ./district { District, Village }
 import ./plan { as_partial, first_fault, has_valid_plan, is_valid, territory_of }
 
 // Fails if the district has no valid plan. Every village needs a route to some depot.
-pub fn repair(district: District, start: [Size]) -> List<Size> {
+pub fn mend_growth(district: District, start: [Size]) -> List<Size> {
   claim if succeeds { is_valid(district, result) }
   claim succeeds == has_valid_plan(district)
 
