@@ -1,6 +1,6 @@
 import system { FakeLog }
 import ./old_planner
-import ./plan { as_partial }
+import ./partial { as_partial }
 import ./samples { district_of, fork, mingled_district }
 
 fn fact(anchor: Size, village: Size, is_joined: Bool = true) -> Fact {

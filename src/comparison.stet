@@ -6,7 +6,8 @@ import ./district { District }
 import ./hold { can_keep_holds, keeps_holds, moves_none_of }
 import ./limit { Count, Limit, TooManyChanges, changes_of, excess, is_allowed }
 import ./old_planner { OldPlans }
-import ./plan { Fault, as_partial, assigned, first_fault, has_valid_plan, is_same_plan, is_valid }
+import ./partial { as_partial, assigned, is_same_plan }
+import ./plan { Fault, first_fault, has_valid_plan, is_valid }
 import ./rebalance { is_settled, rebalance }
 import ./regrowth { mend_growth }
 import ./workload {

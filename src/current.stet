@@ -11,7 +11,8 @@ import ./district { District }
 import ./handover { has_none_smaller, smaller_repair }
 import ./hold { can_keep_holds, keeps_holds }
 import ./limit { changes_of, count_changes }
-import ./plan { first_fault, give, has_valid_plan, is_valid, territory_of }
+import ./partial { Assignment, claimants, connected_part, give, without }
+import ./plan { first_fault, has_valid_plan, is_valid, territory_of }
 import ./regrowth { fulfils, plan_keeping, plan_near }
 
 type Repair {
@@ -21,8 +22,6 @@ type Repair {
   ruled_out: List<Assignment> = [],  // No valid plan has one of these and keeps the promises.
   is_tangled: Bool = false,          // Whether a search to keep the promises has given up.
 }
-
-data Assignment { village: Size, officer: Size }
 
 // Whether a plan is valid, keeps the promises, and has nothing that's been ruled out.
 spec fn Repair.allows(self, district: District, owners: [Size]) -> Bool {
@@ -328,13 +327,6 @@ fn Repair.keep(edit self, district: District, partial: [Size?]) {
   }
 }
 
-// The officers who have any of these villages: most first, and in a tie, as they're listed.
-fn claimants(partial: [Size?], villages: [Size]) -> List<Size> {
-  var counts = Map<Size, Int>()
-  for officer in villages.filter_map(village => partial[village]) { counts.increment(officer) }
-  counts.entry_list().sorted_by(entry => (-entry.value, entry.key)).map(entry => entry.key)
-}
-
 // The claimants who can get to a cooperative without crossing another officer's `barriers`. Taking
 // those wouldn't be for keeping it whole, and one mistyped row could cut through the district.
 fn contenders(
@@ -348,25 +340,6 @@ fn contenders(
       List.filled_by(district.villages.size, at => barriers[at] is none or barriers[at] == officer)
     is_reached = reachable(district, is_open, district.officers[officer].depot)
     members.any(village => is_reached[village])
-  })
-}
-
-fn without(partial: [Size?], villages: [Size]) -> List<Size?> {
-  var rest = copy partial
-  for village in villages { rest[village] = none }
-  rest
-}
-
-// Takes the officer from each village that doesn't reach their depot within the territory.
-fn connected_part(district: District, partial: [Size?]) -> List<Size?> {
-  reached = graph.reachable(
-    district.officers.map(officer => officer.depot),
-    from => district.neighbours[from].filter(to => partial[to] == partial[from]),
-  )
-  List.filled_by(partial.size, village => if reached.has(village) {
-    partial[village]
-  } else {
-    none
   })
 }
 

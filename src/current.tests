@@ -2,7 +2,7 @@ import random
 import system { FakeLog }
 import ./bundles { NoValidPlan }
 import ./model
-import ./plan { as_partial }
+import ./partial { as_partial }
 import ./samples {
   district_of, fork, grid, line, open_to_all, planted_district, random_current, random_district,
   random_held, slipped_district,

@@ -4,7 +4,8 @@ import ./area { cut_off, reachable, route_crosses }
 import ./district { District, has_road }
 import ./hold { keeps_holds }
 import ./limit { changes_of, count_changes }
-import ./plan { Fault, assigned, first_fault, give, is_valid, territory, territory_of }
+import ./partial { assigned, give }
+import ./plan { Fault, first_fault, is_valid, territory, territory_of }
 
 data Handover { village: Size, officer: Size }
 

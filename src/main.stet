@@ -9,7 +9,8 @@ import ./district { District }
 import ./hold { BadHold, find_held }
 import ./limit { Count, TooManyChanges, changes_of, parse_count }
 import ./old_planner
-import ./plan { assigned, has_valid_plan, is_same_plan, is_valid }
+import ./partial { assigned, is_same_plan }
+import ./plan { has_valid_plan, is_valid }
 import ./report { lost_hold_warning, report }
 import ./rows { BadSheet }
 import ./sheets { CooperativeList }

@@ -49,30 +49,6 @@ pub fn territory(owners: [Size], officer: Size) -> List<Bool> {
   owners.map(owner => owner == officer)
 }
 
-// A partial plan may give a village no officer.
-pub fn as_partial(owners: [Size]) -> List<Size?> {
-  claim is_same_plan(result, owners)
-
-  owners.map(owner => some(owner))
-}
-
-pub spec fn is_same_plan(partial: [Size?], owners: [Size]) -> Bool {
-  partial.size == owners.size
-    and every village in 0..owners.size { partial[village] == owners[village] }
-}
-
-// The officers that a partial plan gives. If a village has none, this is too short to be valid.
-pub fn assigned(partial: [Size?]) -> List<Size> {
-  claim if partial.has(none) { result.size < partial.size } else { is_same_plan(partial, result) }
-
-  partial.filter_map(owner => owner)
-}
-
-// Gives an officer a village and its cooperative.
-pub fn give(district: District, edit partial: [Size?], village: Size, officer: Size) {
-  for member in district.group(village) { partial[member] = officer }
-}
-
 // A way in which a plan breaks the rules.
 pub type Fault =
   | incomplete

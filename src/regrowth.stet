@@ -2,7 +2,8 @@
 import ./area { is_connected, same_roads_connect }
 import ./bundles { Goal, find_bundles, search_bundles }
 import ./district { District, Village }
-import ./plan { as_partial, first_fault, has_valid_plan, is_valid, territory_of }
+import ./partial { as_partial }
+import ./plan { first_fault, has_valid_plan, is_valid, territory_of }
 
 // Fails if the district has no valid plan. Every village needs a route to some depot.
 pub fn mend_growth(district: District, start: [Size]) -> List<Size> {

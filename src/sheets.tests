@@ -1,7 +1,7 @@
 import random
 import unicode
 import ./model
-import ./plan { as_partial }
+import ./partial { as_partial }
 import ./samples { random_district }
 
 // Each argument is a sheet's rows, without its header.
