@@ -200,7 +200,7 @@ pub spec fn is_cluster_move(
 }
 
 // Whether `next` is `owners`, except that `taker` has the cluster.
-pub spec fn Cluster.is_handover(self, owners: [Size], taker: Int, next: [Size]) -> Bool {
+pub spec fn Cluster.is_moved(self, owners: [Size], taker: Int, next: [Size]) -> Bool {
   next.size == owners.size and every village in 0..owners.size {
     next[village]
       == if leaves(owners, @giver, @remainder, village) { taker } else { owners[village] }
@@ -242,15 +242,13 @@ pub fn Cluster.bordering_officers(self, district: District, owners: [Size]) -> L
 
 // The plan in which `taker` has the cluster. A scattered cooperative can put a cluster in several
 // pieces, so this is none unless the taker can reach them all.
-pub fn Cluster.handed_to(self, district: District, owners: [Size], taker: Size) -> List<Size>? {
+pub fn Cluster.moved_to(self, district: District, owners: [Size], taker: Size) -> List<Size>? {
   proved require is_valid(district, owners) and @can_leave(district, owners) and taker != @giver
-  claim if result is some(next) {
-    @is_handover(owners, taker, next) and is_valid(district, next)
-  }
+  claim if result is some(next) { @is_moved(owners, taker, next) and is_valid(district, next) }
 
   claim if result is none {
     every next: List<Size> {
-      if @is_handover(owners, taker, next) { not is_valid(district, next) }
+      if @is_moved(owners, taker, next) { not is_valid(district, next) }
     }
   }
 
@@ -295,8 +293,8 @@ fn set_all<T: Plain>(edit items: [T], positions: [Size], value: T) {
   for position in positions { items[position] = value }
 }
 
-// A village's cluster moves are the valid handovers of its cluster.
-pub proof fn handover_is_move(
+// A village's cluster moves are just the valid plans in which another officer has its cluster.
+pub proof fn cluster_makes_move(
   district: District,
   owners: [Size],
   village: Int,
@@ -305,11 +303,11 @@ pub proof fn handover_is_move(
   next: [Size],
 ) {
   require cluster.is_of(district, owners, village), taker != cluster.giver
-  require cluster.is_handover(owners, taker, next), is_valid(district, next)
+  require cluster.is_moved(owners, taker, next), is_valid(district, next)
   claim is_cluster_move(district, owners, village, next) and next[village] == taker
 }
 
-pub proof fn move_is_handover(
+pub proof fn move_takes_cluster(
   district: District,
   owners: [Size],
   village: Int,
@@ -318,7 +316,7 @@ pub proof fn move_is_handover(
 ) {
   require is_valid(district, owners), cluster.is_of(district, owners, village)
   require is_cluster_move(district, owners, village, next)
-  claim cluster.is_handover(owners, next[village], next)
+  claim cluster.is_moved(owners, next[village], next)
   claim borders(district, owners, cluster.villages, next[village])
   claim load_of(district, next, cluster.giver)
     == load_of(district, owners, cluster.giver) - cluster.sacks

@@ -10,7 +10,7 @@ test "a village takes along those that are reached only through it" {
   cluster = cluster_of(district, [0, 0, 0, 1], 1)
   expect cluster.villages == [1, 2] and cluster.sacks == 12
   expect cluster.bordering_officers(district, [0, 0, 0, 1]) == [1]
-  expect cluster.handed_to(district, [0, 0, 0, 1], 1) == [0, 1, 1, 1]
+  expect cluster.moved_to(district, [0, 0, 0, 1], 1) == [0, 1, 1, 1]
 }
 
 test "a village that has another road to the depot stays" {
@@ -25,10 +25,10 @@ test "cooperatives and side roads pull each other along" {
   district = district_of([1, 1, 1, 1, 1, 1, 1], roads, [0, 3], [[2, 4]])
   cluster = cluster_of(district, owners, 1)
   expect cluster.villages == [1, 2, 4, 5]
-  expect cluster.handed_to(district, owners, 1) is none
+  expect cluster.moved_to(district, owners, 1) is none
 
   linked = district_of([1, 1, 1, 1, 1, 1, 1], roads + [(3, 5)], [0, 3], [[2, 4]])
-  expect cluster_of(linked, owners, 1).handed_to(linked, owners, 1) == [0, 1, 1, 1, 1, 1, 0]
+  expect cluster_of(linked, owners, 1).moved_to(linked, owners, 1) == [0, 1, 1, 1, 1, 1, 0]
 }
 
 test "a depot can't leave, and nor can the road to its cooperative" {

@@ -142,13 +142,13 @@ test "only a repair can be refused for the limit, and it doesn't depend on the l
     return
   }
 
-  count = model.handovers(current, repaired)
+  count = model.change_count(current, repaired)
   unlimited = model.rebalanced(district, repaired)
   for max_changes in 0..count + 3 {
     if count <= max_changes {
       expect Comparison.from_current(district, current, max_changes).new_plan.owners
         == model.rebalanced(district, repaired, Limit { current, max_changes })
-    } else if model.handovers(current, unlimited) <= max_changes {
+    } else if model.change_count(current, unlimited) <= max_changes {
       expect Comparison.from_current(district, current, max_changes).new_plan.owners == unlimited
     } else {
       expect Comparison.from_current(district, current, max_changes) fails TooManyChanges { .. }
@@ -174,10 +174,10 @@ test "a limit is never refused when the plan that's made without it is within it
     current = random_current(seed, district)
     held: List<Size> = if seed % 4 == 0 { random_held(seed, current) } else { [] }
     free = (Comparison.from_current(district, current, none, held) catch _ { continue }).new_plan
-    count = model.handovers(current, free.owners)
+    count = model.change_count(current, free.owners)
     limited = Comparison.from_current(district, current, count, held).new_plan
-    expect model.handovers(current, limited.owners) <= count
-    if model.handovers(current, repair_current(district, current, held)) > count {
+    expect model.change_count(current, limited.owners) <= count
+    if model.change_count(current, repair_current(district, current, held)) > count {
       expect limited == free
       given_back += 1
     }

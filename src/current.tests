@@ -241,7 +241,7 @@ test "a repair hands over no more villages than any whole handover" (seed: u64, 
   held: List<Size> = if has_holds { random_held(seed, current) } else { [] }
   for owners in model.whole_handovers(district, current, held) {
     repaired = repair_current(district, current, held)
-    expect model.handovers(current, repaired) <= model.handovers(current, owners)
+    expect model.change_count(current, repaired) <= model.change_count(current, owners)
   }
 }
 
@@ -255,7 +255,7 @@ test "the first of the smallest whole handovers is the repair, unless the usual 
   usual = usual_repair(district, current, held) catch _ { return }
   repairs = [usual] + model.whole_handovers(district, current, held)
   expect repair_current(district, current, held)
-    == repairs.sorted_by(owners => model.handovers(current, owners))[0]
+    == repairs.sorted_by(owners => model.change_count(current, owners))[0]
 }
 
 test "in a tie, a cooperative's place is that of its first village, on the border or not" {

@@ -1,13 +1,12 @@
 // A whole handover gives one cooperative, or one village that has none, to one officer, and changes
-// nothing else. That's often all that a current plan needs.
+// nothing else. That's often all that a current plan needs. A handover is written as the assignment
+// of any one of its villages.
 import ./area { cut_off, reachable, route_crosses }
 import ./district { District, has_road }
 import ./hold { keeps_holds }
 import ./limit { changes_of, count_changes }
-import ./partial { assigned, give }
+import ./partial { Assignment, assigned, give }
 import ./plan { Fault, first_fault, is_valid, territory, territory_of }
-
-data Handover { village: Size, officer: Size }
 
 // Whether `owners` is valid, keeps every hold, and only differs from the current plan in a village
 // and its cooperative.
@@ -80,13 +79,13 @@ pub fn smaller_repair(
 
     invariant every earlier in handovers[..at] {
       every owners: List<Size> {
-        if earlier.repairs(district, current, held, owners) {
+        if is_repaired_by(district, current, held, earlier, owners) {
           fewest <= changes_of(current, owners)
         }
       }
     }
 
-    owners = handover.repaired(district, current, held) else continue
+    owners = hand_over(district, current, held, handover) else continue
     changes = count_changes(current, owners)
     if changes < fewest { (best, fewest) = (owners, changes) }
   }
@@ -94,63 +93,69 @@ pub fn smaller_repair(
   best
 }
 
-spec fn Handover.repairs(
-  self,
+spec fn is_repaired_by(
   district: District,
   current: [Size?],
   held: [Size],
+  handover: Assignment,
   owners: [Size],
 ) -> Bool {
-  is_whole_repair(district, current, held, @village, owners) and owners[@village] == @officer
+  is_whole_repair(district, current, held, handover.village, owners)
+    and owners[handover.village] == handover.officer
 }
 
 // The plan after the handover, if that's valid and keeps every hold.
-fn Handover.repaired(self, district: District, current: [Size?], held: [Size]) -> List<Size>? {
+fn hand_over(
+  district: District,
+  current: [Size?],
+  held: [Size],
+  handover: Assignment,
+) -> List<Size>? {
   claim if result is some(owners) {
     is_valid(district, owners) and keeps_holds(current, held, owners)
   }
 
   claim every owners: List<Size> {
-    if @repairs(district, current, held, owners) { result == owners }
+    if is_repaired_by(district, current, held, handover, owners) { result == owners }
   }
 
   var next = copy current
-  give(district, edit next, @village, @officer)
+  give(district, edit next, handover.village, handover.officer)
   if next.has(none) or held.any(village => next[village] != current[village]) { return none }
   owners = assigned(next)
   prove every other: List<Size> {
-    if @repairs(district, current, held, other) { other == owners }
+    if is_repaired_by(district, current, held, handover, other) { other == owners }
   }
 
   // Most handovers fail here, and that saves going through every officer's territory.
-  depot = district.officers[@officer].depot
-  if not cut_off(district, territory(owners, @officer), depot).is_empty() { return none }
+  depot = district.officers[handover.officer].depot
+  if not cut_off(district, territory(owners, handover.officer), depot).is_empty() { return none }
   if first_fault(district, owners) is none { owners } else { none }
 }
 
 // The handovers that might mend the plan's first fault, in the order of the sheets.
-fn worth_trying(district: District, current: [Size?]) -> List<Handover> {
+fn worth_trying(district: District, current: [Size?]) -> List<Assignment> {
   require current.size == district.villages.size
   claim every held: List<Size> {
     every village in 0..current.size {
       every owners: List<Size> {
         if is_whole_repair(district, current, held, village, owners) {
-          any handover in result { handover.repairs(district, current, held, owners) }
+          any handover in result { is_repaired_by(district, current, held, handover, owners) }
         }
       }
     }
   }
 
   var handovers = mends(district, current)
-    .map(each => Handover { ..each, village: district.anchor(each.village) })
+    .map(each => Assignment { ..each, village: district.anchor(each.village) })
   handovers.sort_by(each => (each.village, each.officer))
   handovers.dedup()
   handovers
 }
 
 // Whether a plan makes one of these assignments, which the current plan lacks.
-spec fn makes_any(current: [Size?], owners: [Size], handovers: [Handover]) -> Bool {
-  any each in handovers {
+spec fn makes_any(current: [Size?], owners: [Size], assignments: [Assignment]) -> Bool {
+  any each in assignments {
     each.village < owners.size
       and each.village < current.size
       and owners[each.village] == each.officer
@@ -159,7 +164,7 @@ spec fn makes_any(current: [Size?], owners: [Size], handovers: [Handover]) -> Bo
 }
 
 // Every valid plan makes at least one of these assignments.
-fn mends(district: District, current: [Size?]) -> List<Handover> {
+fn mends(district: District, current: [Size?]) -> List<Assignment> {
   require current.size == district.villages.size
   claim every owners: List<Size> {
     if is_valid(district, owners) { makes_any(current, owners, result) }
@@ -176,7 +181,7 @@ fn mends(district: District, current: [Size?]) -> List<Handover> {
   }
 }
 
-fn to_anyone(district: District, current: [Size?], village: Size) -> List<Handover> {
+fn to_anyone(district: District, current: [Size?], village: Size) -> List<Assignment> {
   require current.size == district.villages.size, village < current.size
   claim every owners: List<Size> {
     if is_valid(district, owners) and current[village] != owners[village] {
@@ -184,16 +189,16 @@ fn to_anyone(district: District, current: [Size?], village: Size) -> List<Handov
     }
   }
 
-  handovers = List.filled_by(district.officers.size, officer => Handover { village, officer })
+  assignments = List.filled_by(district.officers.size, officer => Assignment { village, officer })
   prove every owners: List<Size> {
-    if is_valid(district, owners) { handovers[owners[village]].officer == owners[village] }
+    if is_valid(district, owners) { assignments[owners[village]].officer == owners[village] }
   }
 
-  handovers
+  assignments
 }
 
 // If a village that's cut off is to stay, its officer needs one that borders those they can reach.
-fn ways_out(district: District, current: [Size?], stranded: Size) -> List<Handover> {
+fn ways_out(district: District, current: [Size?], stranded: Size) -> List<Assignment> {
   require current.size == district.villages.size
   proved require not current.has(none)
     and Fault.cut_off(stranded).is_true(district, assigned(current))
@@ -209,16 +214,16 @@ fn ways_out(district: District, current: [Size?], stranded: Size) -> List<Handov
   if owners[depot] != officer { return to_anyone(district, current, depot) }
 
   is_reached = reachable(district, territory(owners, officer), depot)
-  var handovers = List<Handover>()
+  var assignments = List<Assignment>()
   for village, owner in owners {
     invariant every earlier in 0..village {
       if owners[earlier] != officer and is_next_to(district, is_reached, earlier) {
-        handovers.has(Handover { village: earlier, officer })
+        assignments.has(Assignment { village: earlier, officer })
       }
     }
 
     if owner != officer and district.neighbours[village].any(each => is_reached[each]) {
-      handovers.push(Handover { village, officer })
+      assignments.push(Assignment { village, officer })
     }
   }
 
@@ -234,7 +239,7 @@ fn ways_out(district: District, current: [Size?], stranded: Size) -> List<Handov
     route_crosses(district, territory_of(next, officer), is_reached, depot, stranded)
   }
 
-  handovers
+  assignments
 }
 
 spec fn is_next_to(district: District, area: [Bool], village: Int) -> Bool {

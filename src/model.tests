@@ -107,7 +107,7 @@ pub fn has_useful_move(district: District, owners: [Size]) -> Bool {
 }
 
 // How many villages end with an officer other than the one that the current plan gives them.
-pub fn handovers(current: [Size?], owners: [Size]) -> Int {
+pub fn change_count(current: [Size?], owners: [Size]) -> Int {
   List.filled_by(owners.size, at => at).count(at => current[at] != owners[at])
     - current.count(owner => owner is none)
 }
@@ -136,7 +136,7 @@ fn moved(
   for taker in takers.sorted_by(officer => load(district, owners, officer)) {
     var next = copy owners
     for village in moving { next[village] = taker }
-    if limit is some(given) and handovers(given.current, next) > given.max_changes { continue }
+    if limit is some(given) and change_count(given.current, next) > given.max_changes { continue }
     before = load(district, owners, giver) - load(district, owners, taker)
     after = load(district, next, giver) - load(district, next, taker)
     if after.abs() < before.abs() and is_valid(district, next) { return next }

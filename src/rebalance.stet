@@ -1,5 +1,5 @@
 // Evens out the workloads of a valid plan by moving clusters from heavier officers to lighter ones.
-import ./cluster { Cluster, can_spare, handover_is_move, is_cluster_move, move_is_handover }
+import ./cluster { Cluster, can_spare, cluster_makes_move, is_cluster_move, move_takes_cluster }
 import ./district { District }
 import ./hold { moves_none_of }
 import ./limit { Limit, excess, is_allowed }
@@ -174,11 +174,11 @@ fn best_move(
   prove every next: List<Size> {
     if is_useful_move(district, owners, village, next) {
       takers.has(next[village])
-        and cluster.is_handover(owners, next[village], next)
+        and cluster.is_moved(owners, next[village], next)
         and 0 < cluster.sacks < totals[cluster.giver] - totals[next[village]]
     }
   } by {
-    move_is_handover(district, owners, village, cluster, next)
+    move_takes_cluster(district, owners, village, cluster, next)
   }
 
   for at, taker in takers {
@@ -191,12 +191,12 @@ fn best_move(
 
     difference = totals[cluster.giver] - totals[taker]
     if not 0 < cluster.sacks < difference { return none }
-    next = cluster.handed_to(district, owners, taker) else continue
+    next = cluster.moved_to(district, owners, taker) else continue
     if held.any(each => next[each] != owners[each]) { return none }
 
     // A heavier officer may still take it, if that gives them back their own villages.
     if excess(limit, next) is not none { continue }
-    proof handover_is_move(district, owners, village, cluster, taker, next)
+    proof cluster_makes_move(district, owners, village, cluster, taker, next)
     return Move { owners: next, relief: min(cluster.sacks, difference - cluster.sacks) }
   }
 

@@ -85,9 +85,9 @@ test "under a limit, the moves are the model's" (seed: u64, room: u8) {
   district = random_district(seed)
   current = random_current(seed, district)
   for start in model.all_plans(district).filter(owners => model.is_valid(district, owners)) {
-    limit = Limit { current, max_changes: model.handovers(current, start) + room % 3 }
+    limit = Limit { current, max_changes: model.change_count(current, start) + room % 3 }
     owners = rebalance(district, start, limit)
-    expect model.handovers(current, owners) <= limit.max_changes
+    expect model.change_count(current, owners) <= limit.max_changes
     expect owners == model.rebalanced(district, start, limit)
   }
 }
@@ -112,7 +112,7 @@ test "with holds, the moves are the model's, under a limit or not" (seed: u64, r
   current = random_current(seed, district)
   held = random_held(seed, current)
   for start in model.all_plans(district).filter(owners => model.is_valid(district, owners)) {
-    used = model.handovers(current, start)
+    used = model.change_count(current, start)
     limit = room.map(spare => Limit { current, max_changes: used + spare % 3 })
     owners = rebalance(district, start, limit, held)
     expect held.all(village => owners[village] == start[village])

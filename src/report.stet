@@ -9,7 +9,7 @@ pub fn report(comparison: Comparison) -> Text {
   var sections: List<Text> = [gaps(comparison)]
   lost = comparison.lost_holds()
   if not lost.is_empty() {
-    sections.push("HOLDS NOT KEPT\n" + handovers(comparison, lost))
+    sections.push("HOLDS NOT KEPT\n" + change_table(comparison, lost))
   }
 
   sections.extend([expected_sacks(comparison), changes(comparison), territories(comparison)])
@@ -60,10 +60,10 @@ fn expected_sacks(comparison: Comparison) -> Text {
 fn changes(comparison: Comparison) -> Text {
   changed = comparison.changed_villages()
   if changed.is_empty() { return "CHANGED ASSIGNMENTS\nNone\n" }
-  "CHANGED ASSIGNMENTS\n" + handovers(comparison, changed)
+  "CHANGED ASSIGNMENTS\n" + change_table(comparison, changed)
 }
 
-fn handovers(comparison: Comparison, villages: [Size]) -> Text {
+fn change_table(comparison: Comparison, villages: [Size]) -> Text {
   district = comparison.district
   var rows: List<List<Text>> = [["Village", "Sacks", "Old officer", "New officer"]]
   for at in villages {
