@@ -42,7 +42,7 @@ pub fn search_bundles(district: District, start: [Size?], goal: Goal) -> List<Si
   var solver = Solver()
   if depot_clash(district, solver) is some((depot, _)) { fail NoValidPlan { village: depot } }
 
-  var agenda = anchors(district), done_count = 0, dead_ends = 0
+  var agenda = district.anchors(), done_count = 0, dead_ends = 0
   while done_count < agenda.size {
     // No lesson rules out a valid plan.
     invariant allows_valid_plans(district, solver)
@@ -87,11 +87,6 @@ fn warn_of_long_search(district: District, goal: Goal, anchor: Size) {
   }
 }
 
-// The first village of each cooperative, which stands for it.
-fn anchors(district: District) -> List<Size> {
-  district.members.filter_map(villages => villages.first())
-}
-
 // A corridor that uses one village of another cooperative is bundled with all of it. So two
 // cooperatives have just one link, and what's learned at one village holds wherever they meet.
 fn link_to(district: District, anchor: Size, village: Size) -> Link {
@@ -102,8 +97,8 @@ fn link_to(district: District, anchor: Size, village: Size) -> Link {
     }
   }
 
-  cooperative = district.villages[village].cooperative else return Link { anchor, village }
-  other_anchor = district.members[cooperative][0]
+  if district.villages[village].cooperative is none { return Link { anchor, village } }
+  other_anchor = district.anchor(village)
   Link { anchor: min(anchor, other_anchor), village: max(anchor, other_anchor) }
 }
 
@@ -160,7 +155,9 @@ fn ties(district: District, solver: Solver) -> List<Link> {
 
   var links = solver.joined_links()
   for villages in district.members {
-    for village in villages { links.push(Link { anchor: villages[0], village }) }
+    for village in villages {
+      links.push(Link { anchor: district.anchor(village), village })
+    }
   }
 
   links

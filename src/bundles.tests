@@ -40,13 +40,13 @@ test "the search never goes on with two villages in a bundle that it knows to be
   start: List<Size?> = List.filled(district.villages.size, 0)
   var solver = Solver()
   for _ in 0..400 {
-    unfinished = anchors(district).first_where(
+    unfinished = district.anchors().first_where(
       anchor => not corridor(district, solver, anchor).has_all(Set.of(district.group(anchor)))
     ) else return
     extend_corridor(district, start, edit solver, unfinished) catch _ { return }
 
     labels = label_bundles(district, solver)
-    for a in anchors(district) {
+    for a in district.anchors() {
       for b, label in labels {
         if label != labels[a] { continue }
         expect not solver.knows(fact(a, b, false)) and not solver.knows(fact(b, a, false))

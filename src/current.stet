@@ -128,28 +128,33 @@ fn Repair.hold(edit self, district: District, current: [Size?], held: [Size]) ->
 }
 
 fn Repair.follow_preferences(edit self, district: District, seated: [Size?], served: [Size?]) {
-  for members in district.members {
-    if claimants(seated, members).size > 1 { @settle_split(district, seated, members) }
+  for anchor in district.anchors() {
+    if claimants(seated, district.group(anchor)).size > 1 {
+      @settle_split(district, seated, anchor)
+    }
   }
 
   // A cooperative with one officer isn't lost for a village that's cut off, or has only just
   // joined.
-  for members in district.members {
+  for anchor in district.anchors() {
+    members = district.group(anchor)
     officer = claimants(served, members).first() else continue
-    if members.any(village => served[village] is none) { @prefer(district, members[0], officer) }
+    if members.any(village => served[village] is none) { @prefer(district, anchor, officer) }
   }
 
   @keep(district, served)
   @keep(district, connected_part(district, @wanted))
 }
 
-fn Repair.settle_split(edit self, district: District, seated: [Size?], members: [Size]) {
+fn Repair.settle_split(edit self, district: District, seated: [Size?], anchor: Size) {
+  members = district.group(anchor)
+
   // A scrambled sheet leaves few villages connected, and would send every officer across the
   // district. So once there's a tangle, the villages that are cut off bar the way too.
   others = without(seated, members)
   barriers = if @is_tangled { others } else { connected_part(district, others) }
   for officer in contenders(district, seated, barriers, members) {
-    @prefer(district, members[0], officer)
+    @prefer(district, anchor, officer)
   }
 }
 
@@ -352,10 +357,11 @@ fn wanted_plan(
   promises: [Size?],
 ) -> List<Size?> {
   var wanted = copy seated
-  for members in district.members {
+  for anchor in district.anchors() {
+    members = district.group(anchor)
     serving = claimants(served, members)
     officer = claimants(seated, members).first_where(each => serving.has(each)) else continue
-    give(district, edit wanted, members[0], officer)
+    give(district, edit wanted, anchor, officer)
   }
 
   for village, promise in promises { wanted[village] = promise else wanted[village] }

@@ -103,7 +103,8 @@ pub fn District.group(self, village: Size) -> List<Size> {
   }
 }
 
-// The first village of a village's cooperative, or itself if it has none.
+// The first village of a village's cooperative, which stands for all of it. A village with no
+// cooperative is its own anchor.
 pub fn District.anchor(self, village: Size) -> Size {
   claim result == village or @share_cooperative(village, result)
 
@@ -113,3 +114,6 @@ pub fn District.anchor(self, village: Size) -> Size {
     village
   }
 }
+
+// The anchor of each cooperative that has a village, in the cooperatives' order.
+pub fn District.anchors(self) -> List<Size> { @members.filter_map(villages => villages.first()) }
