@@ -1,0 +1,102 @@
+// What the usual repair would prefer, and in what order.
+part of repair
+
+fn Repair.follow_preferences(edit self, district: District, seated: [Size?], served: [Size?]) {
+  for anchor in district.anchors() {
+    if claimants(seated, district.group(anchor)).size > 1 {
+      @settle_split(district, seated, anchor)
+    }
+  }
+
+  // A cooperative with one officer isn't lost for a village that's cut off, or has only just
+  // joined.
+  for anchor in district.anchors() {
+    members = district.group(anchor)
+    officer = claimants(served, members).first() else continue
+    if members.any(village => served[village] is none) { @prefer(district, anchor, officer) }
+  }
+
+  @keep(district, served)
+  @keep(district, connected_part(district, @wanted))
+}
+
+fn Repair.settle_split(edit self, district: District, seated: [Size?], anchor: Size) {
+  members = district.group(anchor)
+
+  // A scrambled sheet leaves few villages connected, and would send every officer across the
+  // district. So once there's a tangle, the villages that are cut off bar the way too.
+  others = without(seated, members)
+  barriers = if @is_tangled { others } else { connected_part(district, others) }
+  for officer in contenders(district, seated, barriers, members) {
+    @prefer(district, anchor, officer)
+  }
+}
+
+// The claimants who can get to a cooperative without crossing another officer's `barriers`. Taking
+// those wouldn't be for keeping it whole, and one mistyped row could cut through the district.
+fn contenders(
+  district: District,
+  seated: [Size?],
+  barriers: [Size?],
+  members: [Size],
+) -> List<Size> {
+  claimants(seated, members).filter(officer => {
+    is_open =
+      List.filled_by(district.villages.size, at => barriers[at] is none or barriers[at] == officer)
+    is_reached = reachable(district, is_open, district.officers[officer].depot)
+    members.any(village => is_reached[village])
+  })
+}
+
+// Prefers each of a partial plan's assignments. Those that are already met come first, so that no
+// village is won back at the cost of others.
+fn Repair.keep(edit self, district: District, partial: [Size?]) {
+  for village, owner in partial {
+    if owner == @owners[village] { @prefer(district, village, @owners[village]) }
+  }
+
+  for village, owner in partial {
+    if owner is some(officer) { @win_back(district, village, officer, :preference) }
+  }
+}
+
+// Gives each cooperative to the officer who is promised it, or else who has most of it, of those
+// who still serve any.
+fn wanted_plan(
+  district: District,
+  seated: [Size?],
+  served: [Size?],
+  promises: [Size?],
+) -> List<Size?> {
+  var wanted = copy seated
+  for anchor in district.anchors() {
+    members = district.group(anchor)
+    serving = claimants(served, members)
+    officer = claimants(seated, members).first_where(each => serving.has(each)) else continue
+    give(district, edit wanted, anchor, officer)
+  }
+
+  for village, promise in promises { wanted[village] = promise else wanted[village] }
+  for officer in 0..district.officers.size { bridge_gaps(district, edit wanted, officer) }
+  wanted
+}
+
+// Gives an officer the villages with no officer that lead to their own, so that a row that's
+// missing from the sheet doesn't cost them all that lies behind it.
+fn bridge_gaps(district: District, edit owners: [Size?], officer: Size) {
+  var search = graph.Search(owners.size)
+
+  // allow(slow-guard): the list has one item
+  search.start([graph.Step { to: district.officers[officer].depot, cost: 0 }])
+  while search.next() is some((from, gap_count)) {
+    if gap_count > 0 and owners[from] == officer {
+      path = search.paths.path(from) else panic("the search has reached this village")
+      for village in path.nodes { owners[village] = officer }
+    }
+
+    for to in district.neighbours[from] {
+      if owners[to] is some(other) and other != officer { continue }
+      _ = search.relax(graph.Step { to, cost: if owners[to] is none { 1 } else { 0 } })
+    }
+  }
+}
