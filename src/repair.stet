@@ -14,9 +14,9 @@ import ./regrowth { fulfils, plan_keeping, plan_near }
 part repair/holds, repair/obstacles, repair/preferences
 
 type Repair {
-  wanted: List<Size?>,  // Guides the search, and needn't be valid.
-  owners: List<Size>,   // A valid plan that keeps the promises.
-  promises: List<Size?>,
+  target: List<Size?>,               // What the searches steer toward. It needn't be valid.
+  promises: List<Size?>,             // What has been decided so far.
+  owners: List<Size>,                // A valid plan that keeps the promises.
   ruled_out: List<Assignment> = [],  // No valid plan has one of these and keeps the promises.
   is_tangled: Bool = false,          // Whether a search to keep the promises has given up.
 }
@@ -34,22 +34,10 @@ pub fn usual_repair(district: District, current: [Size?], held: [Size] = []) -> 
     keeps_holds(current, held, result)
   }
 
-  var seated = copy current  // With each officer at their own depot.
-  for at, officer in district.officers { seated[officer.depot] = at }
-  served = connected_part(district, seated)
-  promises = depot_promises(district)
-  var repair = Repair(district, wanted_plan(district, seated, served, promises), promises)
-  repair.follow_preferences(district, seated, served)
-  if held.any(village => current[village] != repair.owners[village]) {
-    repair = Repair { wanted: repair.wanted, owners: repair.owners, promises }
-    promised = repair.hold(district, current, held)
-    repair.wanted = wanted_plan(district, seated, served, repair.promises)
-    repair.follow_preferences(district, seated, served)
-    if promised.any(village => current[village] != repair.owners[village]) {
-      panic("a repair keeps its promises")
-    }
-  }
-
+  baseline = Baseline(district, current)
+  var repair = Repair(district, baseline)
+  repair.follow_preferences(district, baseline)
+  if repair.loses_any(current, held) { repair.redo_with_holds(district, baseline, current, held) }
   if first_fault(district, repair.owners) is not none { panic("a repaired plan is valid") }
   repair.owners
 }
@@ -64,20 +52,41 @@ fn depot_promises(district: District) -> List<Size?> {
   promises
 }
 
-fn Repair.new(district: District, take wanted: List<Size?>, take promises: List<Size?>) -> Repair {
+// Starts with only the depots promised. Fails if the district has no valid plan.
+fn Repair.new(district: District, baseline: Baseline) -> Repair {
   claim if has_valid_plan(district) { succeeds }
 
-  // Usually nothing stands in the way of the wanted plan, and one short search finds that out.
-  var hopes = copy promises
-  for village, owner in connected_part(district, wanted) {
-    if owner is some(officer) and hopes[village] is none {
-      give(district, edit hopes, village, officer)
+  promises = depot_promises(district)
+  target = baseline.target(district, promises)
+  owners = first_plan(district, target, promises)
+  Repair { target, promises, owners }
+}
+
+// Usually nothing stands in the target's way. So one short search tries for all of it that's
+// connected, as if that had been promised too.
+fn first_plan(district: District, target: [Size?], promises: [Size?]) -> List<Size> {
+  claim if has_valid_plan(district) { succeeds }
+
+  var trial_promises = copy promises
+  for village, owner in connected_part(district, target) {
+    if owner is some(officer) and trial_promises[village] is none {
+      give(district, edit trial_promises, village, officer)
     }
   }
 
-  owners = (plan_keeping(district, wanted, hopes, :preference) catch _ { none })
-    else plan_near(district, wanted)
-  Repair { wanted, owners, promises }
+  (plan_keeping(district, target, trial_promises, :preference) catch _ { none })
+    else plan_near(district, target)
+}
+
+// Takes back all promises but the depots, and forgets what was learned while keeping them.
+fn Repair.start_over(edit self, district: District) {
+  claim every owners: List<Size> {
+    if is_valid(district, owners) { @allows(district, owners) }
+  }
+
+  @promises = depot_promises(district)
+  @ruled_out.clear()
+  @is_tangled = false
 }
 
 // Promises a village and its cooperative to an officer, unless earlier promises rule that out.
@@ -148,7 +157,7 @@ fn Repair.plan_with(
     }
   }
 
-  plan_keeping(district, @wanted, promises, goal) catch e {
+  plan_keeping(district, @target, promises, goal) catch e {
     @ruled_out.push(Assignment { village, officer })
     fail e
   }

@@ -1,10 +1,23 @@
 // What the usual repair would prefer, and in what order.
 part of repair
 
-fn Repair.follow_preferences(edit self, district: District, seated: [Size?], served: [Size?]) {
+// The current plan as the preferences see it, once each depot has gone to its own officer.
+type Baseline {
+  listed: List<Size?>,     // Each village's officer, whether or not it reaches their depot.
+  connected: List<Size?>,  // The same, but with no officer for a village that's cut off.
+}
+
+fn Baseline.new(district: District, current: [Size?]) -> Baseline {
+  var listed = copy current
+  for at, officer in district.officers { listed[officer.depot] = at }
+  Baseline { connected: connected_part(district, listed), listed }
+}
+
+fn Repair.follow_preferences(edit self, district: District, baseline: Baseline) {
+  Baseline { listed, connected } = baseline
   for anchor in district.anchors() {
-    if claimants(seated, district.group(anchor)).size > 1 {
-      @settle_split(district, seated, anchor)
+    if claimants(listed, district.group(anchor)).size > 1 {
+      @settle_split(district, listed, anchor)
     }
   }
 
@@ -12,22 +25,22 @@ fn Repair.follow_preferences(edit self, district: District, seated: [Size?], ser
   // joined.
   for anchor in district.anchors() {
     members = district.group(anchor)
-    officer = claimants(served, members).first() else continue
-    if members.any(village => served[village] is none) { @prefer(district, anchor, officer) }
+    officer = claimants(connected, members).first() else continue
+    if members.any(village => connected[village] is none) { @prefer(district, anchor, officer) }
   }
 
-  @keep(district, served)
-  @keep(district, connected_part(district, @wanted))
+  @keep(district, connected)
+  @keep(district, connected_part(district, @target))
 }
 
-fn Repair.settle_split(edit self, district: District, seated: [Size?], anchor: Size) {
+fn Repair.settle_split(edit self, district: District, listed: [Size?], anchor: Size) {
   members = district.group(anchor)
 
   // A scrambled sheet leaves few villages connected, and would send every officer across the
   // district. So once there's a tangle, the villages that are cut off bar the way too.
-  others = without(seated, members)
+  others = without(listed, members)
   barriers = if @is_tangled { others } else { connected_part(district, others) }
-  for officer in contenders(district, seated, barriers, members) {
+  for officer in contenders(district, listed, barriers, members) {
     @prefer(district, anchor, officer)
   }
 }
@@ -36,11 +49,11 @@ fn Repair.settle_split(edit self, district: District, seated: [Size?], anchor: S
 // those wouldn't be for keeping it whole, and one mistyped row could cut through the district.
 fn contenders(
   district: District,
-  seated: [Size?],
+  listed: [Size?],
   barriers: [Size?],
   members: [Size],
 ) -> List<Size> {
-  claimants(seated, members).filter(officer => {
+  claimants(listed, members).filter(officer => {
     is_open =
       List.filled_by(district.villages.size, at => barriers[at] is none or barriers[at] == officer)
     is_reached = reachable(district, is_open, district.officers[officer].depot)
@@ -60,25 +73,20 @@ fn Repair.keep(edit self, district: District, partial: [Size?]) {
   }
 }
 
-// Gives each cooperative to the officer who is promised it, or else who has most of it, of those
-// who still serve any.
-fn wanted_plan(
-  district: District,
-  seated: [Size?],
-  served: [Size?],
-  promises: [Size?],
-) -> List<Size?> {
-  var wanted = copy seated
+// The plan to steer toward. It gives each cooperative to the officer who is promised it, or else
+// who has most of it, of those who still reach any.
+fn Baseline.target(self, district: District, promises: [Size?]) -> List<Size?> {
+  var target = copy @listed
   for anchor in district.anchors() {
     members = district.group(anchor)
-    serving = claimants(served, members)
-    officer = claimants(seated, members).first_where(each => serving.has(each)) else continue
-    give(district, edit wanted, anchor, officer)
+    reaching = claimants(@connected, members)
+    officer = claimants(@listed, members).first_where(each => reaching.has(each)) else continue
+    give(district, edit target, anchor, officer)
   }
 
-  for village, promise in promises { wanted[village] = promise else wanted[village] }
-  for officer in 0..district.officers.size { bridge_gaps(district, edit wanted, officer) }
-  wanted
+  for village, promise in promises { target[village] = promise else target[village] }
+  for officer in 0..district.officers.size { bridge_gaps(district, edit target, officer) }
+  target
 }
 
 // Gives an officer the villages with no officer that lead to their own, so that a row that's
