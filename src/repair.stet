@@ -2,7 +2,6 @@
 // prefer, most important first. A village is promised to an officer if there's a valid plan that
 // keeps that promise along with all the earlier ones. If that would hand over a held village, it
 // starts again with the holds.
-import graph
 import ./area { has_route, is_part_of, reachable, routes_remain }
 import ./bundles { Goal }
 import ./district { District }
@@ -10,6 +9,7 @@ import ./hold { can_keep_holds, keeps_holds }
 import ./partial { Assignment, claimants, connected_part, give, without }
 import ./plan { first_fault, has_valid_plan, is_valid, territory_of }
 import ./regrowth { fulfils, plan_keeping, plan_near }
+import ./ways { Access, Ways }
 
 part repair/holds, repair/obstacles, repair/preferences
 

@@ -71,21 +71,16 @@ fn Repair.find_obstacles(edit self, district: District, village: Size, officer: 
 // The fewest villages that an officer would have to gain to get to one, in order from their depot.
 fn Repair.way_to(self, district: District, village: Size, officer: Size) -> List<Size> {
   is_open = @open_to(district, officer)
-  var search = graph.Search(is_open.size)
-
-  // allow(slow-guard): the list has one item
-  search.start([graph.Step { to: district.officers[officer].depot, cost: 0 }])
-  while search.next() is some((from, _)) {
+  var ways = Ways(district, officer)
+  while ways.next(district, at => @access(is_open, officer, at)) is some((from, _)) {
     if district.neighbours[from].has(village) {
-      path = search.paths.path(from) else panic("the search has reached this village")
-      return path.nodes.map(at => Size(at)).filter(at => @owners[at] != officer)
-    }
-
-    for to in district.neighbours[from] {
-      if not is_open[to] { continue }
-      _ = search.relax(graph.Step { to, cost: if @owners[to] == officer { 0 } else { 1 } })
+      return ways.to(from).filter(at => @owners[at] != officer)
     }
   }
 
   []
+}
+
+fn Repair.access(self, is_open: [Bool], officer: Size, village: Size) -> Access {
+  if not is_open[village] { :barred } else if @owners[village] == officer { :own } else { :gained }
 }

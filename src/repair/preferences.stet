@@ -92,19 +92,14 @@ fn Baseline.target(self, district: District, promises: [Size?]) -> List<Size?> {
 // Gives an officer the villages with no officer that lead to their own, so that a row that's
 // missing from the sheet doesn't cost them all that lies behind it.
 fn bridge_gaps(district: District, edit owners: [Size?], officer: Size) {
-  var search = graph.Search(owners.size)
-
-  // allow(slow-guard): the list has one item
-  search.start([graph.Step { to: district.officers[officer].depot, cost: 0 }])
-  while search.next() is some((from, gap_count)) {
-    if gap_count > 0 and owners[from] == officer {
-      path = search.paths.path(from) else panic("the search has reached this village")
-      for village in path.nodes { owners[village] = officer }
-    }
-
-    for to in district.neighbours[from] {
-      if owners[to] is some(other) and other != officer { continue }
-      _ = search.relax(graph.Step { to, cost: if owners[to] is none { 1 } else { 0 } })
+  var ways = Ways(district, officer)
+  while ways.next(district, at => gap_access(owners[at], officer)) is some((village, gap_count)) {
+    if gap_count > 0 and owners[village] == officer {
+      for at in ways.to(village) { owners[at] = officer }
     }
   }
+}
+
+fn gap_access(owner: Size?, officer: Size) -> Access {
+  if owner is none { :gained } else if owner == officer { :own } else { :barred }
 }
