@@ -34,9 +34,9 @@ pub spec fn is_connected(district: District, area: [Bool], start: Int) -> Bool {
   }
 }
 
-pub spec fn is_part_of(area: [Bool], whole: [Bool]) -> Bool {
-  area.size == whole.size and every village in 0..area.size {
-    if area[village] { whole[village] }
+pub spec fn is_part_of(area: [Bool], larger: [Bool]) -> Bool {
+  area.size == larger.size and every village in 0..area.size {
+    if area[village] { larger[village] }
   }
 }
 

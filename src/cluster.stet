@@ -2,9 +2,9 @@
 // the villages that reach the depot only through those, their cooperatives in turn, and so on.
 import ./area { cut_off, is_connected, is_part_of, neighbours_agree, route_crosses, routes_remain }
 import ./district { District, has_road }
-import ./nearby { stranded }
-import ./plan { is_valid, territory, territory_of }
-import ./workload { load_in, load_of, sacks_of }
+import ./nearby { is_too_light, survey_remainder }
+import ./plan { is_valid, mark_territory, territory_of }
+import ./workload { load_of, sacks_of }
 
 part proofs/cluster
 
@@ -88,30 +88,31 @@ pub spec fn Cluster.is_of(self, district: District, owners: [Size], village: Int
     and keeps_all_it_can(district, owners, village, @remainder)
 }
 
-// Returns none if the cluster would have the depot in it. It may also do so if the giver would be
-// left with at most `floor` sacks, which saves listing nearly all of a territory. `whole` is the
-// giver's territory, which takes longer to work out than most clusters do.
+// Returns none if the cluster would have the depot in it. With a `floor`, it may also do so if the
+// giver would be left with at most that many sacks, which saves listing nearly all of a territory.
+// The caller passes the giver's territory, since that takes longer to mark than most clusters take
+// to find.
 pub fn Cluster.of(
   district: District,
   owners: [Size],
-  whole: [Bool],
+  territory: [Bool],
   village: Size,
-  floor: Int,
+  floor: Int? = none,
 ) -> Cluster? {
   proved require is_valid(district, owners)
     and village < owners.size
-    and whole == territory_of(owners, owners[village])
+    and territory == territory_of(owners, owners[village])
   claim terminates
   claim if result is some(cluster) { cluster.is_of(district, owners, village) }
   claim if result is none {
     every kept: List<Bool> {
-      if can_spare(district, owners, village, kept) { load_in(district, kept) <= floor }
+      if can_spare(district, owners, village, kept) { is_too_light(district, kept, floor) }
     }
   }
 
   giver = owners[village]
   depot = district.officers[giver].depot
-  var cluster = Cluster { giver, villages: [], sacks: 0, remainder: whole }
+  var cluster = Cluster { giver, villages: [], sacks: 0, remainder: territory }
   var leaving: List<Size> = [village]
   loop {
     decreases cluster.remainder.count(stays => stays)
@@ -135,8 +136,11 @@ pub fn Cluster.of(
     }
 
     if not cluster.remainder[depot] { return none }
-    leaving = try stranded(district, whole, cluster.villages, cluster.remainder, depot, floor)
-    if leaving.is_empty() { break }
+    match survey_remainder(district, territory, cluster.villages, cluster.remainder, depot, floor) {
+      :connected => break
+      :broken(some_cut_off) => leaving = some_cut_off
+      :too_light => return none
+    }
 
     // A village that's cut off from this area is cut off from any smaller one.
     prove every kept: List<Bool> {
@@ -268,7 +272,7 @@ pub fn Cluster.moved_to(self, district: District, owners: [Size], taker: Size) -
   // Most clusters lie right on the taker's border, and need no search.
   is_adjacent =
     @villages.all(village => district.neighbours[village].any(other => owners[other] == taker))
-  if not is_adjacent and not cut_off(district, territory(next, taker), depot).is_empty() {
+  if not is_adjacent and not cut_off(district, mark_territory(next, taker), depot).is_empty() {
     return none
   }
 

@@ -1,7 +1,7 @@
 import ./samples { district_of, fork, line }
 
 fn cluster_of(district: District, owners: [Size], village: Size) -> Cluster {
-  Cluster.of(district, owners, territory(owners, owners[village]), village, -1)
+  Cluster.of(district, owners, mark_territory(owners, owners[village]), village)
     else panic("the village can leave")
 }
 
@@ -33,5 +33,5 @@ test "cooperatives and side roads pull each other along" {
 
 test "a depot can't leave, and nor can the road to its cooperative" {
   district = district_of([1, 1, 1, 1], line, [0, 3], [[0, 2]])
-  expect Cluster.of(district, [0, 0, 0, 1], [true, true, true, false], each(0, 1, 2), -1) is none
+  expect Cluster.of(district, [0, 0, 0, 1], [true, true, true, false], each(0, 1, 2)) is none
 }

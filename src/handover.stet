@@ -6,7 +6,7 @@ import ./district { District, has_road }
 import ./hold { keeps_holds }
 import ./limit { changes_of, count_changes }
 import ./partial { Assignment, assigned, give }
-import ./plan { Fault, first_fault, is_valid, territory, territory_of }
+import ./plan { Fault, first_fault, is_valid, mark_territory, territory_of }
 
 // Whether `owners` is valid, keeps every hold, and only differs from the current plan in a village
 // and its cooperative.
@@ -129,7 +129,10 @@ fn hand_over(
 
   // Most handovers fail here, and that saves going through every officer's territory.
   depot = district.officers[handover.officer].depot
-  if not cut_off(district, territory(owners, handover.officer), depot).is_empty() { return none }
+  if not cut_off(district, mark_territory(owners, handover.officer), depot).is_empty() {
+    return none
+  }
+
   if first_fault(district, owners) is none { owners } else { none }
 }
 
@@ -213,7 +216,7 @@ fn ways_out(district: District, current: [Size?], stranded: Size) -> List<Assign
   depot = district.officers[officer].depot
   if owners[depot] != officer { return to_anyone(district, current, depot) }
 
-  is_reached = reachable(district, territory(owners, officer), depot)
+  is_reached = reachable(district, mark_territory(owners, officer), depot)
   var assignments = List<Assignment>()
   for village, owner in owners {
     invariant every earlier in 0..village {

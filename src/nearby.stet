@@ -9,17 +9,33 @@ import ./workload { area_load, load_in }
 
 part proofs/nearby
 
-// Lists villages that can't reach the depot once `gone` have left a connected territory. It needn't
-// list them all, but it's only empty if there are none. If the villages that do reach the depot
-// have at most `floor` sacks, it may return none instead.
-pub fn stranded(
+// The first searches each follow the roads of this many villages. Where roads are close together,
+// that's enough to get round a small cluster.
+const first_budget = 32
+
+// Every search begins again from nothing. With this growth, all the earlier budgets add up to less
+// than a third of the latest. Neither number changes which cluster is found, only how soon.
+const budget_growth = 4
+
+// How the remainder of a territory stands. One that's broken may have more villages cut off than
+// those that are listed, so the caller takes these away and looks again.
+pub type Condition = connected | broken(some_cut_off: List<Size>) | too_light
+
+// Whether there's a floor, and an area has no more sacks than that.
+pub spec fn is_too_light(district: District, area: [Bool], floor: Int?) -> Bool {
+  floor is some(sacks) and load_in(district, area) <= sacks
+}
+
+// Looks at the remainder of a connected territory, once `gone` have left it. If the villages that
+// still reach the depot have at most `floor` sacks, it may say just that, and list none.
+pub fn survey_remainder(
   district: District,
   territory: [Bool],
   gone: [Size],
   remainder: [Bool],
   depot: Size,
-  floor: Int,
-) -> List<Size>? {
+  floor: Int?,
+) -> Condition {
   require remainder.size == district.villages.size, depot < remainder.size, remainder[depot]
   proved require is_connected(district, territory, depot) and is_part_of(remainder, territory)
   proved require every village in 0..territory.size {
@@ -27,8 +43,10 @@ pub fn stranded(
   }
 
   claim terminates
-  claim if result is some(villages) {
-    (villages.is_empty() == is_connected(district, remainder, depot))
+  claim if result is :connected { is_connected(district, remainder, depot) }
+  claim if result is :broken(villages) {
+    not villages.is_empty()
+      and not is_connected(district, remainder, depot)
       and every village in villages {
         village < remainder.size
           and remainder[village]
@@ -36,17 +54,17 @@ pub fn stranded(
       }
   }
 
-  claim if result is none {
+  claim if result is :too_light {
     every kept: List<Bool> {
       if is_part_of(kept, remainder) and is_connected(district, kept, depot) {
-        load_in(district, kept) <= floor
+        is_too_light(district, kept, floor)
       }
     }
   }
 
   // Searches start from each side of the gap and grow together, so the smaller side sets the cost.
   rim = rim_of(district, gone, remainder)
-  var budget = 32
+  var budget = first_budget
   while budget * max(rim.size, 1) < remainder.size {
     decreases remainder.size - budget
 
@@ -54,7 +72,7 @@ pub fn stranded(
       match search(district, remainder, start, rim, budget) {
         :joined => {
           proof stays_connected(district, territory, remainder, depot, start)
-          return some([])
+          return :connected
         }
         :piece(villages, is_found) => {
           prove every village in 0..is_found.size {
@@ -65,27 +83,36 @@ pub fn stranded(
             routes_agree(district, remainder, start, depot, village)
           }
 
-          if not is_found[depot] { return villages }
-          if area_load(district, is_found) > floor { return cut_off(district, remainder, depot) }
+          if not is_found[depot] { return :broken(villages) }
+          if not (floor is some(sacks) and area_load(district, is_found) <= sacks) {
+            return survey_all(district, remainder, depot)
+          }
+
           prove every kept: List<Bool> {
             if is_part_of(kept, remainder) and is_connected(district, kept, depot) {
-              load_in(district, kept) <= floor
+              is_too_light(district, kept, floor)
             }
           } by {
             routes_remain(district, kept, remainder, depot)
             prove is_part_of(kept, is_found)
           }
 
-          return none
+          return :too_light
         }
         :unfinished => {}
       }
     }
 
-    budget *= 4
+    budget *= budget_growth
   }
 
-  cut_off(district, remainder, depot)
+  survey_all(district, remainder, depot)
+}
+
+// Searches all of the remainder, for when a search near the gap would be no shorter.
+inline fn survey_all(district: District, remainder: [Bool], depot: Size) -> Condition {
+  villages = cut_off(district, remainder, depot)
+  if villages.is_empty() { :connected } else { :broken(villages) }
 }
 
 // The villages of an area that have a road to one of those that are gone.

@@ -43,7 +43,7 @@ pub spec fn territory_of(owners: [Size], officer: Int) -> [Bool] {
   owners.map(owner => owner == officer)
 }
 
-pub fn territory(owners: [Size], officer: Size) -> List<Bool> {
+pub fn mark_territory(owners: [Size], officer: Size) -> List<Bool> {
   claim result == territory_of(owners, officer)
 
   owners.map(owner => owner == officer)
@@ -78,7 +78,7 @@ pub fn first_fault(district: District, owners: [Size]) -> Fault? {
 
   for at, officer in district.officers {
     if owners[officer.depot] != at { return :lost_depot(at) }
-    if cut_off(district, territory(owners, at), officer.depot).first() is some(village) {
+    if cut_off(district, mark_territory(owners, at), officer.depot).first() is some(village) {
       return :cut_off(village)
     }
   }

@@ -3,7 +3,7 @@ import ./cluster { Cluster, can_spare, cluster_makes_move, is_cluster_move, move
 import ./district { District }
 import ./hold { moves_none_of }
 import ./limit { Limit, excess, is_allowed }
-import ./plan { is_valid, territory, territory_of }
+import ./plan { is_valid, mark_territory, territory_of }
 import ./workload { are_loads, load_in, load_of, loads }
 
 part proofs/rebalance
@@ -93,8 +93,8 @@ pub fn rebalance(
       }
 
       totals = loads(district, owners)
-      whole = territory(owners, owners[village])
-      if best_move(district, owners, totals, whole, village, limit, held) is some(move) {
+      territory = mark_territory(owners, owners[village])
+      if best_move(district, owners, totals, territory, village, limit, held) is some(move) {
         proof move_lowers_squares(district, owners, village, move.owners)
         owners = move.owners
       }
@@ -113,7 +113,7 @@ fn worth_moving(district: District, owners: [Size], limit: Limit?, held: [Size])
   for giver in 0..totals.size {
     invariant every entry in ranked { has_useful_move(district, owners, entry.1, limit, held) }
 
-    whole = territory(owners, giver)
+    territory = mark_territory(owners, giver)
     for village, owner in owners {
       invariant if ranked.is_empty() {
         every other in 0..owners.size {
@@ -124,7 +124,7 @@ fn worth_moving(district: District, owners: [Size], limit: Limit?, held: [Size])
       }
 
       if owner != giver { continue }
-      if best_move(district, owners, totals, whole, village, limit, held) is some(move) {
+      if best_move(district, owners, totals, territory, village, limit, held) is some(move) {
         ranked.push((-move.relief, village))
       }
     }
@@ -139,13 +139,13 @@ fn best_move(
   district: District,
   owners: [Size],
   totals: [Int],
-  whole: [Bool],
+  territory: [Bool],
   village: Size,
   limit: Limit?,
   held: [Size],
 ) -> Move? {
   proved require is_valid(district, owners) and are_loads(district, owners, totals)
-  proved require village < owners.size and whole == territory_of(owners, owners[village])
+  proved require village < owners.size and territory == territory_of(owners, owners[village])
   claim if result is some(move) {
     is_valid(district, move.owners) and is_no_worse(district, owners, move.owners)
   }
@@ -169,7 +169,7 @@ fn best_move(
     giver_keeps_more(district, owners, village, next)
   }
 
-  cluster = try Cluster.of(district, owners, whole, village, lightest)
+  cluster = try Cluster.of(district, owners, territory, village, lightest)
   takers = cluster.bordering_officers(district, owners).sorted_by(officer => totals[officer])
   prove every next: List<Size> {
     if is_useful_move(district, owners, village, next) {

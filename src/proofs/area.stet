@@ -42,34 +42,34 @@ proof fn misses_nothing(
 }
 
 // Adding villages to an area cuts none of its routes.
-pub proof fn routes_remain(district: District, area: [Bool], whole: [Bool], start: Int) {
-  require is_part_of(area, whole)
+pub proof fn routes_remain(district: District, area: [Bool], larger: [Bool], start: Int) {
+  require is_part_of(area, larger)
   claim every village in 0..area.size {
-    if has_route(district, area, start, village) { has_route(district, whole, start, village) }
+    if has_route(district, area, start, village) { has_route(district, larger, start, village) }
   }
 
   prove every steps: Steps {
     every village in 0..area.size {
       if is_within(district, area, start, village, steps.count) {
-        is_within(district, whole, start, village, steps.count)
+        is_within(district, larger, start, village, steps.count)
       }
     }
   } by {
-    stays_within(district, area, whole, start, steps.count)
+    stays_within(district, area, larger, start, steps.count)
   }
 }
 
-proof fn stays_within(district: District, area: [Bool], whole: [Bool], start: Int, steps: Int) {
-  require is_part_of(area, whole)
+proof fn stays_within(district: District, area: [Bool], larger: [Bool], start: Int, steps: Int) {
+  require is_part_of(area, larger)
   claim every village in 0..area.size {
     if is_within(district, area, start, village, steps) {
-      is_within(district, whole, start, village, steps)
+      is_within(district, larger, start, village, steps)
     }
   }
 
   decreases max(steps + 1, 0)
 
-  if steps >= 0 { stays_within(district, area, whole, start, steps - 1) }
+  if steps >= 0 { stays_within(district, area, larger, start, steps - 1) }
 }
 
 // Of a district, only the roads decide what's connected.

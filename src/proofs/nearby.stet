@@ -2,70 +2,81 @@
 // round.
 part of nearby
 
-// Whether a village is in an area, and has a road to one that has left it.
-spec fn is_on_rim(district: District, whole: [Bool], area: [Bool], village: Int) -> Bool {
-  0 <= village < area.size
-    and area.size == whole.size
-    and area[village]
-    and any leaver in 0..area.size {
-      whole[leaver] and not area[leaver] and has_road(district.roads, leaver, village)
+// Whether a village remains, and has a road to one that has left the territory.
+spec fn is_on_rim(district: District, territory: [Bool], remainder: [Bool], village: Int) -> Bool {
+  0 <= village < remainder.size
+    and remainder.size == territory.size
+    and remainder[village]
+    and any leaver in 0..remainder.size {
+      territory[leaver] and not remainder[leaver] and has_road(district.roads, leaver, village)
     }
 }
 
-proof fn stays_connected(district: District, whole: [Bool], area: [Bool], depot: Int, hub: Int) {
-  require is_connected(district, whole, depot), is_part_of(area, whole)
-  require 0 <= depot < area.size, area[depot]
-  require every village in 0..area.size {
-    if is_on_rim(district, whole, area, village) { has_route(district, area, hub, village) }
+proof fn stays_connected(
+  district: District,
+  territory: [Bool],
+  remainder: [Bool],
+  depot: Int,
+  hub: Int,
+) {
+  require is_connected(district, territory, depot), is_part_of(remainder, territory)
+  require 0 <= depot < remainder.size, remainder[depot]
+  require every village in 0..remainder.size {
+    if is_on_rim(district, territory, remainder, village) {
+      has_route(district, remainder, hub, village)
+    }
   }
 
-  claim is_connected(district, area, depot)
+  claim is_connected(district, remainder, depot)
 
-  prove every village in 0..area.size {
-    if is_on_rim(district, whole, area, village) {
-      has_route(district, area, depot, village) == has_route(district, area, depot, hub)
+  prove every village in 0..remainder.size {
+    if is_on_rim(district, territory, remainder, village) {
+      has_route(district, remainder, depot, village) == has_route(district, remainder, depot, hub)
     }
   } by {
-    routes_agree(district, area, depot, hub, village)
+    routes_agree(district, remainder, depot, hub, village)
   }
 
   prove every steps: Steps {
-    every village in 0..area.size {
-      if area[village] and is_within(district, whole, depot, village, steps.count) {
-        has_route(district, area, depot, village)
+    every village in 0..remainder.size {
+      if remainder[village] and is_within(district, territory, depot, village, steps.count) {
+        has_route(district, remainder, depot, village)
       }
     }
   } by {
-    goes_round(district, whole, area, depot, hub, steps.count)
+    goes_round(district, territory, remainder, depot, hub, steps.count)
   }
 }
 
 // While an old route is among the villages that have left, a new one leads to the hub.
 proof fn goes_round(
   district: District,
-  whole: [Bool],
-  area: [Bool],
+  territory: [Bool],
+  remainder: [Bool],
   depot: Int,
   hub: Int,
   steps: Int,
 ) {
-  require is_part_of(area, whole), 0 <= depot < area.size, area[depot]
-  require every village in 0..area.size {
-    if is_on_rim(district, whole, area, village) {
-      has_route(district, area, depot, village) == has_route(district, area, depot, hub)
+  require is_part_of(remainder, territory), 0 <= depot < remainder.size, remainder[depot]
+  require every village in 0..remainder.size {
+    if is_on_rim(district, territory, remainder, village) {
+      has_route(district, remainder, depot, village) == has_route(district, remainder, depot, hub)
     }
   }
 
-  claim every village in 0..area.size {
-    if is_within(district, whole, depot, village, steps) {
-      has_route(district, area, depot, if area[village] { village } else { hub })
+  claim every village in 0..remainder.size {
+    if is_within(district, territory, depot, village, steps) {
+      has_route(district, remainder, depot, if remainder[village] { village } else { hub })
     }
   }
 
   decreases max(steps + 1, 0)
 
-  if steps >= 0 { goes_round(district, whole, area, depot, hub, steps - 1) }
-  neighbours_agree(district, area, depot)
+  if steps >= 0 {
+    goes_round(district, territory, remainder, depot, hub, steps - 1)
+  }
+
+  neighbours_agree(district, remainder, depot)
 }
 
 // Whether a list and its flags hold the same villages, which all have a route from `start`.
