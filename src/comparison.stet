@@ -10,81 +10,53 @@ import ./partial { as_partial, assigned, is_same_plan }
 import ./plan { Fault, first_fault, has_valid_plan, is_valid }
 import ./rebalance { is_settled, rebalance }
 import ./regrowth { mend_growth }
-import ./workload {
-  are_loads, are_partial_loads, gap, is_gap, is_spread, loads, partial_loads, spread,
-}
-
-pub data Measured { owners: List<Size>, loads: List<Int>, gap: Int }
-
-// A current plan may leave a village with no officer.
-pub data OldPlan { owners: List<Size?>, loads: List<Int>, gap: Int }
+import ./workload { Workloads, are_loads, are_partial_loads, gap, is_gap, is_narrower, is_spread }
 
 pub type Comparison {
   pub readonly district: District,
-  pub readonly old_plan: OldPlan,
+  pub readonly old_plan: List<Size?>,  // A current plan may give a village no officer.
+  pub readonly old_workloads: Workloads,
   pub readonly old_fault: Fault?,
-  pub readonly new_plan: Measured,
+  pub readonly new_plan: List<Size>,
+  pub readonly new_workloads: Workloads,
   pub readonly limit: Limit?,
   pub readonly held: List<Size>,
 }
   // Rules 1 to 3.
-  claim is_valid(@district, @new_plan.owners)
+  claim is_valid(@district, @new_plan)
 
   // Rule 4.
-  claim if is_valid(@district, assigned(@old_plan.owners)) { @new_plan.gap <= @old_plan.gap }
+  claim if is_valid(@district, assigned(@old_plan)) { @new_workloads.gap <= @old_workloads.gap }
 
   // Rule 6.
-  claim @old_plan.is_accurate(@district) and @new_plan.is_accurate(@district)
-  claim (@old_fault is none) == is_valid(@district, assigned(@old_plan.owners))
-  claim if @old_fault is some(fault) { fault.is_true(@district, assigned(@old_plan.owners)) }
+  claim are_partial_loads(@district, @old_plan, @old_workloads.loads)
+  claim is_spread(@old_workloads.loads, @old_workloads.gap)
+  claim are_loads(@district, @new_plan, @new_workloads.loads)
+  claim is_gap(@district, @new_plan, @new_workloads.gap)
+  claim (@old_fault is none) == is_valid(@district, assigned(@old_plan))
+  claim if @old_fault is some(fault) { fault.is_true(@district, assigned(@old_plan)) }
 
   // Rule 9.
-  claim is_allowed(@limit, @new_plan.owners)
+  claim is_allowed(@limit, @new_plan)
 
   // Rule 11.
-  claim if can_keep_holds(@district, @old_plan.owners, @held) {
-    keeps_holds(@old_plan.owners, @held, @new_plan.owners)
-  }
+  claim if can_keep_holds(@district, @old_plan, @held) { keeps_holds(@old_plan, @held, @new_plan) }
 
   // No cluster is left whose move would bring two officers' loads closer, within the limit and
   // holds.
-  claim is_settled(@district, @new_plan.owners, @limit, @held)
+  claim is_settled(@district, @new_plan, @limit, @held)
 
   // If the old plan is valid and has no such move, villages are only reassigned for a narrower gap.
-  claim if @old_fault is none and is_settled(@district, assigned(@old_plan.owners), @limit, @held) {
-    @new_plan.owners == assigned(@old_plan.owners) or @new_plan.gap < @old_plan.gap
+  claim if @old_fault is none and is_settled(@district, assigned(@old_plan), @limit, @held) {
+    @new_plan == assigned(@old_plan) or @new_workloads.gap < @old_workloads.gap
   }
-
-spec fn Measured.is_accurate(self, district: District) -> Bool {
-  are_loads(district, @owners, @loads) and is_gap(district, @owners, @gap)
-}
-
-fn Measured.new(district: District, owners: [Size]) -> Measured {
-  claim result.owners == owners and result.is_accurate(district)
-
-  Measured { owners, loads: loads(district, owners), gap: gap(district, owners) }
-}
-
-spec fn OldPlan.is_accurate(self, district: District) -> Bool {
-  are_partial_loads(district, @owners, @loads) and is_spread(@loads, @gap)
-}
-
-fn OldPlan.new(district: District, owners: [Size?]) -> OldPlan {
-  claim result.owners == owners and result.is_accurate(district)
-  claim if not owners.has(none) { is_gap(district, assigned(owners), result.gap) }
-
-  totals = partial_loads(district, owners)
-  prove if not owners.has(none) { are_loads(district, assigned(owners), totals) }
-  OldPlan { owners, gap: spread(totals), loads: totals }
-}
 
 pub fn Comparison.new(district: District, old_plans: OldPlans) -> Comparison {
   claim if succeeds {
-    identical(result.district, district) and is_same_plan(result.old_plan.owners, old_plans.traded)
+    identical(result.district, district) and is_same_plan(result.old_plan, old_plans.traded)
   }
 
   claim if succeeds { result.limit is none and result.held.is_empty() }
-  claim if is_valid(district, old_plans.traded) { succeeds }
 
   // Rule 5.
   claim succeeds == has_valid_plan(district)
@@ -92,27 +64,36 @@ pub fn Comparison.new(district: District, old_plans: OldPlans) -> Comparison {
   // The new plan is what comes of the growth, and of the old plan if that's valid.
   claim if succeeds and is_valid(district, old_plans.traded) {
     any improve_on(_, traded, grown) returned best {
-      traded.owners == old_plans.traded and grown == old_plans.grown and result.new_plan == best
+      traded == old_plans.traded and grown == old_plans.grown and result.new_plan == best
     }
   }
 
   claim if succeeds and not is_valid(district, old_plans.traded) {
     any mend_growth(_, grown) returned repaired {
       grown == old_plans.grown and any rebalance(_, start) returned owners {
-        start == repaired and result.new_plan.owners == owners
+        start == repaired and result.new_plan == owners
       }
     }
   }
 
-  old_plan = OldPlan(district, as_partial(old_plans.traded))
+  old_plan = as_partial(old_plans.traded)
   old_fault = first_fault(district, old_plans.traded)
   new_plan = if old_fault is none {
-    improve_on(district, Measured(district, old_plans.traded), old_plans.grown)
+    improve_on(district, old_plans.traded, old_plans.grown)
   } else {
-    Measured(district, rebalance(district, mend_growth(district, old_plans.grown)))
+    rebalance(district, mend_growth(district, old_plans.grown))
   }
 
-  Comparison { district, old_plan, old_fault, new_plan, limit: none, held: [] }
+  Comparison {
+    district,
+    old_plan,
+    old_workloads: Workloads(district, old_plan),
+    old_fault,
+    new_plan,
+    new_workloads: Workloads(district, as_partial(new_plan)),
+    limit: none,
+    held: [],
+  }
 }
 
 // Starts from the plan that's in use today, in place of the old module's.
@@ -124,27 +105,23 @@ pub fn Comparison.from_current(
 ) -> Comparison {
   require current.size == district.villages.size
   claim if succeeds {
-    identical(result.district, district) and result.old_plan.owners == current
+    identical(result.district, district) and result.old_plan == current
   }
 
   // Rule 5.
   claim (fails NoValidPlan) == not has_valid_plan(district)
 
   // Rule 9.
-  claim if succeeds and max_changes is some(most) {
-    changes_of(current, result.new_plan.owners) <= most
-  }
+  claim if succeeds and max_changes is some(most) { changes_of(current, result.new_plan) <= most }
 
   claim if is_valid(district, assigned(current)) { succeeds }
 
   // Rule 11, even where some holds can't be kept.
   claim if succeeds {
     if is_valid(district, assigned(current)) {
-      moves_none_of(held, assigned(current), result.new_plan.owners)
+      moves_none_of(held, assigned(current), result.new_plan)
     } else {
-      any repair_current(_, _) returned repaired {
-        moves_none_of(held, repaired, result.new_plan.owners)
-      }
+      any repair_current(_, _) returned repaired { moves_none_of(held, repaired, result.new_plan) }
     }
   }
 
@@ -166,7 +143,7 @@ pub fn Comparison.from_current(
     any repair_current(_, given, kept) returned repaired {
       given == current
         and kept == held
-        and result.new_plan.owners == rebalance(district, repaired, none, held)
+        and result.new_plan == rebalance(district, repaired, none, held)
     }
   }
 
@@ -186,7 +163,7 @@ pub fn Comparison.from_current(
   }
 
   limit = max_changes.map(most => Limit { current, max_changes: most })
-  owners = if excess(limit, start) is some(refusal) {
+  new_plan = if excess(limit, start) is some(refusal) {
     // Evening out may give enough villages back.
     unlimited = rebalance(district, start, none, held)
     if excess(limit, unlimited) is not none { fail refusal }
@@ -195,47 +172,56 @@ pub fn Comparison.from_current(
     rebalance(district, start, limit, held)
   }
 
-  new_plan = Measured(district, owners)
-  Comparison { district, old_plan: OldPlan(district, current), old_fault, new_plan, limit, held }
+  Comparison {
+    district,
+    old_plan: current,
+    old_workloads: Workloads(district, current),
+    old_fault,
+    new_plan,
+    new_workloads: Workloads(district, as_partial(new_plan)),
+    limit,
+    held,
+  }
 }
 
 // Cluster moves from the growth can get stuck at a wider gap than the old module's trades did. So
 // they're made from the old plan too, and the better result wins.
-fn improve_on(district: District, old_plan: Measured, grown: [Size]) -> Measured {
-  proved require is_valid(district, old_plan.owners) and old_plan.is_accurate(district)
-  claim is_valid(district, result.owners) and result.is_accurate(district)
-  claim result.gap <= old_plan.gap and is_settled(district, result.owners, none, [])
-  claim if is_settled(district, old_plan.owners, none, []) {
-    result.owners == old_plan.owners or result.gap < old_plan.gap
+fn improve_on(district: District, old_plan: [Size], grown: [Size]) -> List<Size> {
+  proved require is_valid(district, old_plan)
+  claim is_valid(district, result) and is_settled(district, result, none, [])
+  claim not is_narrower(district, old_plan, result)
+  claim if is_settled(district, old_plan, none, []) {
+    result == old_plan or is_narrower(district, result, old_plan)
   }
 
   // The narrower gap wins, and a tie goes to the plan that began from the old one.
-  claim result.owners == rebalance(district, old_plan.owners)
+  claim result == rebalance(district, old_plan)
     or (is_valid(district, grown)
-      and result.owners == rebalance(district, grown)
-      and result.gap < gap(district, rebalance(district, old_plan.owners)))
-  claim if is_valid(district, grown) { result.gap <= gap(district, rebalance(district, grown)) }
+      and result == rebalance(district, grown)
+      and is_narrower(district, result, rebalance(district, old_plan)))
+  claim if is_valid(district, grown) {
+    not is_narrower(district, rebalance(district, grown), result)
+  }
 
-  from_old = Measured(district, rebalance(district, old_plan.owners))
+  from_old = rebalance(district, old_plan)
   if first_fault(district, grown) is not none { return from_old }
 
-  from_growth = Measured(district, rebalance(district, grown))
-  if from_growth.gap < from_old.gap { from_growth } else { from_old }
+  from_growth = rebalance(district, grown)
+  if gap(district, from_growth) < gap(district, from_old) { from_growth } else { from_old }
 }
 
 // The villages whose officer isn't the same in both plans.
 pub fn Comparison.changed_villages(self) -> List<Size> {
   claim every village: Size {
     result.has(village)
-      == (village < @new_plan.owners.size
-        and @new_plan.owners.get(village) != (@old_plan.owners.get(village) else none))
+      == (village < @new_plan.size and @new_plan.get(village) != (@old_plan.get(village) else none))
   }
 
   claim every at in 1..result.size { result[at - 1] < result[at] }
 
   var changed = List<Size>()
-  for village, owner in @new_plan.owners {
-    if owner != @old_plan.owners[village] { changed.push(village) }
+  for village, owner in @new_plan {
+    if owner != @old_plan[village] { changed.push(village) }
   }
 
   changed
@@ -247,8 +233,8 @@ pub fn Comparison.lost_holds(self) -> List<Size> {
   claim every village: Size {
     result.has(village)
       == (@held.has(village)
-        and village < @new_plan.owners.size
-        and @new_plan.owners.get(village) != (@old_plan.owners.get(village) else none))
+        and village < @new_plan.size
+        and @new_plan.get(village) != (@old_plan.get(village) else none))
   }
 
   claim every at in 1..result.size { result[at - 1] < result[at] }

@@ -101,14 +101,14 @@ fn compare(options: Options, district: District) -> Comparison {
   claim if options.current is not none { old_planner.run never called }
   claim if succeeds and options.current is some(file) {
     any read_current(given, opened) returned current {
-      identical(given, district) and identical(opened, file) and result.old_plan.owners == current
+      identical(given, district) and identical(opened, file) and result.old_plan == current
     }
   }
 
   claim if succeeds and options.current is none {
     any old_planner.run(planned) returned plans {
       identical(planned, district)
-        and is_same_plan(result.old_plan.owners, plans.traded)
+        and is_same_plan(result.old_plan, plans.traded)
         and any Comparison.new(_, given) returned made {
           given == plans and identical(made, result)
         }
@@ -120,7 +120,7 @@ fn compare(options: Options, district: District) -> Comparison {
 
   // Rule 9.
   claim if succeeds and options.max_changes is some(text) and parse_count(text) is some(most) {
-    changes_of(result.old_plan.owners, result.new_plan.owners) <= most
+    changes_of(result.old_plan, result.new_plan) <= most
   }
 
   claim if succeeds and result.limit is some(limit) {
@@ -191,7 +191,7 @@ fn run(options: Options) {
   claim before io.save_new(_, saved) {
     any sheets.plan_sheet(district, owners) returned text {
       saved == text.bytes and any compare(_, _) returned made {
-        identical(district, made.district) and owners == made.new_plan.owners
+        identical(district, made.district) and owners == made.new_plan
       }
     }
   }
@@ -226,7 +226,7 @@ fn run(options: Options) {
   }
 
   if options.save is some(file) {
-    io.save_new(file.path(), sheets.plan_sheet(district, comparison.new_plan.owners)) catch e {
+    io.save_new(file.path(), sheets.plan_sheet(district, comparison.new_plan)) catch e {
       fail Failure { cause: :lost_output, message: "{e.unquoted()}" }
     }
   }

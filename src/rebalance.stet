@@ -3,6 +3,7 @@ import ./cluster { Cluster, can_spare, cluster_makes_move, is_cluster_move, move
 import ./district { District }
 import ./hold { moves_none_of }
 import ./limit { Limit, excess, is_allowed }
+import ./partial { as_partial }
 import ./plan { is_valid, mark_territory, territory_of }
 import ./workload { are_loads, load_in, load_of, loads }
 
@@ -10,6 +11,7 @@ part proofs/rebalance
 
 type Move {
   owners: List<Size>,  // The plan after the move.
+  totals: List<Int>,   // Each officer's load after the move.
   relief: Int,         // How far the heavier of the two officers' loads falls.
 }
 
@@ -85,18 +87,19 @@ pub fn rebalance(
 
     // Each move changes the clusters and loads that the later ones were ranked by.
     spec before = owners
+    var totals = loads(district, as_partial(owners))
     for at, village in villages {
+      invariant are_loads(district, owners, totals)
       invariant if at == 0 {
         owners == before
       } else {
         sum_of_squares(district, owners) < sum_of_squares(district, before)
       }
 
-      totals = loads(district, owners)
       territory = mark_territory(owners, owners[village])
       if best_move(district, owners, totals, territory, village, limit, held) is some(move) {
         proof move_lowers_squares(district, owners, village, move.owners)
-        owners = move.owners
+        (owners, totals) = (move.owners, move.totals)
       }
     }
   }
@@ -108,7 +111,7 @@ fn worth_moving(district: District, owners: [Size], limit: Limit?, held: [Size])
   claim result.is_empty() == is_settled(district, owners, limit, held)
   claim every village in result { has_useful_move(district, owners, village, limit, held) }
 
-  totals = loads(district, owners)
+  totals = loads(district, as_partial(owners))
   var ranked = List<(Int, Size)>()
   for giver in 0..totals.size {
     invariant every entry in ranked { has_useful_move(district, owners, entry.1, limit, held) }
@@ -150,6 +153,7 @@ fn best_move(
     is_valid(district, move.owners) and is_no_worse(district, owners, move.owners)
   }
 
+  claim if result is some(move) { are_loads(district, move.owners, move.totals) }
   claim if result is some(move) { is_useful_move(district, owners, village, move.owners) }
   claim if result is some(move) { is_available(owners, move.owners, limit, held) }
   claim every next: List<Size> {
@@ -197,7 +201,11 @@ fn best_move(
     // A heavier officer may still take it, if that gives them back their own villages.
     if excess(limit, next) is not none { continue }
     proof cluster_makes_move(district, owners, village, cluster, taker, next)
-    return Move { owners: next, relief: min(cluster.sacks, difference - cluster.sacks) }
+    var next_totals = copy totals
+    next_totals[cluster.giver] -= cluster.sacks
+    next_totals[taker] += cluster.sacks
+    relief = min(cluster.sacks, difference - cluster.sacks)
+    return Move { owners: next, totals: next_totals, relief }
   }
 
   none

@@ -25,8 +25,8 @@ fn gaps(comparison: Comparison) -> Text {
 
   """
     WORKLOAD GAP
-    Old plan: {comparison.old_plan.gap.with_noun("sack", "sacks")}{old_verdict}
-    New plan: {comparison.new_plan.gap.with_noun("sack", "sacks")}
+    Old plan: {comparison.old_workloads.gap.with_noun("sack", "sacks")}{old_verdict}
+    New plan: {comparison.new_workloads.gap.with_noun("sack", "sacks")}
 
     """
 }
@@ -49,8 +49,8 @@ fn expected_sacks(comparison: Comparison) -> Text {
     rows.push([
       officer.name,
       depot.name,
-      "{comparison.old_plan.loads[at]}",
-      "{comparison.new_plan.loads[at]}",
+      "{comparison.old_workloads.loads[at]}",
+      "{comparison.new_workloads.loads[at]}",
     ])
   }
 
@@ -68,13 +68,13 @@ fn change_table(comparison: Comparison, villages: [Size]) -> Text {
   var rows: List<List<Text>> = [["Village", "Sacks", "Old officer", "New officer"]]
   for at in villages {
     village = district.villages[at]
-    old_name = if comparison.old_plan.owners[at] is some(officer) {
+    old_name = if comparison.old_plan[at] is some(officer) {
       district.officers[officer].name
     } else {
       "(none)"
     }
 
-    new_name = district.officers[comparison.new_plan.owners[at]].name
+    new_name = district.officers[comparison.new_plan[at]].name
     rows.push([village.name, "{village.sacks}", old_name, new_name])
   }
 
@@ -83,7 +83,7 @@ fn change_table(comparison: Comparison, villages: [Size]) -> Text {
 
 fn territories(comparison: Comparison) -> Text {
   district = comparison.district
-  owners = comparison.new_plan.owners
+  owners = comparison.new_plan
   var rows: List<List<Text>> = [["Officer", "Village", "Sacks", "Cooperative"]]
   for at in List.filled_by(owners.size, village => village).sorted_by(village => owners[village]) {
     village = district.villages[at]
@@ -98,8 +98,8 @@ fn territories(comparison: Comparison) -> Text {
 // This goes to standard error.
 pub fn lost_hold_warning(comparison: Comparison, village: Size) -> Text {
   district = comparison.district
-  holder = comparison.old_plan.owners[village] else panic("a held village has an officer")
+  holder = comparison.old_plan[village] else panic("a held village has an officer")
   old_name = district.officers[holder].name
-  new_name = district.officers[comparison.new_plan.owners[village]].name
+  new_name = district.officers[comparison.new_plan[village]].name
   "--hold: {district.villages[village].name} can't stay with {old_name}, and goes to {new_name}"
 }

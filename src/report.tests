@@ -11,7 +11,7 @@ test "the report lists just the held villages that are handed over, after the ga
   var rows = List<Text>()
   for village in held {
     before = current[village] else panic("a held village has an officer")
-    after = comparison.new_plan.owners[village]
+    after = comparison.new_plan[village]
     if before != after {
       rows.push("V{village} {district.villages[village].sacks} O{before} O{after}")
     }

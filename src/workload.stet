@@ -1,5 +1,6 @@
 // How many sacks each officer handles under a plan, and how uneven that is.
 import ./district { District }
+import ./partial { as_partial, is_same_plan }
 
 pub spec fn sacks_of(district: District, village: Int) -> Int {
   if 0 <= village < district.villages.size { district.villages[village].sacks } else { 0 }
@@ -57,21 +58,26 @@ pub spec fn is_gap(district: District, owners: [Size], sacks: Int) -> Bool {
     }
 }
 
-pub fn loads(district: District, owners: [Size]) -> List<Int> {
-  claim are_loads(district, owners, result)
-
-  var totals = List.filled(district.officers.size, 0)
-  for village, owner in owners {
-    invariant are_loads(district, owners[..village], totals)
-
-    totals[owner] += district.villages[village].sacks
+// Whether two officers' loads are further apart in `other` than any two are in `owners`.
+pub spec fn is_narrower(district: District, owners: [Size], other: [Size]) -> Bool {
+  count = district.officers.size
+  any heavy in 0..count {
+    any light in 0..count {
+      widest = load_of(district, other, heavy) - load_of(district, other, light)
+      every a in 0..count {
+        every b in 0..count {
+          load_of(district, owners, a) - load_of(district, owners, b) < widest
+        }
+      }
+    }
   }
-
-  totals
 }
 
-pub fn partial_loads(district: District, partial: [Size?]) -> List<Int> {
+pub fn loads(district: District, partial: [Size?]) -> List<Int> {
   claim are_partial_loads(district, partial, result)
+  claim every owners: List<Size> {
+    if is_same_plan(partial, owners) { are_loads(district, owners, result) }
+  }
 
   var totals = List.filled(district.officers.size, 0)
   for village, owner in partial {
@@ -97,13 +103,28 @@ pub fn area_load(district: District, area: [Bool]) -> Int {
   total
 }
 
+// Each officer's sacks under a plan, which may be partial, and the gap between them.
+pub data Workloads { loads: List<Int>, gap: Int }
+
+pub fn Workloads.new(district: District, partial: [Size?]) -> Workloads {
+  claim are_partial_loads(district, partial, result.loads) and is_spread(result.loads, result.gap)
+  claim every owners: List<Size> {
+    if is_same_plan(partial, owners) {
+      are_loads(district, owners, result.loads) and is_gap(district, owners, result.gap)
+    }
+  }
+
+  totals = loads(district, partial)
+  Workloads { gap: spread(totals), loads: totals }
+}
+
 pub fn gap(district: District, owners: [Size]) -> Int {
   claim is_gap(district, owners, result)
 
-  spread(loads(district, owners))
+  Workloads(district, as_partial(owners)).gap
 }
 
-pub fn spread(totals: [Int]) -> Int {
+fn spread(totals: [Int]) -> Int {
   claim is_spread(totals, result)
 
   (some(heaviest), some(lightest)) =
