@@ -1,5 +1,14 @@
 #!/usr/bin/env python3
-"""Times the evening out of 10,000 villages, where the borders have a long way to move."""
+"""Times the evening out of 10,000 villages, where the borders have a long way to move.
+
+Each digest in GRIDS is that of the plan which comes of searching the whole territory for every cluster, so
+it checks the quicker search in src/nearby.stet. If a change of the rules alters those plans, work the
+digests out again, which takes about ten minutes:
+
+1. Set `first_budget` in src/nearby.stet to 10_000, which turns the quicker search off, and run `stet build`.
+2. In an empty folder, run this script with `--digests`, and with the full path of tmp/main in PROGRAM.
+3. Copy the digests that it prints into GRIDS, and put `first_budget` back.
+"""
 
 import hashlib
 import random
@@ -7,9 +16,17 @@ import sys
 
 sys.dont_write_bytecode = True
 
-from timed import grid, pair_up, run, winding
+from districts import grid, pair_up, winding
+from program import run, run_within
 
 SECONDS = 40  # README.md promises this.
+
+# The width, the height, the depots, whether the first officer starts with it all, and the digest.
+GRIDS = [
+    (100, 100, [0, 9999], True, "9fd77026b0f0ec18"),
+    (25, 400, [0, 9999], True, "899a2a08c7f8d6e6"),
+    (10, 1000, [981, 1041, 1031], False, "13c7c428edbd69a6"),
+]
 
 
 def first_has_all(names, officers):
@@ -17,14 +34,21 @@ def first_has_all(names, officers):
     return dict.fromkeys(names, officers[0][0]) | {depot: officer for officer, depot in officers}
 
 
-def check_grid(width, height, depots, has_current, digest):
-    """`digest` is that of the plan which comes of searching the whole territory for every cluster."""
+def grid_sheets(width, height, depots, has_current):
     names = [f"V{at}" for at in range(width * height)]
     villages = [(name, 20 + at * at % 379, "") for at, name in enumerate(names)]
     officers = [(f"O{depot}", f"V{depot}") for depot in depots]
     current = first_has_all(names, officers) if has_current else None
-    new = run(f"{width} by {height}", SECONDS, villages, grid(width, height), officers, current)
-    assert hashlib.sha256(" ".join(new.values()).encode()).hexdigest().startswith(digest)
+    return villages, grid(width, height), officers, current
+
+
+def digest_of(plan):
+    return hashlib.sha256(" ".join(plan.values()).encode()).hexdigest()[:16]
+
+
+def check_grid(width, height, depots, has_current, digest):
+    new = run_within(f"{width} by {height}", SECONDS, *grid_sheets(width, height, depots, has_current))
+    assert digest_of(new) == digest
 
 
 def check_drawn(seed):
@@ -38,11 +62,14 @@ def check_drawn(seed):
     villages = [(name, rng.randrange(400), cooperatives.get(name, "")) for name in names]
     rng.shuffle(villages)
     officers = [(f"O{at}", depot) for at, depot in enumerate(depots)]
-    run(f"seed {seed}", SECONDS, villages, roads, officers, first_has_all(names, officers))
+    run_within(f"seed {seed}", SECONDS, villages, roads, officers, first_has_all(names, officers))
 
 
-check_grid(100, 100, [0, 9999], has_current=True, digest="9fd77026b0f0ec18")
-check_grid(25, 400, [0, 9999], has_current=True, digest="899a2a08c7f8d6e6")
-check_grid(10, 1000, [981, 1041, 1031], has_current=False, digest="13c7c428edbd69a6")
-for seed in range(8):
-    check_drawn(seed)
+if sys.argv[1:] == ["--digests"]:
+    for *shape, _ in GRIDS:
+        print(shape, digest_of(run(*grid_sheets(*shape)).plan))
+else:
+    for case in GRIDS:
+        check_grid(*case)
+    for seed in range(8):
+        check_drawn(seed)

@@ -1,10 +1,8 @@
 #!/usr/bin/env python3
 """Runs the built program on large districts, and checks every rule against the printed report."""
 
-import os
 import random
 import re
-import subprocess
 import sys
 from collections import Counter
 from dataclasses import replace
@@ -14,6 +12,7 @@ sys.dont_write_bytecode = True
 sys.path.insert(0, str(Path(__file__).resolve().parent.parent / "legacy"))
 
 import territories
+from program import run
 
 
 def make_district(side, officer_count, scatter):
@@ -46,18 +45,13 @@ def make_district(side, officer_count, scatter):
     return territories.District(sacks, neighbours, cooperatives, depots), roads
 
 
-def run_program(district, roads, *options):
-    """Returns the report's sections, each as rows of cells."""
+def run_numbered(district, roads, current=None, options=()):
+    """Names everything by its number. Returns the report's sections, each as rows of cells, and the saved plan."""
     names = ["" if cooperative is None else cooperative for cooperative in district.cooperatives]
-    sheets = {
-        "villages.csv": [("village", "sacks", "cooperative"), *zip(range(len(names)), district.sacks, names)],
-        "roads.csv": [("from", "to"), *roads],
-        "officers.csv": [("officer", "depot"), *enumerate(district.depots)],
-    }
-    for name, rows in sheets.items():
-        Path(name).write_text("".join(",".join(map(str, row)) + "\n" for row in rows))
-    report = subprocess.check_output([os.environ["PROGRAM"], *sheets, *options], text=True)
-    return [[re.split("  +", line) for line in part.splitlines()[1:]] for part in report.split("\n\n")]
+    villages = zip(range(len(names)), district.sacks, names)
+    answer = run(villages, roads, enumerate(district.depots), current, options)
+    sections = [[re.split("  +", line) for line in part.splitlines()[1:]] for part in answer.report.split("\n\n")]
+    return sections, [int(officer) for officer in answer.plan.values()]
 
 
 def is_valid(district, owners):
@@ -83,21 +77,14 @@ def loads(district, owners):
     return [totals[officer] for officer in range(len(district.depots))]
 
 
-def read_plan(name):
-    return [int(line.split(",")[1]) for line in Path(name).read_text().splitlines()[1:]]
-
-
 def check_next_season(district, roads, current, limit, held=()):
     """Alters the sacks by up to 30%, and checks that the report lists just the real handovers. Returns those."""
     rng = random.Random(2)
     district = replace(district, sacks=[round(sacks * rng.uniform(0.7, 1.3)) for sacks in district.sacks])
-    rows = [f"{village},{owner}\n" for village, owner in enumerate(current) if owner is not None]
-    Path("current.csv").write_text("village,officer\n" + "".join(rows))
-    Path("next.csv").unlink(missing_ok=True)
-    options = ["--current", "current.csv", "--max-changes", str(limit), "--save", "next.csv"]
-    _, _, (_, *change_rows), _ = run_program(district, roads, *options, *(f"--hold={village}" for village in held))
+    listed = {village: owner for village, owner in enumerate(current) if owner is not None}
+    options = ["--max-changes", str(limit), *(f"--hold={village}" for village in held)]
+    (_, _, (_, *change_rows), _), new = run_numbered(district, roads, listed, options)
 
-    new = read_plan("next.csv")
     assert is_valid(district, new)
     changed = [village for village, owner in enumerate(current) if owner != new[village]]
     assert [(int(row[0]), int(row[3])) for row in change_rows] == [(village, new[village]) for village in changed]
@@ -111,7 +98,7 @@ def check_next_season(district, roads, current, limit, held=()):
 
 def check(side, officer_count, scatter, is_old_valid):
     district, roads = make_district(side, officer_count, scatter)
-    sections = run_program(district, roads, "--save", f"plan{side}.csv")
+    sections, saved = run_numbered(district, roads)
     ([old_line], [new_line]), (_, *load_rows), (_, *change_rows), (_, *village_rows) = sections
 
     listed = sorted((int(village), int(sacks), int(officer)) for officer, village, sacks, *_ in village_rows)
@@ -134,7 +121,7 @@ def check(side, officer_count, scatter, is_old_valid):
     assert new_gap < old_gap or not is_old_valid
     print(f"{len(new)} villages: the gap went from {old_gap} to {new_gap}")
 
-    assert read_plan(f"plan{side}.csv") == new
+    assert saved == new
     moved = check_next_season(district, roads, new, limit=25)
     check_next_season(district, roads, new, limit=25, held=[*moved, *range(0, len(new), 3)])
 

@@ -6,7 +6,8 @@ import sys
 
 sys.dont_write_bytecode = True
 
-from timed import grid, pair_up, run, winding
+from districts import grid, pair_up, winding
+from program import run_within
 
 
 def check_square(side, seconds):
@@ -19,9 +20,9 @@ def check_square(side, seconds):
     current = {"A": "Ama", "J": "Ama", "K": "Kofi", "B": "Kofi"} | dict.fromkeys(square, "Ama")
     for villages in rows + ends, ends + rows:
         title = f"a side of {side}, with {villages[0][0]} first"
-        held = run(f"{title} and K held", seconds, villages, roads, officers, current, ["--hold", "K"])
+        held = run_within(f"{title} and K held", seconds, villages, roads, officers, current, ["--hold", "K"])
         assert held == current | dict.fromkeys(["J", *square], "Kofi")
-        assert run(title, seconds, villages, roads, officers, current) == current | {"K": "Ama"}
+        assert run_within(title, seconds, villages, roads, officers, current) == current | {"K": "Ama"}
 
 
 def check_drawn(seed):
@@ -48,7 +49,7 @@ def check_drawn(seed):
     for rows in villages, roads:
         rng.shuffle(rows)
     options = [f"--hold={name}" for name in held]
-    new = run(f"seed {seed}", 10, villages, roads, [("Kofi", "B"), ("Ama", "A")], current, options)
+    new = run_within(f"seed {seed}", 10, villages, roads, [("Kofi", "B"), ("Ama", "A")], current, options)
     assert new == current | dict.fromkeys(lost, "Kofi")
 
 
