@@ -64,6 +64,7 @@ pub fn reachable(district: District, area: [Bool], start: Size) -> List<Bool> {
       if is_reached[village] { has_route(district, area, start, village) }
     }
 
+    // So once none is waiting, all that have been reached are explored.
     invariant every village in 0..area.size {
       if is_reached[village] {
         waiting.has(village) or is_explored(district, area, is_reached, village)

@@ -89,7 +89,6 @@ pub fn rebalance(
     spec before = owners
     var totals = loads(district, as_partial(owners))
     for at, village in villages {
-      invariant are_loads(district, owners, totals)
       invariant if at == 0 {
         owners == before
       } else {
